@@ -1,0 +1,81 @@
+// Small drawings for tests, and a plain model of which dots they ask for.
+import ./artwork { Outline, Point, Shape }
+import ./raster { Run }
+
+// With few places to choose from, shapes often overlap, touch and pass through a dot's center.
+pub type Place = Int where 0 <= it <= 24
+pub type Extent = Int where 1 <= it <= 12
+pub type Level = Int where 0 <= it <= 3
+pub type Corners = List<(Place, Place)> where it.size <= 4
+
+pub type Figure =
+  | rectangle(Place, Place, Extent, Extent)
+  | circle(Place, Place, Extent)
+  | polygon([(Place, Place); 3], more: Corners)
+
+pub type Drawing = List<(Level, Figure)> where it.size <= 8
+
+// Lays out a drawing with `unit` µm between places, and its first place at (`offset`, `offset`).
+pub fn shapes_of(drawing: Drawing, unit: Int, offset: Int) -> List<Shape> {
+  drawing.map(((level, figure)) => {
+    outline: Outline = match figure {
+      :rectangle(x, y, w, h) => :rectangle(place(x, y, unit, offset), w * unit, h * unit)
+      :circle(x, y, radius) => :circle(place(x, y, unit, offset), radius * unit)
+      :polygon(first, more) =>
+        :polygon((first[..] + more).map(((x, y)) => place(x, y, unit, offset)))
+    }
+
+    Shape { power: level * 33, outline }
+  })
+}
+
+fn place(x: Int, y: Int, unit: Int, offset: Int) -> Point {
+  Point { x: offset + x * unit, y: offset + y * unit }
+}
+
+// The power of the last shape that holds the dot's center.
+pub fn wanted_power(shapes: [Shape], dot: Int, row: Int, column: Int) -> Int {
+  x = (2 * column + 1) * dot
+  y = (2 * row + 1) * dot
+  shapes.last_where(shape => holds(shape.outline, x, y))?.power else 0
+}
+
+// x and y are doubled.
+fn holds(outline: Outline, x: Int, y: Int) -> Bool {
+  match outline {
+    :rectangle(corner, width, height) => {
+      0 <= x - 2 * corner.x < 2 * width and 0 <= y - 2 * corner.y < 2 * height
+    }
+    :circle(center, radius) => {
+      (x - 2 * center.x).pow(2) + (y - 2 * center.y).pow(2) <= (2 * radius).pow(2)
+    }
+    :polygon(corners) => {
+      var is_inside = false
+      for i, a in corners {
+        b = corners[(i + 1) % corners.size]
+        if (2 * a.y <= y) == (2 * b.y <= y) { continue }
+        side = (b.x - a.x) * (y - 2 * a.y) - (b.y - a.y) * (x - 2 * a.x)
+        if side.sign() == (b.y - a.y).sign() { is_inside = not is_inside }
+      }
+
+      is_inside
+    }
+  }
+}
+
+// Reads runs from a picture, with a digit for each dot's power and "." for bare wood.
+pub fn runs_of(rows: [Str], top: Int = 0, left: Int = 0) -> List<Run> {
+  var runs = List<Run>()
+  for y, line in rows {
+    var x = left
+    for same in line.bytes.chunks_by(byte => byte) {
+      if same[0].to_digit(10) is some(power) {
+        runs.push(Run { row: top + y, left: x, right: x + same.size, power: Int(power) })
+      }
+
+      x += same.size
+    }
+  }
+
+  runs
+}

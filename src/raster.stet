@@ -1,0 +1,175 @@
+// Turns shapes into runs of dots, a row at a time. The work follows the shapes' edges, so it
+// doesn't grow with the area that they cover.
+//
+// A dot belongs to a shape if its center is inside. A center that's exactly on a straight edge goes
+// to the shape to its right or below it, so shapes that share an edge leave no seam. One on a
+// circle's rim is inside.
+import ./artwork { Point, Power, Shape }
+import ./fields { Length, max_length }
+
+// The number of a row or a column. Shapes may hang over the bed, so it may be negative.
+pub type Cell = Int where -2 * max_length <= it <= 2 * max_length
+
+// The dots of one row from column `left` up to, but not including, column `right`.
+pub data Run { row: Cell, left: Cell, right: Cell, power: Power }
+
+// A piece of a shape's outline, which crosses the rows from `top` up to `bottom`, once each.
+data Edge { layer: Size, top: Int, bottom: Int, path: EdgePath }
+
+type EdgePath =
+  | upright(column: Int)
+  | slope(upper: Point, lower: Point)
+  | left_arc(center: Point, radius: Length)
+  | right_arc(center: Point, radius: Length)
+
+// The columns of one row that the shape at position `layer` covers.
+data Cover { left: Int, right: Int, layer: Size }
+
+// Returns the runs from top to bottom and from left to right. None is empty or has power 0, and two
+// that touch have different powers.
+pub fn rasterize(shapes: [Shape], dot: Length) -> List<Run> {
+  edges = edges_from_top(shapes, dot)
+  var runs = List<Run>(), active = List<Edge>(), next = 0, row = 0
+  var covers = List<Cover>(), crossings = List<Int>(), open = Heap<Cover>()
+  while next < edges.size or not active.is_empty() {
+    if active.is_empty() { row = edges[next].top }
+    arrivals = edges[next..].partition_point(edge => edge.top == row)
+    if arrivals > 0 {
+      active.extend(edges[next..next + arrivals])
+      active.sort_by_int(edge => edge.layer)
+      next += arrivals
+    }
+
+    find_covers(active, row, dot, edit crossings, edit covers)
+    paint(covers, shapes, row, edit open, edit runs)
+    row += 1
+    active.retain(edge => edge.bottom > row)
+  }
+
+  runs
+}
+
+fn edges_from_top(shapes: [Shape], dot: Length) -> List<Edge> {
+  var edges = List<Edge>()
+  for layer, shape in shapes {
+    each_edge(shape, dot, (top, bottom, path) => {
+      if top < bottom { edges.push(Edge { layer, top, bottom, path }) }
+    })
+  }
+
+  edges.sort_by_int(edge => edge.top)
+  edges
+}
+
+fn each_edge(shape: Shape, dot: Length, add: fn(Int, Int, EdgePath)) {
+  match shape.outline {
+    :rectangle(corner, width, height) => for x in [corner.x, corner.x + width] {
+      path = EdgePath.upright(first_cell(x, dot))
+      add(first_cell(corner.y, dot), first_cell(corner.y + height, dot), path)
+    }
+    :circle(center, radius) => {
+      top = first_cell(center.y - radius, dot)
+      bottom = (2 * (center.y + radius) - dot).floor_div(2 * dot) + 1
+      add(top, bottom, :left_arc(center, radius))
+      add(top, bottom, :right_arc(center, radius))
+    }
+    :polygon(corners) => for i, from in corners {
+      to = corners[(i + 1) % corners.size]
+      (upper, lower) = if from.y < to.y { (from, to) } else { (to, from) }
+      add(first_cell(upper.y, dot), first_cell(lower.y, dot), :slope(upper, lower))
+    }
+  }
+}
+
+// Returns the first row or column whose center is at `position` or past it.
+fn first_cell(position: Int, dot: Length) -> Int { (2 * position - dot).ceil_div(2 * dot) }
+
+// Returns the first column to the right of the edge. Lengths are doubled here, which makes the
+// center of a dot a whole number.
+fn EdgePath.crossing(self, row: Int, dot: Length) -> Int {
+  y = (2 * row + 1) * dot
+  match self {
+    :upright(column) => column
+    :slope(upper, lower) => {
+      height = lower.y - upper.y
+      ((2 * upper.x - dot) * height + (y - 2 * upper.y) * (lower.x - upper.x)).ceil_div(
+        2 * dot * height
+      )
+    }
+    :left_arc(center, radius) => {
+      (2 * center.x - half_chord(y - 2 * center.y, 2 * radius) - dot).ceil_div(2 * dot)
+    }
+    :right_arc(center, radius) => {
+      (2 * center.x + half_chord(y - 2 * center.y, 2 * radius) - dot).floor_div(2 * dot) + 1
+    }
+  }
+}
+
+fn half_chord(offset: Int, radius: Int) -> Int { (radius * radius - offset * offset).isqrt() }
+
+// Pairs up each shape's crossings, which is the even-odd rule, and sorts the covers from the left.
+fn find_covers(
+  active: [Edge],
+  row: Int,
+  dot: Length,
+  edit crossings: List<Int>,
+  edit covers: List<Cover>,
+) {
+  covers.clear()
+  for i, edge in active {
+    crossings.push(edge.path.crossing(row, dot))
+    if i + 1 < active.size and active[i + 1].layer == edge.layer { continue }
+    if crossings.size > 2 or crossings[0] > crossings[1] { crossings.sort() }
+    for at in 0..crossings.size by 2 {
+      cover = Cover { left: crossings[at], right: crossings[at + 1], layer: edge.layer }
+      if cover.left < cover.right { covers.push(cover) }
+    }
+
+    crossings.clear()
+  }
+
+  covers.sort_by_int(cover => cover.left)
+}
+
+fn is_above(a: Cover, b: Cover) -> Bool { a.layer > b.layer }
+
+// Walks along the row, giving each stretch the power of the uppermost shape there. `open` holds the
+// covers that have begun, and drops one that has ended when it comes to the top.
+fn paint(
+  covers: [Cover],
+  shapes: [Shape],
+  row: Cell,
+  edit open: Heap<Cover>,
+  edit runs: List<Run>,
+) {
+  var column = 0, next = 0
+  while next < covers.size or not open.is_empty() {
+    if open.is_empty() { column = covers[next].left }
+    while next < covers.size and covers[next].left == column {
+      open.push(covers[next], is_above)
+      next += 1
+    }
+
+    uppermost = open.peek() else panic("a cover was open, or has just begun")
+    right = if next < covers.size {
+      min(uppermost.right, covers[next].left)
+    } else {
+      uppermost.right
+    }
+
+    power = shapes[uppermost.layer].power
+    if power > 0 { add_run(edit runs, Run { row, left: column, right, power }) }
+    column = right
+    while open.peek() is some(cover) and cover.right <= column { open.pop(is_above) }
+  }
+}
+
+// Adds a run after the others, and joins it to the last one if it continues it.
+pub fn add_run(edit runs: List<Run>, run: Run) {
+  if runs.last() is some(last)
+      and (last.row, last.right, last.power) == (run.row, run.left, run.power) {
+    runs[runs.size - 1].right = run.right
+  } else {
+    runs.push(run)
+  }
+}

@@ -1,0 +1,54 @@
+import ./artwork
+import ./helpers { Drawing, runs_of, shapes_of, wanted_power }
+
+fn draw(text: Str) -> List<Run> { rasterize(artwork.parse(text), 1000) }
+
+test "a later shape covers an earlier one, and power 0 erases" {
+  expect draw("rect 1 0 0 6 3\nrect 2 4 1 4 1\nrect 0 1 1 2 1")
+    == runs_of(["111111..", "1..12222", "111111.."])
+}
+
+test "a circle" {
+  expect draw("circle 7 2.5 2.5 2.5") == runs_of([".777.", "77777", "77777", "77777", ".777."])
+}
+
+test "triangles that share an edge through the dots' centers leave no seam, in either order" {
+  lower = "polygon 1 0 0 3 3 0 3\n"
+  upper = "polygon 2 0 0 3 0 3 3\n"
+  expect draw(each(lower + upper, upper + lower)) == runs_of(["222", "122", "112"])
+}
+
+test "shapes that miss every dot's center give no runs" {
+  expect draw("rect 9 0.6 0 0.8 5\npolygon 9 0 0.5 4 0.5 9 0.5\ncircle 9 1 1 0.5").is_empty()
+}
+
+test "the largest shapes don't overflow" {
+  text =
+    "circle 1 10000 10000 10000\ncircle 2 -10000 -10000 10000\nrect 3 10000 10000 10000 10000\n"
+      + "polygon 4 -10000 -10000 10000 10000 -10000 10000"
+  expect_model(artwork.parse(text), each(1_000_000, 10_000_000), 21)
+}
+
+type SmallDot = Int where 1 <= it <= 5
+
+test "agrees with asking about each dot" (drawing: Drawing, dot: SmallDot) {
+  expect_model(shapes_of(drawing, 1, -12), dot, 25 / dot + 1)
+}
+
+// The shapes have to be within `reach` dots of the origin.
+fn expect_model(shapes: [Shape], dot: Length, reach: Int) {
+  var expected = List<Run>()
+  for row in -reach..reach {
+    powers = List.filled_by(2 * reach, i => wanted_power(shapes, dot, row, i - reach))
+    var left = -reach
+    for same in powers.chunks_by(power => power) {
+      if same[0] > 0 {
+        expected.push(Run { row, left, right: left + same.size, power: same[0] })
+      }
+
+      left += same.size
+    }
+  }
+
+  expect rasterize(shapes, dot) == expected
+}
