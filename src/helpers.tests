@@ -1,6 +1,17 @@
 // Small drawings for tests, and a plain model of which dots they ask for.
 import ./artwork { Outline, Point, Shape }
+import ./machine { Machine }
 import ./raster { Run }
+
+// It takes 0.1 s and 15 mm to reach full speed. Its dots are 1 mm, to keep the numbers easy.
+pub const shop_machine = Machine {
+  width: 600_000,
+  height: 400_000,
+  dot: 1000,
+  speed: 300,
+  acceleration: 3000,
+  delay: 250,
+}
 
 // With few places to choose from, shapes often overlap, touch and pass through a dot's center.
 pub type Place = Int where 0 <= it <= 24

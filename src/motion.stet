@@ -1,0 +1,55 @@
+// How the head moves. Every move starts and ends at rest. Each axis speeds up at the machine's
+// acceleration, holds its speed if there's room to reach it, and brakes as hard as it sped up.
+import ./fields { max_length }
+import ./machine { Machine }
+
+// µm, along the bed or from its top left corner.
+pub type Distance = Int where 0 <= it <= max_length
+
+pub data Position { x: Distance, y: Distance }
+
+// Where a job begins and ends.
+pub const home = Position { x: 0, y: 0 }
+
+// The room in µm that a sweep needs beyond its dots, at each end. It's enough to reach full speed,
+// and to let a slow beam be switched on after the sweep has started.
+pub fn run_up(machine: Machine) -> Int {
+  claim 2 * machine.acceleration * result >= 1000 * machine.speed * machine.speed
+  claim 1000 * result >= machine.speed * machine.delay
+  claim 0 < result <= 50_000_000_000
+
+  ramp = (500 * machine.speed * machine.speed).ceil_div(machine.acceleration)
+  lag = (machine.speed * machine.delay).ceil_div(1000)
+  max(ramp, lag)
+}
+
+// The time in µs, rounded up, for one axis to move this far.
+pub fn move_time(machine: Machine, distance: Distance) -> Int {
+  (speed, acceleration) = (machine.speed, machine.acceleration)
+  if distance * acceleration >= 1000 * speed * speed {
+    // distance / speed + speed / acceleration
+    return (1000 * distance * acceleration + 1_000_000 * speed * speed).ceil_div(
+      speed * acceleration
+    )
+  }
+
+  // It's too short for full speed, so the time is the square root of 4 × distance / acceleration.
+  square = (4_000_000_000 * distance).ceil_div(acceleration)
+  root = square.isqrt()
+  if root * root == square { root } else { root + 1 }
+}
+
+// The axes move at the same time, so the one that has farther to go sets the time, in µs.
+pub fn travel_time(machine: Machine, from: Position, to: Position) -> Int {
+  move_time(machine, max((to.x - from.x).abs(), (to.y - from.y).abs()))
+}
+
+// The time in ns at which the head has gone `distance` µm, if it's at full speed by then. That's
+// distance / speed, and speed / (2 × acceleration) more for the slow start.
+pub fn arrival_time(machine: Machine, distance: Distance, rounding: Round) -> Int {
+  (2 * machine.acceleration * distance + 1000 * machine.speed * machine.speed).mul_div(
+    1_000_000,
+    2 * machine.acceleration * machine.speed,
+    rounding,
+  ) else panic("no move takes more than a few hours")
+}
