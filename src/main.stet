@@ -7,18 +7,20 @@ import ./fields { BadFile }
 import ./job
 import ./listing
 import ./machine
+import ./picture
 import ./raster
 import ./simulator
 
 // Turns artwork into timed sweeps for a laser engraver.
 data Options {
-  machine: cli.File,  // the engraver's bed, dot size, speed, acceleration and firing delay
-  artwork: cli.File,  // the shapes to burn
-  out: cli.File?,     // write the sweeps here, and not to standard output
+  machine: cli.File,   // the engraver's bed, dot size, speed, acceleration and firing delay
+  artwork: cli.File,   // the shapes to burn
+  out: cli.File?,      // write the sweeps here, and not to standard output
+  picture: cli.File?,  // draw the simulated burn in this SVG file
 }
 
 Options is cli.Cli {
-  machine as "MACHINE", artwork as "ARTWORK", out as "-o --out"
+  machine as "MACHINE", artwork as "ARTWORK", out as "-o --out", picture as "-p --picture"
 }
 
 table Trouble | exit_code: u8 {
@@ -30,7 +32,12 @@ table Trouble | exit_code: u8 {
 data Failure { trouble: Trouble, message: Text }
 
 fn run(options: Options) {
-  refuse_to_overwrite(options)
+  for input in [options.machine, options.artwork] {
+    refuse_to_overwrite(options.out, input)
+    refuse_to_overwrite(options.picture, input)
+  }
+
+  refuse_to_overwrite(options.out, options.picture)
   engraver = load(options.machine, text => machine.parse(text))
   shapes = load(options.artwork, text => artwork.parse(text))
   wanted = raster.rasterize(shapes, engraver.dot)
@@ -42,19 +49,27 @@ fn run(options: Options) {
   burned = simulator.burn(engraver, planned) catch fault { panic("in the plan, {fault.message}") }
   if burned != wanted { panic("the plan doesn't burn the artwork") }
 
+  if options.picture is some(file) {
+    save(file.path(), add => picture.write(engraver, planned, burned, add))
+  }
+
   save(options.out?.path(), add => listing.write(engraver, planned, add))
   io.print_error(listing.summary(engraver, planned))
 }
 
-fn refuse_to_overwrite(options: Options) {
-  out = options.out else return
-  for input in [options.machine, options.artwork] {
-    is_same = io.is_same_file(out.path(), input.path()) catch e {
-      fail Failure { trouble: :bad_command, message: e.unquoted() }
-    }
+fn refuse_to_overwrite(output: cli.File?, other: cli.File?) {
+  (some(first), some(second)) = (output, other) else return
 
-    if is_same {
-      fail Failure { trouble: :bad_command, message: "{out.text()} would overwrite {input.text()}" }
+  // Unlike `is_same_file`, `is_within` also compares names that don't exist yet.
+  is_same = (io.is_same_file(first.path(), second.path())
+      or io.is_within(first.path(), second.path())) catch e {
+    fail Failure { trouble: :bad_command, message: e.unquoted() }
+  }
+
+  if is_same {
+    fail Failure {
+      trouble: :bad_command,
+      message: "{first.text()} would overwrite {second.text()}",
     }
   }
 }

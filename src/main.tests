@@ -37,10 +37,17 @@ test "prints the sweeps, or saves them" with scenarios {
   })
 }
 
+test "draws the burn if asked" with scenarios {
+  with_tool(() => {
+    expect run_command("m a -p burn.svg").stdout == expected_sweeps
+    expect read_file("burn.svg") is some(svg) and svg.contains("'M45 10H48v1H45zM45 12H48v1H45z'")
+  })
+}
+
 test "every kind of shape, and none" with scenarios {
   with_tool(() => {
     write_file("a", "circle 40 30 5 4\npolygon 80 20 0 28 2.5 22 9\nrect 100 200 0 5 2\n")
-    expect run_command("m a").exit_code == 0
+    expect run_command("m a -p burn.svg").exit_code == 0
     write_file("a", "")
     expect run_command("m a").stderr == "0 sweeps in 0 passes, about 0.0 s\n"
   })
@@ -64,6 +71,8 @@ test "a refused job says why, and writes nothing" with scenarios {
 test "an output can't replace an input, or be lost in silence" with scenarios {
   with_tool(() => {
     expect run_command("m a -o ./a") == refusal(2, "./a would overwrite a")
+    expect run_command("m a -p m") == refusal(2, "m would overwrite m")
+    expect run_command("m a -o new -p ./new") == refusal(2, "new would overwrite ./new")
     expect read_file("a") == artwork_file
     expect run_command("m a -o nowhere/job").exit_code == 3
   })

@@ -25,6 +25,10 @@ expect_text out 'sweep 10.500 30.000 63.000'
 expect_text out 'run 99750.000 109750.000 60'
 expect_text err '1 sweep in 1 pass'
 
+expect_exit 0 "$PROGRAM" machine art -o job -p burn.svg
+expect_text job 'sweep 10.500 30.000 63.000'
+expect_text burn.svg 'M45 10H48v1H45z'
+
 echo 'rect 60 5 10 3 1' > edge
 expect_exit 1 "$PROGRAM" machine edge
 expect_text err 'too near the side of the bed'
