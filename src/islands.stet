@@ -1,0 +1,112 @@
+// Finds the islands: sets of dots that touch at a side or a corner, whatever their power.
+import ./raster { Run }
+import ./route { Span }
+
+pub data Island {
+  spans: List<Span>,  // one for each row from its top to its bottom
+  extent: Extent,
+  cluster_extent: Extent,  // with the islands that are close beside it, such as a word's letters
+}
+
+// The columns from `left` up to `right`.
+pub data Extent { left: Int, right: Int }
+
+// The islands are in the order of their first dots. `of_run` has each run's island.
+pub data Islands { all: List<Island>, of_run: List<Size> }
+
+pub fn Extent.with(self, other: Extent) -> Extent {
+  Extent { left: min(@left, other.left), right: max(@right, other.right) }
+}
+
+// The runs are in the order that `raster.rasterize` gives. Islands are in one cluster if there's a
+// row on which they're at most `close_gap` dots apart.
+pub fn find(runs: [Run], close_gap: Int) -> Islands {
+  var sets = touching_runs(runs)
+  var all = List<Island>(), of_run = List<Size>()
+  for index, run in runs {
+    first = sets.first_of(index)
+    extent = Extent { left: run.left, right: run.right }
+    if first == index {
+      of_run.push(all.size)
+      all.push(Island { spans: [], extent, cluster_extent: extent })
+    } else {
+      of_run.push(of_run[first])
+    }
+
+    all[of_run[index]].add(run)
+  }
+
+  var found = Islands { all, of_run }
+  found.measure_clusters(runs, close_gap)
+  found
+}
+
+fn touching_runs(runs: [Run]) -> Sets {
+  var sets = Sets(runs.size), above = 0
+  for index, run in runs {
+    if index > 0 and gap_between(runs[index - 1], run) == 0 { sets.join(index - 1, index) }
+
+    // `above` moves along the row above, to the first run there that could touch this one.
+    while (runs[above].row, runs[above].right) < (run.row - 1, run.left) { above += 1 }
+    var other = above
+    while runs[other].row < run.row and runs[other].left <= run.right {
+      sets.join(other, index)
+      other += 1
+    }
+  }
+
+  sets
+}
+
+fn gap_between(earlier: Run, later: Run) -> Int? {
+  if earlier.row == later.row { later.left - earlier.right } else { none }
+}
+
+fn Island.add(edit self, run: Run) {
+  @extent = @extent.with(Extent { left: run.left, right: run.right })
+  if @spans.last()?.row == run.row {
+    @spans[@spans.size - 1].right = run.right
+  } else {
+    @spans.push(Span { row: run.row, left: run.left, right: run.right })
+  }
+}
+
+fn Islands.measure_clusters(edit self, runs: [Run], close_gap: Int) {
+  var clusters = Sets(@all.size)
+  for index in 1..runs.size {
+    if gap_between(runs[index - 1], runs[index]) is some(gap) and gap <= close_gap {
+      clusters.join(@of_run[index - 1], @of_run[index])
+    }
+  }
+
+  var extents = @all.map(island => island.extent)
+  for index, island in @all {
+    first = clusters.first_of(index)
+    extents[first] = extents[first].with(island.extent)
+  }
+
+  for index in 0..@all.size {
+    @all[index].cluster_extent = extents[clusters.first_of(index)]
+  }
+}
+
+// Disjoint sets of numbers (union-find). Each is known by its lowest member.
+type Sets { parents: List<Size> }
+
+fn Sets.new(count: Size) -> Sets { Sets { parents: List.filled_by(count, i => Size(i)) } }
+
+fn Sets.first_of(edit self, member: Size) -> Size {
+  var at = member
+  while @parents[at] != at {
+    @parents[at] = @parents[@parents[at]]
+    at = @parents[at]
+  }
+
+  at
+}
+
+fn Sets.join(edit self, a: Size, b: Size) {
+  first = @first_of(a)
+  second = @first_of(b)
+  @parents[max(first, second)] = min(first, second)
+}
