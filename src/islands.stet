@@ -14,6 +14,8 @@ pub data Extent { left: Int, right: Int }
 // The islands are in the order of their first dots. `of_run` has each run's island.
 pub data Islands { all: List<Island>, of_run: List<Size> }
 
+pub fn Extent.width(self) -> Int { @right - @left }
+
 pub fn Extent.with(self, other: Extent) -> Extent {
   Extent { left: min(@left, other.left), right: max(@right, other.right) }
 }

@@ -1,0 +1,26 @@
+import ./helpers { runs_of, shop_machine }
+
+// One more sweep costs it about as much as 4 dots do.
+const nimble = Machine { ..shop_machine, speed: 100, acceleration: 10_000 }
+
+fn cuts_of(picture: [Str]) -> List<Cut> {
+  all = islands.find(runs_of(picture), 3).all
+  spans = List.filled_by(picture.size, row => Span { row, left: 0, right: picture[0].size })
+  propose(nimble, all, List.filled_by(all.size, i => Size(i)), spans)
+}
+
+test "a sweep's overhead is its two run-ups and a step" {
+  expect sweep_overhead(shop_machine) == (200_000 + 36_515) * 300 / 1000
+}
+
+test "one island can't be cut" { expect cuts_of(["1.1", "111"]).is_empty() }
+
+test "the widest gap is tried, and so is halfway across" {
+  expect cuts_of(["1.........1....1....1....1....1"])
+    == [Cut { left: [0], right: [1, 2, 3, 4, 5] }, Cut { left: [0, 1, 2], right: [3, 4, 5] }]
+}
+
+test "a cut is tried that keeps a line of text whole" {
+  expect cuts_of(["1..1..1..1..1", ".............", "..1.......1.."])
+    .has(Cut { left: [5], right: [0, 1, 2, 3, 4, 6] })
+}
