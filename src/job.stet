@@ -1,15 +1,21 @@
 // Turns the wanted runs into a whole job: sweeps in the order that the machine makes them.
+import ./cuts
 import ./fields { millimeters }
+import ./grouping { Group }
+import ./islands { Islands }
 import ./machine { Machine }
 import ./motion { home }
 import ./raster { Run }
-import ./route { Route, Span }
+import ./route { Route }
 import ./sweep { Sweep }
 
 // Rows that are engraved together, back and forth.
 pub data Pass { sweeps: List<Sweep> }
 
-pub data Job { passes: List<Pass> }
+pub data Job {
+  passes: List<Pass>,
+  one_pass_time: Int,  // µs that it would take with no islands separated
+}
 
 // The artwork can't be burned at full speed without leaving the bed.
 pub data NoRoom { message: Text }
@@ -20,12 +26,33 @@ pub fn plan(machine: Machine, runs: [Run]) -> Job {
     fail NoRoom { message: why_no_room(machine, run) }
   }
 
-  if runs.is_empty() { return Job { passes: [] } }
-  spans = runs
-    .chunks_by(run => run.row)
-    .map(row => Span { row: row[0].row, left: row[0].left, right: row[row.size - 1].right })
-  best = route.quickest(machine, route.all_routes(machine, spans), home, home)
-  Job { passes: [follow(machine, best, runs)] }
+  if runs.is_empty() { return Job { passes: [], one_pass_time: 0 } }
+  found = islands.find(runs, cuts.sweep_overhead(machine) / machine.dot)
+  whole = grouping.as_one(machine, found.all)
+  groups = grouping.separate(machine, found.all, whole)
+  shares = runs_by_group(runs, found, groups)
+  job = Job {
+    passes: List.filled_by(groups.size, i => follow(machine, groups[i].route, shares[i])),
+    one_pass_time: whole.route.time_between(machine, home, home),
+  }
+
+  // The groups were chosen from their routes. This adds up the sweeps that were really made.
+  if job.passes.size > 1 and job.time(machine) >= job.one_pass_time {
+    panic("separating the islands didn't shorten the job")
+  }
+
+  job
+}
+
+fn runs_by_group(runs: [Run], found: Islands, groups: [Group]) -> List<List<Run>> {
+  var group_of_island = List.filled(found.all.size, 0)
+  for index, group in groups {
+    for member in group.members { group_of_island[member] = index }
+  }
+
+  var shares = List.filled(groups.size, List<Run>())
+  for index, run in runs { shares[group_of_island[found.of_run[index]]].push(run) }
+  shares
 }
 
 fn why_no_room(machine: Machine, run: Run) -> Text {

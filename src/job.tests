@@ -1,4 +1,8 @@
-import ./helpers { runs_of, shop_machine }
+import random
+import ./artwork
+import ./raster
+import ./helpers { Drawing, runs_of, shapes_of, shop_machine }
+import ./simulator
 
 fn paths(job: Job) -> List<List<(Int, Int, Int)>> {
   job.passes.map(pass => pass.sweeps.map(each => (Int(each.y), Int(each.from), Int(each.to))))
@@ -40,4 +44,85 @@ test "artwork with no room is refused" {
   }
 
   panic("it was accepted")
+}
+
+fn plan_text(text: Str) -> Job {
+  plan(shop_machine, raster.rasterize(artwork.parse(text), 1000))
+}
+
+fn pulses_by_pass(job: Job) -> List<Int> {
+  job.passes.map(pass => pass.sweeps.sum(each => each.pulses.size)).sorted()
+}
+
+// Another sweep costs as much as 71 mm of travel does.
+test "tall islands are separated if the gap costs more than the extra run-ups" {
+  expect pulses_by_pass(plan_text("rect 9 20 0 10 200\nrect 9 100 0 10 200")) == [400]
+  expect pulses_by_pass(plan_text("rect 9 20 0 10 200\nrect 9 102 0 10 200")) == [200, 200]
+}
+
+test "distant islands stay together if separating them saves nothing" {
+  // They share no rows, or a frame takes the head across them anyway.
+  expect plan_text("rect 9 20 0 10 50\nrect 9 500 100 10 50").passes.size == 1
+  frame = "rect 9 20 0 500 100\nrect 0 22 2 496 96\n"
+  expect plan_text(frame + "rect 9 30 10 10 80\nrect 9 500 10 10 80").passes.size == 1
+}
+
+test "close islands share a pass, and distant ones get their own" {
+  text = "rect 9 20 0 10 50\nrect 9 40 0 10 50\nrect 9 300 0 10 60\nrect 9 550 0 10 70"
+  expect pulses_by_pass(plan_text(text)) == [60, 70, 100]
+}
+
+test "islands on alternate rows are separated, to save crossing between them" {
+  var text = ""
+  for i in 0..10 {
+    text.add("rect 9 20 {2 * i} 5 1\nrect 9 500 {2 * i + 1} 5 1\n")
+  }
+
+  expect pulses_by_pass(plan_text(text)) == [10, 10]
+}
+
+// It turns so quickly that it pays to skip a gap of a few dots.
+const nimble = Machine { ..shop_machine, speed: 50, acceleration: 10_000 }
+
+// The quickest way to sweep every row from end to end, found by trying all four.
+fn plain_one_pass_time(machine: Machine, runs: [Run]) -> Int {
+  var times = List<Int>()
+  for rows in [runs.chunks_by(run => run.row), runs.chunks_by(run => run.row).reversed()] {
+    for phase in 0..2 {
+      sweeps = List.filled_by(rows.size, i => {
+        sweep.sweep_row(machine, rows[i], if i % 2 == phase { :rightward } else { :leftward })
+      })
+
+      times.push(Job { passes: [Pass { sweeps }], one_pass_time: 0 }.time(machine))
+    }
+  }
+
+  times.min() else panic("there are four")
+}
+
+fn expect_good_plan(runs: [Run]) -> Job {
+  job = plan(nimble, runs)
+  expect simulator.burn(nimble, job) == runs
+  expect job.one_pass_time == plain_one_pass_time(nimble, runs)
+  if job.passes.size > 1 {
+    expect job.time(nimble) < job.one_pass_time
+  } else {
+    expect job.time(nimble) == job.one_pass_time
+  }
+
+  job
+}
+
+test "a drawing is burned exactly, and separated only if that's quicker" (drawing: Drawing) {
+  _ = expect_good_plan(raster.rasterize(shapes_of(drawing, 1000, 20_000), 1000))
+}
+
+// Generated drawings seldom have more than a few islands.
+test "so is a scatter of many islands" (seed: u32) {
+  var rng = random.new(seed), text = ""
+  for _ in 0..rng.below(30) {
+    text.add("rect 9 {1 + rng.below(100)} {rng.below(40)} {1 + rng.below(8)} {1 + rng.below(15)}\n")
+  }
+
+  _ = expect_good_plan(raster.rasterize(artwork.parse(text), 1000))
 }

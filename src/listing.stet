@@ -35,7 +35,9 @@ fn thousandths(count: Int) -> Thousandths { Thousandths.units(count) }
 pub fn summary(machine: Machine, job: Job) -> Text {
   sweeps = job.passes.sum(pass => pass.sweeps.size).with_noun("sweep")
   passes = job.passes.size.with_noun("pass", "passes")
-  "{sweeps} in {passes}, about {in_words(job.time(machine))}"
+  estimate = "{sweeps} in {passes}, about {in_words(job.time(machine))}"
+  if job.passes.size <= 1 { return estimate }
+  "{estimate} ({in_words(job.one_pass_time)} in one pass)"
 }
 
 // Rounds to a tenth of a second, or to a second if it's a minute or more.

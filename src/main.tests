@@ -44,6 +44,14 @@ test "draws the burn if asked" with scenarios {
   })
 }
 
+test "says what separating the islands saves" with scenarios {
+  with_tool(() => {
+    write_file("a", "rect 50 15 0 30 100\nrect 50 555 0 30 100\n")
+    expect run_command("m a").stderr
+      == "200 sweeps in 2 passes, about 1 min 11 s (3 min 34 s in one pass)\n"
+  })
+}
+
 test "every kind of shape, and none" with scenarios {
   with_tool(() => {
     write_file("a", "circle 40 30 5 4\npolygon 80 20 0 28 2.5 22 9\nrect 100 200 0 5 2\n")
