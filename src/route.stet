@@ -7,6 +7,11 @@ import ./sweep { Direction }
 // The columns that one sweep has to cross, from its first dot to just past its last.
 pub data Span { row: Cell, left: Cell, right: Cell }
 
+// The two are on the same row.
+pub fn Span.with(self, other: Span) -> Span {
+  Span { row: @row, left: min(@left, other.left), right: max(@right, other.right) }
+}
+
 pub data Route {
   is_upward: Bool,
   top_direction: Direction,  // that of the top row. The rows below it alternate.

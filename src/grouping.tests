@@ -1,0 +1,97 @@
+import random
+import ./artwork
+import ./helpers { shop_machine }
+import ./islands
+import ./raster
+
+// Rectangles all over the bed. Those that touch make one island.
+fn scatter(seed: u64, count: Int) -> List<Island> {
+  var rng = random.new(seed), text = ""
+  for _ in 0..count {
+    text.add("rect 9 {15 + rng.below(510)} {rng.below(250)} ")
+    text.add("{1 + rng.below(60)} {1 + rng.below(120)}\n")
+  }
+
+  islands.find(raster.rasterize(artwork.parse(text), 1000), 70).all
+}
+
+fn planned(all: [Island]) -> List<Route> {
+  separate(shop_machine, all, as_one(shop_machine, all)).map(group => group.route)
+}
+
+fn job_time(routes: [Route]) -> Int {
+  var head = home, time = 0
+  for each in routes {
+    time += motion.travel_time(shop_machine, head, each.entry) + each.time
+    head = each.exit
+  }
+
+  time + motion.travel_time(shop_machine, head, home)
+}
+
+fn expect_every_separation_to_pay(seed: u64) {
+  all = scatter(seed, 20)
+  groups = separate(shop_machine, all, as_one(shop_machine, all))
+  expect groups.flat_map(group => group.members).sorted() == List.filled_by(all.size, i => Size(i))
+
+  routes = groups.map(group => group.route)
+  for kept, group in groups {
+    for dropped, other in groups {
+      if kept == dropped { continue }
+      members = (group.members + other.members).sorted()
+      for joined in route.all_routes(shop_machine, spans_of(all, members)) {
+        var changed = copy routes
+        changed[kept] = joined
+        changed.remove(dropped)
+        expect job_time(changed) > job_time(routes)
+      }
+    }
+  }
+}
+
+test "joining any two passes would make the job longer" (seed: u64) {
+  expect_every_separation_to_pay(seed)
+}
+
+test "that holds for layouts in which cutting alone goes too far" {
+  var joined_count = 0
+  for seed in 0..30 {
+    expect_every_separation_to_pay(u64(seed))
+    all = scatter(u64(seed), 20)
+    if planned(all).size < cut_up(shop_machine, all, as_one(shop_machine, all)).size {
+      joined_count += 1
+    }
+  }
+
+  expect joined_count >= 3
+}
+
+// Tries every grouping of the islands in the set `left`, in every order and by every route.
+// `routes[set - 1]` are those of one pass over a set.
+fn least_time(routes: [[Route; 4]], left: Int, head: Position) -> Int {
+  if left == 0 { return motion.travel_time(shop_machine, head, home) }
+  var least = Int.max_value()
+  for set in 1..=left {
+    if set & left != set { continue }
+    for each in routes[set - 1] {
+      rest = least_time(routes, left ^ set, each.exit)
+      least = min(least, motion.travel_time(shop_machine, head, each.entry) + each.time + rest)
+    }
+  }
+
+  least
+}
+
+// The search doesn't promise the best plan, so this uses fixed layouts, to notice if it gets worse.
+test "on small layouts, the plan is within 2% of the best there is" {
+  all = scatter(u64(each(0..40)), 4)
+  everyone = List.filled_by(all.size, i => Size(i))
+  full_set = (1 << all.size) - 1
+  routes = List.filled_by(full_set, i => {
+    members = everyone.filter(member => ((i + 1) >> member) & 1 == 1)
+    route.all_routes(shop_machine, spans_of(all, members))
+  })
+
+  least = least_time(routes, full_set, home)
+  expect least <= job_time(planned(all)) <= least * 102 / 100
+}
