@@ -16,42 +16,74 @@ pub fn sweep_overhead(machine: Machine) -> Int {
   time * machine.speed / 1000
 }
 
+// What the search needs of an island. Sorting these, and not positions in the list of islands,
+// saves most of its cache misses.
+data Piece {
+  member: Size,
+  spans: [Span],
+  top: Size,    // which of the group's sweeps its first row is in
+  middle: Int,  // doubled, as is the next
+  cluster_middle: Int,
+}
+
 // `members` are positions in `all`, in rising order, and `spans` are their sweeps as one pass.
 pub fn propose(machine: Machine, all: [Island], members: [Size], spans: [Span]) -> List<Cut> {
   var cuts = List<Cut>()
   if members.size < 2 { return cuts }
 
-  var order = copy members
-  order.sort_by_int(member => doubled_middle(all[member].extent))
-  cuts.push(cut_at(order, least_sweeping(machine, all, order, spans)))
+  var order = pieces_of(all, members, spans)
+  order.sort_by_int(piece => piece.middle)
+  cuts.push(cut_at(order, least_sweeping(machine, order, spans.size)))
 
   // Islands that share no rows save nothing in sweeps, but may save crossing from side to side.
-  halfway =
-    (doubled_middle(all[order[0]].extent) + doubled_middle(all[order[order.size - 1]].extent)) / 2
-  on_the_left = order.partition_point(member => doubled_middle(all[member].extent) <= halfway)
+  halfway = (order[0].middle + order[order.size - 1].middle) / 2
+  on_the_left = order.partition_point(piece => piece.middle <= halfway)
   if on_the_left < order.size { cuts.push_unique(cut_at(order, on_the_left)) }
 
   // This order keeps a line of text whole, when the islands to part are above or below it.
-  order.sort_by_int(member => doubled_middle(all[member].cluster_extent))
-  cuts.push_unique(cut_at(order, least_sweeping(machine, all, order, spans)))
+  if not order.map(piece => piece.cluster_middle).is_sorted() {
+    order.sort_by_int(piece => piece.cluster_middle)
+    cuts.push_unique(cut_at(order, least_sweeping(machine, order, spans.size)))
+  }
+
   cuts
 }
 
-fn doubled_middle(extent: Extent) -> Int { extent.left + extent.right }
+fn pieces_of(all: [Island], members: [Size], spans: [Span]) -> List<Piece> {
+  from all
 
-fn cut_at(order: [Size], count: Int) -> Cut {
-  var cut = Cut { left: copy order[..count], right: copy order[count..] }
-  cut.left.sort_by_int(member => member)
-  cut.right.sort_by_int(member => member)
-  cut
+  var pieces = List<Piece>(), top = 0
+  for member in members {
+    island = all[member]
+    while spans[top].row < island.spans[0].row { top += 1 }
+    pieces.push(Piece {
+      member,
+      spans: island.spans,
+      top,
+      middle: island.extent.left + island.extent.right,
+      cluster_middle: island.cluster_extent.left + island.cluster_extent.right,
+    })
+  }
+
+  pieces
+}
+
+fn cut_at(order: [Piece], count: Int) -> Cut {
+  Cut { left: members_of(order[..count]), right: members_of(order[count..]) }
+}
+
+fn members_of(pieces: [Piece]) -> List<Size> {
+  var members = pieces.map(piece => piece.member)
+  members.sort_by_int(member => member)
+  members
 }
 
 // Returns how many islands to take from the front of `order`, so that the two sides sweep the
 // least. A tie goes to the most even cut, which keeps a regular pattern from being cut a column at
 // a time.
-fn least_sweeping(machine: Machine, all: [Island], order: [Size], spans: [Span]) -> Int {
-  front = running_lengths(machine, all, order, spans)
-  back = running_lengths(machine, all, order.reversed(), spans)
+fn least_sweeping(machine: Machine, order: [Piece], row_count: Size) -> Int {
+  front = running_lengths(machine, order, row_count)
+  back = running_lengths(machine, order.reversed(), row_count)
   var best = 1, best_score = (Int.max_value(), 0)
   for count in 1..order.size {
     score = (front[count] + back[order.size - count], (2 * count - order.size).abs())
@@ -62,23 +94,21 @@ fn least_sweeping(machine: Machine, all: [Island], order: [Size], spans: [Span])
 }
 
 // Item n is the length in µm of the sweeps over the first n islands, with their overhead.
-fn running_lengths(machine: Machine, all: [Island], order: [Size], spans: [Span]) -> List<Int> {
+fn running_lengths(machine: Machine, order: [Piece], row_count: Size) -> List<Int> {
   overhead = sweep_overhead(machine)
-  var swept = List<Extent?>.filled(spans.size, none), length = 0
+  var swept = List<Extent?>.filled(row_count, none), length = 0
   var lengths: List<Int> = [0]
-  for member in order {
-    island = all[member]
-    top = spans.partition_point(span => span.row < island.spans[0].row)
-    for i, span in island.spans {
+  for piece in order {
+    for i, span in piece.spans {
       var extent = Extent { left: span.left, right: span.right }
-      if swept[top + i] is some(before) {
+      if swept[piece.top + i] is some(before) {
         extent = extent.with(before)
         length += (extent.width() - before.width()) * machine.dot
       } else {
         length += extent.width() * machine.dot + overhead
       }
 
-      swept[top + i] = extent
+      swept[piece.top + i] = extent
     }
 
     lengths.push(length)
