@@ -1,0 +1,31 @@
+#!/bin/sh
+# Runs large jobs through the built program, which checks each one on its simulator.
+set -e
+
+machine() {
+  printf 'bed %s\ndot %s\nspeed %s\nacceleration %s\ndelay %s\n' "$@" > machine
+}
+
+expect_summary() {
+  "$PROGRAM" machine art --picture /dev/null > /dev/null 2> err || { cat err; exit 1; }
+  grep -q -- "$1" err || { echo "expected '$1', but got: $(cat err)"; exit 1; }
+}
+
+# A halftone over the whole bed: 873,600 islands.
+machine '600 400' 0.1 300 3000 250
+awk 'BEGIN {
+  for (y = 0; y < 780; y++) for (x = 0; x < 1120; x++) print "circle", 1 + (x + y) % 100, 20 + x / 2, 5 + y / 2, 0.2
+}' > art
+expect_summary '^3,120 sweeps in 1 pass'
+
+# A machine that turns so quickly that each of 280 bars is worth a pass.
+machine '600 400' 0.1 20 20000 250
+awk 'BEGIN { for (x = 0; x < 280; x++) print "rect 50", 20 + 2 * x, 0, 0.2, 100 }' > art
+expect_summary '^280,000 sweeps in 280 passes'
+
+# The largest bed, with the smallest dots and the slowest head.
+machine '10000 10000' 0.001 1 1 1000000
+echo 'rect 100 1 0 9998 10000' > art
+"$PROGRAM" machine art 2> err | tail -n 1 > out
+grep -q '^10,000,000 sweeps in 1 pass' err
+grep -q '^time 100010642460\.' out

@@ -1,0 +1,95 @@
+#!/usr/bin/env python3
+# Replays the sweeps that the built program prints, by textbook physics, and compares the dots with
+# the artwork and the picture. The program's own simulator never sees the printed text.
+import math
+import os
+import random
+import re
+import subprocess
+import xml.etree.ElementTree as xml
+
+WIDTH, HEIGHT, DOT = 600, 400, 0.5
+COLUMNS, ROWS = 1200, 800
+
+
+def move_time(distance, speed, acceleration):
+    peak = min(speed, math.sqrt(distance * acceleration))
+    return peak / acceleration + distance / peak if distance else 0
+
+
+def write_artwork(rng):
+    """Returns the wanted power of each dot."""
+    wanted = {}
+    with open("art", "w") as art:
+        for _ in range(40):
+            power = rng.choice([0, 1, 40, 100])
+            left, top = rng.randrange(200, COLUMNS - 260), rng.randrange(ROWS - 150)
+            width, height = rng.randint(1, 60), rng.randint(1, 150)
+            print("rect", power, left * DOT, top * DOT, width * DOT, height * DOT, file=art)
+            for row in range(top, top + height):
+                wanted.update(((row, column), power) for column in range(left, left + width))
+    return {dot: power for dot, power in wanted.items() if power}
+
+
+def replay(listing, speed, acceleration, delay):
+    """Returns the power that each dot got."""
+    burned, head, seconds, sweep_count = {}, (0, 0), 0, 0
+
+    def travel(x, y):
+        assert 0 <= x <= WIDTH and 0 <= y <= HEIGHT, "the head left the bed"
+        return move_time(max(abs(x - head[0]), abs(y - head[1])), speed, acceleration)
+
+    def column_at(microseconds):
+        time, ramp = (microseconds + delay) / 1e6, speed / acceleration
+        assert microseconds >= 0
+        assert ramp - 1e-12 <= time <= duration - ramp + 1e-12, "lit below full speed"
+        x = start + math.copysign(speed * ramp / 2 + speed * (time - ramp), end - start)
+        assert abs(x - round(x / DOT) * DOT) < 1e-5, "out of line"
+        return round(x / DOT)
+
+    for line in listing.splitlines():
+        word, *values = line.split()
+        if word == "sweep":
+            y, start, end = map(float, values)
+            seconds += travel(start, y)
+            head = (start, y)
+            duration = travel(end, y)
+            seconds += duration
+            head = (end, y)
+            sweep_count += 1
+        elif word == "run":
+            for column in range(*sorted(column_at(float(time)) for time in values[:2])):
+                dot = (int(y / DOT), column)
+                assert dot not in burned, "burned twice"
+                burned[dot] = int(values[2])
+        elif word == "time":
+            estimate = float(values[0])
+
+    # Each move is rounded up to a microsecond.
+    assert -1e-7 < estimate - seconds - travel(0, 0) < (2 * sweep_count + 1) * 1e-6
+    return burned
+
+
+def pictured():
+    """Returns the color of each dot that the picture shows as burned."""
+    colors = {}
+    for path in xml.parse("burn.svg").findall("{*}g[@transform]/{*}path"):
+        for left, row, right in re.findall(r"M(\d+) (\d+)H(\d+)v1H\1z", path.get("d")):
+            for column in range(int(left), int(right)):
+                colors[int(row), column] = path.get("fill")
+    return colors
+
+
+for seed, motion in enumerate([(300, 3000, 250), (997, 7001, 0), (70, 9000, 123457)]):
+    with open("machine", "w") as machine:
+        machine.write(f"bed {WIDTH} {HEIGHT}\ndot {DOT}\n")
+        machine.write("speed %d\nacceleration %d\ndelay %d\n" % motion)
+    wanted = write_artwork(random.Random(seed))
+    command = [os.environ["PROGRAM"], "machine", "art", "--picture", "burn.svg"]
+    assert replay(subprocess.check_output(command, text=True), *motion) == wanted
+
+    colors = pictured()
+    assert colors.keys() == wanted.keys()
+    shades = sorted({(wanted[dot], color) for dot, color in colors.items()})
+    assert [power for power, _ in shades] == [1, 40, 100]
+    assert shades[0][1] > shades[1][1] > shades[2][1]
