@@ -12,3 +12,18 @@
 4. The head never leaves the bed.
 5. Islands are engraved separately only when that makes the estimated job shorter.
 6. The time estimate and the picture are those of the sweeps that I was given.
+
+## Other rules
+- A dot belongs to a shape if its center is inside. So a shape that's thinner than a dot may burn nothing, and there's no warning.
+- A center that's exactly on a straight edge goes to the shape on its right or below it. One on a circle's rim is inside.
+- A polygon that crosses itself is filled by the even-odd rule.
+- A shape may hang over the bed, as long as none of the dots that are left to burn do. A dot that's partly off the bed is off it.
+- Artwork with no dots is a job with no passes, which takes no time.
+- Dots that touch, even at a corner or with different powers, are one island.
+- If it takes as long either way, islands stay together.
+- Each separation has to pay for itself: two passes are joined if sweeping them together, in the place of either, is no slower. That's tried for every two that are at most 32 apart in the order.
+- The head stops at the end of every sweep and every move. Moves use the engraving speed and acceleration on each axis, both axes at once.
+- The delay is the same for switching on and off, and switches that are still pending don't get in each other's way.
+- A sweep runs along the middle of its row, rounded down to a micrometer. The estimate rounds each move up to a microsecond.
+- An output may not be one of the inputs, or the other output. Each file is saved whole or not at all, the picture first.
+- The limits on lengths, speed, acceleration and delay are far past any gantry engraver's. They keep the arithmetic exact.
