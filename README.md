@@ -49,7 +49,7 @@ A sweep needs a run-up at each end: speed² / (2 × acceleration), or speed × d
 - `time` is the estimate in seconds, from the top left corner and back.
 
 ## How sure it is
-**Proved,** for any machine and any row that has room:
+**Proved** of every sweep that it makes, on any machine:
 - A sweep starts and ends on the bed, and has one run for each stretch of dots that it's given, at that stretch's power.
 - In either direction, after the delay, the beam lights and goes dark within a nanosecond of the stretch's two ends, and never outside them. The head is at full speed at both moments, and no switch comes before the sweep starts.
 

@@ -126,20 +126,10 @@ proof fn after_run_up(machine: Machine, time: Int, distance: Int) {
   require distance >= motion.run_up(machine), overshoot(machine, time, distance) >= 0
   claim time * machine.acceleration >= 1_000_000_000 * machine.speed
   claim time >= 1000 * machine.delay
-
-  (v, a) = (machine.speed, machine.acceleration)
-  prove 2 * a * distance >= 1000 * v * v
-  prove v * (time * a) >= v * (1_000_000_000 * v)
-  prove a * (v * time) >= a * (1_000_000 * distance)
-  prove v * time >= v * (1000 * machine.delay)
 }
 
 // Until the head is within the run-up of the sweep's end, it hasn't begun to brake.
 proof fn before_braking(machine: Machine, time: Int, distance: Int, length: Int) {
   require length - distance >= motion.run_up(machine), overshoot(machine, time, distance) <= 0
   claim time * machine.speed <= 1_000_000 * length
-
-  (v, a) = (machine.speed, machine.acceleration)
-  prove 2 * a * (length - distance) >= 1000 * v * v
-  prove a * (time * v) <= a * (1_000_000 * length)
 }
