@@ -60,9 +60,7 @@ fn run(options: Options) {
 fn refuse_to_overwrite(output: cli.File?, other: cli.File?) {
   (some(first), some(second)) = (output, other) else return
 
-  // Unlike `is_same_file`, `is_within` also compares names that don't exist yet.
-  is_same = (io.is_same_file(first.path(), second.path())
-      or io.is_within(first.path(), second.path())) catch e {
+  is_same = is_same_place(first.path(), second.path()) catch e {
     fail Failure { trouble: :bad_command, message: e.unquoted() }
   }
 
@@ -72,6 +70,12 @@ fn refuse_to_overwrite(output: cli.File?, other: cli.File?) {
       message: "{first.text()} would overwrite {second.text()}",
     }
   }
+}
+
+// Names are only compared if neither file exists yet, since a pipe such as <(…) has no full name.
+fn is_same_place(first: Path, second: Path) -> Bool {
+  if io.exists(first) or io.exists(second) { return io.is_same_file(first, second) }
+  io.is_within(first, second)
 }
 
 fn load<T: Owned>(file: cli.File, parse: fn(Str) -> T fails BadFile) -> T {

@@ -29,6 +29,10 @@ expect_exit 0 "$PROGRAM" machine art -o job -p burn.svg
 expect_text job 'sweep 10.500 30.000 63.000'
 expect_text burn.svg 'M45 10H48v1H45z'
 
+# Either side may be a pipe.
+expect_exit 0 bash -c '"$PROGRAM" machine <(cat art) -o piped -p >(cat > /dev/null)'
+diff job piped
+
 echo 'rect 60 5 10 3 1' > edge
 expect_exit 1 "$PROGRAM" machine edge
 expect_text err 'too near the side of the bed'
