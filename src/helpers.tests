@@ -13,6 +13,9 @@ pub const shop_machine = Machine {
   delay: 250,
 }
 
+// It turns so quickly that it pays to skip a gap of a few dots.
+pub const nimble_machine = Machine { ..shop_machine, speed: 50, acceleration: 10_000 }
+
 // With few places to choose from, shapes often overlap, touch and pass through a dot's center.
 pub type Place = Int where 0 <= it <= 24
 pub type Extent = Int where 1 <= it <= 12

@@ -1,7 +1,7 @@
 import random
 import ./artwork
 import ./raster
-import ./helpers { Drawing, runs_of, shapes_of, shop_machine }
+import ./helpers { Drawing, nimble_machine, runs_of, shapes_of, shop_machine }
 import ./simulator
 
 fn paths(job: Job) -> List<List<(Int, Int, Int)>> {
@@ -81,9 +81,6 @@ test "islands on alternate rows are separated, to save crossing between them" {
   expect pulses_by_pass(plan_text(text)) == [10, 10]
 }
 
-// It turns so quickly that it pays to skip a gap of a few dots.
-const nimble = Machine { ..shop_machine, speed: 50, acceleration: 10_000 }
-
 // The quickest way to sweep every row from end to end, found by trying all four.
 fn plain_one_pass_time(machine: Machine, runs: [Run]) -> Int {
   var times = List<Int>()
@@ -101,13 +98,13 @@ fn plain_one_pass_time(machine: Machine, runs: [Run]) -> Int {
 }
 
 fn expect_good_plan(runs: [Run]) -> Job {
-  job = plan(nimble, runs)
-  expect simulator.burn(nimble, job) == runs
-  expect job.one_pass_time == plain_one_pass_time(nimble, runs)
+  job = plan(nimble_machine, runs)
+  expect simulator.burn(nimble_machine, job) == runs
+  expect job.one_pass_time == plain_one_pass_time(nimble_machine, runs)
   if job.passes.size > 1 {
-    expect job.time(nimble) < job.one_pass_time
+    expect job.time(nimble_machine) < job.one_pass_time
   } else {
-    expect job.time(nimble) == job.one_pass_time
+    expect job.time(nimble_machine) == job.one_pass_time
   }
 
   job

@@ -1,4 +1,4 @@
-import ./helpers { runs_of, shop_machine }
+import ./helpers { Drawing, nimble_machine, runs_of, shapes_of, shop_machine }
 
 test "a small burn" {
   runs = runs_of(["119", "...", "11."], top: 10, left: 45)
@@ -24,4 +24,82 @@ test "a small burn" {
 test "more power is always darker" {
   for power in 0..100 { expect shade(power + 1) < shade(power) }
   expect shade(100) == "#24140a"
+}
+
+type Line = (Position, Position)
+
+// What a viewer would show, in the order that it's drawn.
+data Seen {
+  trace: List<Line> = [],
+  marks: List<(Int, Int, Int, Text)> = [],  // row, left, right and color
+  dashes: List<Line> = [],
+  longest_path: Int = 0,  // in items
+}
+
+const commands = ascii_set("MHLvz ")
+
+// Each line of the file is a tag. The group that a path is in says what it shows.
+fn look_at(svg: Str) -> Seen {
+  var seen = Seen {}, group = svg[..0]
+  for tag in svg.lines() {
+    if tag.starts_with("<g ") or tag == "</g>" { group = tag }
+    items = (attribute(tag, "d") else continue).split_text("M")
+    seen.longest_path = max(seen.longest_path, items.size - 1)
+    for item in items[1..] {
+      n = item.split_in(commands).filter_map(word => word.to_int())
+      if attribute(group, "transform") is not none {
+        expect item == "{n[0]} {n[1]}H{n[2]}v1H{n[0]}z"
+        seen.marks.push((n[1], n[0], n[2], attribute(tag, "fill") else panic("it has no color")))
+      } else if attribute(group, "stroke-dasharray") is not none {
+        expect item == "{n[0]} {n[1]}L{n[2]} {n[3]}"
+        seen.dashes.push((Position { x: n[0], y: n[1] }, Position { x: n[2], y: n[3] }))
+      } else {
+        expect item == "{n[0]} {n[1]}H{n[2]}"
+        seen.trace.push((Position { x: n[0], y: n[1] }, Position { x: n[2], y: n[1] }))
+      }
+    }
+  }
+
+  seen
+}
+
+fn attribute(tag: Str, name: Str) -> Str? {
+  from tag
+
+  (try tag.cut_text(" {name}='").1).cut('\'').0
+}
+
+fn expect_true_picture(machine: Machine, runs: [Run]) -> Seen {
+  planned = job.plan(machine, runs)
+  var svg = List<u8>()
+  write(machine, planned, runs, piece => svg.extend(piece))
+  seen = look_at(svg.utf8() else panic("it isn't text"))
+
+  sweeps = planned.passes.flat_map(pass => pass.sweeps)
+  expect seen.trace == sweeps.map(each => (each.start(), each.end()))
+  expect seen.marks.sorted()
+    == runs.map(run => (Int(run.row), Int(run.left), Int(run.right), shade(run.power)))
+
+  // The head's path has a dashed line wherever it isn't in a pass.
+  departures = [home] + planned.passes.map(pass => pass.sweeps[pass.sweeps.size - 1].end())
+  arrivals = planned.passes.map(pass => pass.sweeps[0].start()) + [home]
+  trip_count = if runs.is_empty() { 0 } else { departures.size }
+  expect seen.dashes == List.filled_by(trip_count, i => (departures[i], arrivals[i]))
+  seen
+}
+
+test "shows every sweep, burn and trip of a job" (drawing: Drawing) {
+  _ = expect_true_picture(nimble_machine, raster.rasterize(shapes_of(drawing, 1000, 20_000), 1000))
+}
+
+test "each of several passes has its trace, and a trip from the pass before it" {
+  runs = runs_of(List.filled(20, "1.........2.........3.........4"[..]), left: 10)
+  seen = expect_true_picture(nimble_machine, runs)
+  expect seen.trace.size == 80 and seen.dashes.size == 5
+}
+
+test "what's too long for one path goes on in the next" {
+  set_time_limit(120s)
+  runs = List.filled_by(100_001, row => Run { row, left: 20_000, right: 20_001, power: 7 })
+  expect expect_true_picture(Machine { ..shop_machine, dot: 1 }, runs).longest_path == 50_000
 }

@@ -80,16 +80,44 @@ def pictured():
     return colors
 
 
+def check_head_path(listing):
+    """The pale trace is the printed sweeps, and dashed lines lead from one pass to the next."""
+    passes = [
+        [tuple(map(int, line.replace(".", "").split())) for line in re.findall(r"\nsweep (.*)", text)]
+        for text in listing.split("\npass ")[1:]
+    ]
+
+    def drawn(where, item):
+        paths = xml.parse("burn.svg").findall(where)
+        return [tuple(map(int, found)) for path in paths for found in re.findall(item, path.get("d"))]
+
+    trace = drawn("{*}path", r"M(\d+) (\d+)H(\d+)")
+    assert trace == [(start, y, end) for sweeps in passes for y, start, end in sweeps]
+
+    stops = [(0, 0)]
+    for sweeps in passes:
+        stops += [(sweeps[0][1], sweeps[0][0]), (sweeps[-1][2], sweeps[-1][0])]
+    stops.append((0, 0))
+    dashes = drawn("{*}g[@stroke-dasharray]/{*}path", r"M(\d+) (\d+)L(\d+) (\d+)")
+    assert dashes == [start + end for start, end in zip(stops[::2], stops[1::2])]
+
+
+most_passes = 0
 for seed, motion in enumerate([(300, 3000, 250), (997, 7001, 0), (70, 9000, 123457)]):
     with open("machine", "w") as machine:
         machine.write(f"bed {WIDTH} {HEIGHT}\ndot {DOT}\n")
         machine.write("speed %d\nacceleration %d\ndelay %d\n" % motion)
     wanted = write_artwork(random.Random(seed))
     command = [os.environ["PROGRAM"], "machine", "art", "--picture", "burn.svg"]
-    assert replay(subprocess.check_output(command, text=True), *motion) == wanted
+    listing = subprocess.check_output(command, text=True)
+    assert replay(listing, *motion) == wanted
+    check_head_path(listing)
+    most_passes = max(most_passes, listing.count("\npass "))
 
     colors = pictured()
     assert colors.keys() == wanted.keys()
     shades = sorted({(wanted[dot], color) for dot, color in colors.items()})
     assert [power for power, _ in shades] == [1, 40, 100]
     assert shades[0][1] > shades[1][1] > shades[2][1]
+
+assert most_passes >= 3, "no job had enough passes to show the trips between them"
