@@ -4,11 +4,11 @@ import io
 import system
 import ./artwork
 import ./fields { BadFile }
-import ./job
+import ./job { Job }
 import ./listing
-import ./machine
+import ./machine { Machine }
 import ./picture
-import ./raster
+import ./raster { Run }
 import ./simulator
 
 // Turns artwork into timed sweeps for a laser engraver.
@@ -31,6 +31,23 @@ table Trouble | exit_code: u8 {
 
 data Failure { trouble: Trouble, message: Text }
 
+// What's listed is a job that the simulator found to burn just the artwork's dots, and what's drawn
+// is that job and that burn.
+claim before listing.write(engraver, planned, _) { was_tried(engraver, planned) }
+
+claim before picture.write(engraver, planned, burned, _) {
+  was_tried(engraver, planned) and last simulator.burn returned found and found == burned
+}
+
+spec fn was_tried(engraver: Machine, planned: Job) -> Bool {
+  last artwork.parse returned shapes
+    and last raster.rasterize(drawn, dot) returned wanted
+    and drawn == shapes
+    and dot == engraver.dot
+    and last simulator.burn(engraver, planned) returned burned
+    and burned == wanted
+}
+
 fn run(options: Options) {
   for input in [options.machine, options.artwork] {
     refuse_to_overwrite(options.out, input)
@@ -45,7 +62,11 @@ fn run(options: Options) {
     fail Failure { trouble: :bad_input, message: "{options.artwork.text()}: {e.message}" }
   }
 
-  // A wrong job would spoil someone's wood, so nothing is written until it has been tried.
+  try_and_write(options, engraver, planned, wanted)
+}
+
+// A wrong job would spoil someone's wood, so nothing is written until it has been tried.
+fn try_and_write(options: Options, engraver: Machine, planned: Job, wanted: [Run]) {
   burned = simulator.burn(engraver, planned) catch fault { panic("in the plan, {fault.message}") }
   if burned != wanted { panic("the plan doesn't burn the artwork") }
 

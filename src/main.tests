@@ -2,6 +2,9 @@
 import server/scenarios {
   CommandResult, check_all_or_nothing, read_file, run_command, start_command, write_file,
 }
+import sim
+import tasks
+import ./helpers { runs_of, shop_machine }
 
 const machine_file = "bed 600 400\ndot 1\nspeed 300\nacceleration 3000\ndelay 250\n"
 const artwork_file = "rect 60 45 10 3 3\nrect 0 45 11 3 1\n"
@@ -95,5 +98,27 @@ test "a reader that goes away ends the tool with 141" with scenarios {
     process = start_command("m a")
     process.close_output()
     expect process.wait_for_exit(1m) == 141
+  })
+}
+
+// Stands in for a planner with a bug: its job is sound, but burns a dot at the wrong power. A panic
+// would end the test unless it's isolated.
+fn main_with_wrong_plan() -> u8 {
+  options = cli.read<Options>("sweeps") catch e { return cli.report(e) }
+  planned = job.plan(shop_machine, runs_of(["112"], left: 45)) catch _ { return 1 }
+  wanted = runs_of(["111"], left: 45)
+  tasks.isolated(() => try_and_write(options, shop_machine, planned, wanted)) catch e {
+    return if e is tasks.StopReport(_) { 101 } else { 3 }
+  }
+
+  0
+}
+
+test "a job that doesn't burn the artwork is never written" with scenarios {
+  sim.allow_panics(1)
+  scenarios.run(main_with_wrong_plan, autostart: false, () => {
+    result = run_command(each("m a", "m a -o job -p burn.svg"))
+    expect result.exit_code == 101 and result.stdout == ""
+    expect read_file("job") is none and read_file("burn.svg") is none
   })
 }
