@@ -4,7 +4,7 @@ import ./fields { millimeters }
 import ./grouping { Group }
 import ./islands { Islands }
 import ./machine { Machine }
-import ./motion { home }
+import ./motion { Position, home }
 import ./raster { Run }
 import ./route { Route }
 import ./sweep { Sweep }
@@ -79,9 +79,19 @@ fn follow(machine: Machine, route: Route, runs: [Run]) -> Pass {
 
 // The estimate in µs: every sweep and every move, from home and back.
 pub fn Job.time(self, machine: Machine) -> Int {
+  claim result == round_trip_time(machine, sweeps_of(@passes))
+
   var head = home, time = 0
-  for pass in @passes {
-    for each in pass.sweeps {
+  for index, pass in @passes {
+    spec earlier = sweeps_of(@passes[..index])
+
+    invariant head == head_after(earlier) and time == time_to_sweep(machine, earlier)
+
+    for at, each in pass.sweeps {
+      spec done = earlier + pass.sweeps[..at]
+
+      invariant head == head_after(done) and time == time_to_sweep(machine, done)
+
       time += motion.travel_time(machine, head, each.start())
       time += motion.travel_time(machine, each.start(), each.end())
       head = each.end()
@@ -89,4 +99,24 @@ pub fn Job.time(self, machine: Machine) -> Int {
   }
 
   time + motion.travel_time(machine, head, home)
+}
+
+// All the sweeps, in the order that the machine makes them.
+pub spec fn sweeps_of(passes: [Pass]) -> [Sweep] { passes.flat_map(pass => pass.sweeps) }
+
+// The time to go from home, through these sweeps, and back.
+spec fn round_trip_time(machine: Machine, sweeps: [Sweep]) -> Int {
+  time_to_sweep(machine, sweeps) + motion.travel_time(machine, head_after(sweeps), home)
+}
+
+spec fn time_to_sweep(machine: Machine, sweeps: [Sweep]) -> Int {
+  last = sweeps.last() else return 0
+  earlier = sweeps[..sweeps.size - 1]
+  time_to_sweep(machine, earlier)
+    + motion.travel_time(machine, head_after(earlier), Position { x: last.from, y: last.y })
+    + motion.move_time(machine, (last.to - last.from).abs())
+}
+
+spec fn head_after(sweeps: [Sweep]) -> Position {
+  if sweeps.last() is some(last) { Position { x: last.to, y: last.y } } else { home }
 }

@@ -18,6 +18,10 @@ pub fn run_up(machine: Machine) -> Int {
   claim 1000 * result >= machine.speed * machine.delay
   claim 0 < result <= 50_000_000_000
 
+  // A micrometer less wouldn't do, so no artwork is refused for room that isn't needed.
+  claim 2 * machine.acceleration * (result - 1) < 1000 * machine.speed * machine.speed
+    or 1000 * (result - 1) < machine.speed * machine.delay
+
   ramp = (500 * machine.speed * machine.speed).ceil_div(machine.acceleration)
   lag = (machine.speed * machine.delay).ceil_div(1000)
   max(ramp, lag)
@@ -25,6 +29,10 @@ pub fn run_up(machine: Machine) -> Int {
 
 // The time in µs, rounded up, for one axis to move this far.
 pub fn move_time(machine: Machine, distance: Distance) -> Int {
+  claim never panics
+  claim 0 <= result <= 20_000_000_000
+  claim can_go(machine, distance, result) and not can_go(machine, distance, result - 1)
+
   (speed, acceleration) = (machine.speed, machine.acceleration)
   if distance * acceleration >= 1000 * speed * speed {
     // distance / speed + speed / acceleration
@@ -39,9 +47,26 @@ pub fn move_time(machine: Machine, distance: Distance) -> Int {
   if root * root == square { root } else { root + 1 }
 }
 
+// Whether an axis can go `distance` µm in `time` µs, from rest to rest. In less time than its two
+// ramps take, the farthest that it gets is a t² / 4. In more, that's v t - v² / a.
+pub spec fn can_go(machine: Machine, distance: Int, time: Int) -> Bool {
+  (v, a) = (machine.speed, machine.acceleration)
+  if time < 0 { return false }
+  if a * time < 2_000_000 * v { return 4_000_000_000 * distance <= a * time * time }
+  1000 * a * distance <= a * v * time - 1_000_000 * v * v
+}
+
 // The axes move at the same time, so the one that has farther to go sets the time, in µs.
 pub fn travel_time(machine: Machine, from: Position, to: Position) -> Int {
+  claim never panics
+  claim 0 <= result <= 20_000_000_000
+  claim can_travel(machine, from, to, result) and not can_travel(machine, from, to, result - 1)
+
   move_time(machine, max((to.x - from.x).abs(), (to.y - from.y).abs()))
+}
+
+pub spec fn can_travel(machine: Machine, from: Position, to: Position, time: Int) -> Bool {
+  can_go(machine, (to.x - from.x).abs(), time) and can_go(machine, (to.y - from.y).abs(), time)
 }
 
 // The time in ns at which the head has gone `distance` µm, if it's at full speed by then. That's
