@@ -1,11 +1,13 @@
 // Turns the wanted runs into a whole job: sweeps in the order that the machine makes them.
+part proofs/job
+
 import ./cuts
 import ./fields { millimeters }
 import ./grouping { Group }
 import ./islands { Islands }
 import ./machine { Machine }
 import ./motion { Position, home }
-import ./raster { Run }
+import ./raster { Run, Spot }
 import ./route { Route }
 import ./sweep { Sweep }
 
@@ -22,6 +24,10 @@ pub data NoRoom { message: Text }
 
 // The runs are in the order that `raster.rasterize` gives.
 pub fn plan(machine: Machine, runs: [Run]) -> Job {
+  proved require raster.is_in_order(runs)
+  claim fails == any run in runs { not sweep.fits(machine, run) }
+  claim if succeeds { burns_just(machine, sweeps_of(result.passes), runs) }
+
   if runs.first_where(run => not sweep.fits(machine, run)) is some(run) {
     fail NoRoom { message: why_no_room(machine, run) }
   }
@@ -36,6 +42,8 @@ pub fn plan(machine: Machine, runs: [Run]) -> Job {
     one_pass_time: whole.route.time_between(machine, home, home),
   }
 
+  proof one_for_each_share(machine, job.passes, shares, runs)
+
   // The groups were chosen from their routes. This adds up the sweeps that were really made.
   if job.passes.size > 1 and job.time(machine) >= job.one_pass_time {
     panic("separating the islands didn't shorten the job")
@@ -45,13 +53,35 @@ pub fn plan(machine: Machine, runs: [Run]) -> Job {
 }
 
 fn runs_by_group(runs: [Run], found: Islands, groups: [Group]) -> List<List<Run>> {
+  proved require raster.is_in_order(runs)
+  claim result.size == groups.size
+  claim every share in result { raster.is_in_order(share) }
+  claim every spot: Spot {
+    result.sum(share => raster.times_wanted(share, spot)) == raster.times_wanted(runs, spot)
+  }
+
   var group_of_island = List.filled(found.all.size, 0)
   for index, group in groups {
     for member in group.members { group_of_island[member] = index }
   }
 
   var shares = List.filled(groups.size, List<Run>())
-  for index, run in runs { shares[group_of_island[found.of_run[index]]].push(run) }
+  for index, run in runs {
+    invariant every share in shares { raster.is_in_order(share) }
+    invariant every share in shares {
+      every early in share {
+        every late in runs[index..] { raster.comes_before(early, late) }
+      }
+    }
+
+    invariant every spot: Spot {
+      shares.sum(share => raster.times_wanted(share, spot))
+        == raster.times_wanted(runs[..index], spot)
+    }
+
+    shares[group_of_island[found.of_run[index]]].push(run)
+  }
+
   shares
 }
 
@@ -70,9 +100,13 @@ fn why_no_room(machine: Machine, run: Run) -> Text {
 }
 
 fn follow(machine: Machine, route: Route, runs: [Run]) -> Pass {
+  proved require raster.is_in_order(runs)
+  claim burns_just(machine, result.sweeps, runs)
+
   rows = runs.chunks_by(run => run.row)
   var sweeps =
     List.filled_by(rows.size, i => sweep.sweep_row(machine, rows[i], route.direction_of(i)))
+  proof one_for_each_row(machine, sweeps, runs)
   if route.is_upward { sweeps.reverse() }
   Pass { sweeps }
 }
@@ -103,6 +137,17 @@ pub fn Job.time(self, machine: Machine) -> Int {
 
 // All the sweeps, in the order that the machine makes them.
 pub spec fn sweeps_of(passes: [Pass]) -> [Sweep] { passes.flat_map(pass => pass.sweeps) }
+
+// The sweeps are sound, and burn each dot at each power as often as the runs have it.
+pub spec fn burns_just(machine: Machine, sweeps: [Sweep], runs: [Run]) -> Bool {
+  (every each in sweeps { sweep.is_sound(machine, each) }) and every spot: Spot {
+    times_burned(machine, sweeps, spot) == raster.times_wanted(runs, spot)
+  }
+}
+
+pub spec fn times_burned(machine: Machine, sweeps: [Sweep], spot: Spot) -> Int {
+  sweeps.sum(each => sweep.exposures(machine, each, spot))
+}
 
 // The time to go from home, through these sweeps, and back.
 spec fn round_trip_time(machine: Machine, sweeps: [Sweep]) -> Int {

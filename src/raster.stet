@@ -13,6 +13,26 @@ pub type Cell = Int where -2 * max_length <= it <= 2 * max_length
 // The dots of one row from column `left` up to, but not including, column `right`.
 pub data Run { row: Cell, left: Cell, right: Cell, power: Power }
 
+// One dot, at one power. Claims use it to ask how often that's wanted, and how often it's burned.
+pub data Spot { row: Int, column: Int, power: Power }
+
+pub spec fn Run.has(self, spot: Spot) -> Bool {
+  @row == spot.row and @left <= spot.column < @right and @power == spot.power
+}
+
+pub spec fn times_wanted(runs: [Run], spot: Spot) -> Int { runs.count(run => run.has(spot)) }
+
+// The runs go from top to bottom and from left to right. None is empty, and no two share a dot.
+pub spec fn is_in_order(runs: [Run]) -> Bool {
+  every j, late in runs {
+    late.left < late.right and every i in 0..j { comes_before(runs[i], late) }
+  }
+}
+
+pub spec fn comes_before(early: Run, late: Run) -> Bool {
+  early.row < late.row or (early.row == late.row and early.right <= late.left)
+}
+
 // A piece of a shape's outline, which crosses the rows from `top` up to `bottom`, once each.
 data Edge { layer: Size, top: Int, bottom: Int, path: EdgePath }
 
@@ -28,10 +48,22 @@ data Cover { left: Int, right: Int, layer: Size }
 // Returns the runs from top to bottom and from left to right. None is empty or has power 0, and two
 // that touch have different powers.
 pub fn rasterize(shapes: [Shape], dot: Length) -> List<Run> {
+  claim is_in_order(result)
+
   edges = edges_from_top(shapes, dot)
   var runs = List<Run>(), active = List<Edge>(), next = 0, row = 0
   var covers = List<Cover>(), crossings = List<Int>(), open = Heap<Cover>()
   while next < edges.size or not active.is_empty() {
+    invariant is_in_order(runs) and open.is_empty()
+    invariant 0 <= next <= edges.size
+    invariant if next == 0 {
+      runs.is_empty() and active.is_empty()
+    } else {
+      every edge in edges[next..] { edge.top >= row }
+    }
+
+    invariant every run in runs { run.row < row }
+
     if active.is_empty() { row = edges[next].top }
     arrivals = edges[next..].partition_point(edge => edge.top == row)
     if arrivals > 0 {
@@ -50,6 +82,8 @@ pub fn rasterize(shapes: [Shape], dot: Length) -> List<Run> {
 }
 
 fn edges_from_top(shapes: [Shape], dot: Length) -> List<Edge> {
+  claim result.sorted((a, b) => a.top < b.top)
+
   var edges = List<Edge>()
   for layer, shape in shapes {
     each_edge(shape, dot, (top, bottom, path) => {
@@ -115,12 +149,18 @@ fn find_covers(
   edit crossings: List<Int>,
   edit covers: List<Cover>,
 ) {
+  claim are_from_left(covers)
+
   covers.clear()
   for i, edge in active {
+    invariant every cover in covers { cover.left < cover.right }
+
     crossings.push(edge.path.crossing(row, dot))
     if i + 1 < active.size and active[i + 1].layer == edge.layer { continue }
     if crossings.size > 2 or crossings[0] > crossings[1] { crossings.sort() }
     for at in 0..crossings.size by 2 {
+      invariant every cover in covers { cover.left < cover.right }
+
       cover = Cover { left: crossings[at], right: crossings[at + 1], layer: edge.layer }
       if cover.left < cover.right { covers.push(cover) }
     }
@@ -131,7 +171,17 @@ fn find_covers(
   covers.sort_by_int(cover => cover.left)
 }
 
-fn is_above(a: Cover, b: Cover) -> Bool { a.layer > b.layer }
+spec fn are_from_left(covers: [Cover]) -> Bool {
+  every j, cover in covers {
+    cover.left < cover.right and every i in 0..j { covers[i].left <= cover.left }
+  }
+}
+
+// A heap may put either of two equals first. Of one shape's covers, that mustn't be one that has
+// ended.
+fn is_above(a: Cover, b: Cover) -> Bool {
+  a.layer > b.layer or (a.layer == b.layer and a.right > b.right)
+}
 
 // Walks along the row, giving each stretch the power of the uppermost shape there. `open` holds the
 // covers that have begun, and drops one that has ended when it comes to the top.
@@ -142,10 +192,32 @@ fn paint(
   edit open: Heap<Cover>,
   edit runs: List<Run>,
 ) {
+  proved require are_from_left(covers), open.is_empty()
+  proved require is_in_order(runs), every run in runs { run.row < row }
+  claim open.is_empty()
+  claim is_in_order(runs), every run in runs { run.row <= row }
+
   var column = 0, next = 0
   while next < covers.size or not open.is_empty() {
+    invariant 0 <= next <= covers.size and is_heap(open.items(), is_above)
+    invariant if next == 0 {
+      open.is_empty()
+    } else {
+      every cover in covers[next..] { column <= cover.left }
+    }
+
+    invariant if open.peek() is some(cover) { column < cover.right }
+    invariant is_in_order(runs)
+    invariant every run in runs {
+      run.row < row or (run.row == row and next > 0 and run.right <= column)
+    }
+
     if open.is_empty() { column = covers[next].left }
     while next < covers.size and covers[next].left == column {
+      invariant 0 <= next <= covers.size and is_heap(open.items(), is_above)
+      invariant every cover in covers[next..] { column <= cover.left }
+      invariant if open.peek() is some(cover) { column < cover.right and next > 0 }
+
       open.push(covers[next], is_above)
       next += 1
     }
@@ -160,12 +232,24 @@ fn paint(
     power = shapes[uppermost.layer].power
     if power > 0 { add_run(edit runs, Run { row, left: column, right, power }) }
     column = right
-    while open.peek() is some(cover) and cover.right <= column { open.pop(is_above) }
+    while open.peek() is some(cover) and cover.right <= column {
+      invariant is_heap(open.items(), is_above)
+
+      open.pop(is_above)
+    }
   }
 }
 
 // Adds a run after the others, and joins it to the last one if it continues it.
 pub fn add_run(edit runs: List<Run>, run: Run) {
+  claim if is_in_order(old runs)
+      and run.left < run.right
+      and every early in old runs { comes_before(early, run) } {
+    is_in_order(runs) and every each in runs {
+      each.row < run.row or (each.row == run.row and each.right <= run.right)
+    }
+  }
+
   if runs.last() is some(last)
       and (last.row, last.right, last.power) == (run.row, run.left, run.power) {
     runs[runs.size - 1].right = run.right

@@ -2,7 +2,7 @@
 import ./artwork { Power }
 import ./machine { Machine }
 import ./motion { Distance, Position }
-import ./raster { Run }
+import ./raster { Run, Spot }
 
 pub type Direction = rightward | leftward
 
@@ -52,8 +52,15 @@ pub fn sweep_row(machine: Machine, runs: [Run], direction: Direction) -> Sweep {
     runs[0].left <= run.left < run.right <= runs[runs.size - 1].right
   }
 
-  claim result.from <= machine.width and result.to <= machine.width and result.y <= machine.height
-  claim runs[0].row * machine.dot <= result.y < (runs[0].row + 1) * machine.dot
+  proved require raster.is_in_order(runs)
+  proved require every run in runs { run.row == runs[0].row }
+
+  claim is_sound(machine, result)
+  claim every spot: Spot {
+    exposures(machine, result, spot) == raster.times_wanted(runs, spot)
+  }
+
+  claim every run in runs { is_along(machine, result, run.row) }
   claim result.pulses.size == runs.size
   claim every i in 0..runs.size {
     burns(
@@ -71,7 +78,15 @@ pub fn sweep_row(machine: Machine, runs: [Run], direction: Direction) -> Sweep {
     pulse_for(machine, start.x, end.x, run)
   })
 
-  Sweep { y: start.y, from: start.x, to: end.x, pulses }
+  sweep = Sweep { y: start.y, from: start.x, to: end.x, pulses }
+  spec met = if direction is :rightward { runs } else { runs.reversed() }
+  prove every i in 1..runs.size { sweep.pulses[i - 1].off <= sweep.pulses[i].on } by {
+    in_turn(machine, start.x, end.x, sweep.pulses[i - 1], met[i - 1], sweep.pulses[i], met[i])
+  }
+
+  prove every i, pulse in sweep.pulses { burns(machine, start.x, end.x, pulse, met[i]) }
+  proof burns_in_turn(machine, sweep, met)
+  sweep
 }
 
 // Each switch is early by the firing delay. Both round toward the inside of the run, so that the
@@ -90,6 +105,43 @@ fn pulse_for(machine: Machine, from: Distance, to: Distance, run: Run) -> Pulse 
   proof before_braking(machine, dark, far, max(to - from, from - to))
   lag = 1000 * machine.delay
   Pulse { on: lit - lag, off: dark - lag, power: run.power }
+}
+
+// The sweep is on the bed, its switches are in order, and each pulse burns whole dots at full
+// speed.
+pub spec fn is_sound(machine: Machine, sweep: Sweep) -> Bool {
+  opaque
+
+  max(sweep.from, sweep.to) <= machine.width
+    and sweep.y <= machine.height
+    and (every i in 1..sweep.pulses.size { sweep.pulses[i - 1].off <= sweep.pulses[i].on })
+    and every pulse in sweep.pulses {
+      any run: Run { burns(machine, sweep.from, sweep.to, pulse, run) }
+    }
+}
+
+// How many times the sweep burns this dot at this power.
+pub spec fn exposures(machine: Machine, sweep: Sweep, spot: Spot) -> Int {
+  opaque
+
+  sweep.pulses.count(pulse => lights(machine, sweep, pulse, spot))
+}
+
+// Whether the beam is lit, at the spot's power, as the head passes the center of its dot. That's
+// where the head is as far past one side of the dot as it's short of the other.
+spec fn lights(machine: Machine, sweep: Sweep, pulse: Pulse, spot: Spot) -> Bool {
+  left = spot.column * machine.dot
+  near = if sweep.from < sweep.to { left - sweep.from } else { sweep.from - left - machine.dot }
+  far = near + machine.dot
+  (lit, dark) = (pulse.on + 1000 * machine.delay, pulse.off + 1000 * machine.delay)
+  is_along(machine, sweep, spot.row)
+    and pulse.power == spot.power
+    and overshoot(machine, lit, near) + overshoot(machine, lit, far) <= 0
+    and overshoot(machine, dark, near) + overshoot(machine, dark, far) >= 0
+}
+
+spec fn is_along(machine: Machine, sweep: Sweep, row: Int) -> Bool {
+  row * machine.dot <= sweep.y < (row + 1) * machine.dot
 }
 
 // Whether this pulse, in a sweep from `from` to `to`, burns just this run. The beam responds a
@@ -132,4 +184,41 @@ proof fn after_run_up(machine: Machine, time: Int, distance: Int) {
 proof fn before_braking(machine: Machine, time: Int, distance: Int, length: Int) {
   require length - distance >= motion.run_up(machine), overshoot(machine, time, distance) <= 0
   claim time * machine.speed <= 1_000_000 * length
+}
+
+// `met` has the runs in the order that the head meets them.
+proof fn burns_in_turn(machine: Machine, sweep: Sweep, met: [Run]) {
+  require sweep.pulses.size == met.size
+  require every i, run in met {
+    is_along(machine, sweep, run.row) and burns(machine, sweep.from, sweep.to, sweep.pulses[i], run)
+  }
+
+  claim every spot: Spot {
+    exposures(machine, sweep, spot) == raster.times_wanted(met, spot)
+  } by {
+    prove every i, run in met {
+      lights(machine, sweep, sweep.pulses[i], spot) == run.has(spot)
+    } by {
+      lights_its_run(machine, sweep, sweep.pulses[i], run, spot)
+    }
+  }
+}
+
+proof fn lights_its_run(machine: Machine, sweep: Sweep, pulse: Pulse, run: Run, spot: Spot) {
+  require is_along(machine, sweep, run.row), burns(machine, sweep.from, sweep.to, pulse, run)
+  claim lights(machine, sweep, pulse, spot) == run.has(spot)
+}
+
+proof fn in_turn(
+  machine: Machine,
+  from: Int,
+  to: Int,
+  first: Pulse,
+  early: Run,
+  second: Pulse,
+  late: Run,
+) {
+  require burns(machine, from, to, first, early), burns(machine, from, to, second, late)
+  require if from < to { early.right <= late.left } else { late.right <= early.left }
+  claim first.off <= second.on
 }
