@@ -196,6 +196,10 @@ fn paint(
   proved require is_in_order(runs), every run in runs { run.row < row }
   claim open.is_empty()
   claim is_in_order(runs), every run in runs { run.row <= row }
+  claim every spot: Spot {
+    times_wanted(runs, spot)
+      == times_wanted(old runs, spot) + Int(spot.row == row and shows(covers, shapes, spot))
+  }
 
   var column = 0, next = 0
   while next < covers.size or not open.is_empty() {
@@ -212,8 +216,25 @@ fn paint(
       run.row < row or (run.row == row and next > 0 and run.right <= column)
     }
 
+    invariant holds_those_begun(open.items(), covers[..next], column)
+    invariant every spot: Spot {
+      times_wanted(runs, spot)
+        == times_wanted(old runs, spot) + Int(
+          spot.row == row and next > 0 and spot.column < column and shows(covers, shapes, spot)
+        )
+    }
+
+    spec reached = column
+    spec begun = next
     if open.is_empty() { column = covers[next].left }
+    prove every spot: Spot {
+      if spot.column < column and (begun == 0 or spot.column >= reached) {
+        not shows(covers, shapes, spot)
+      }
+    }
+
     while next < covers.size and covers[next].left == column {
+      invariant holds_those_begun(open.items(), covers[..next], column)
       invariant 0 <= next <= covers.size and is_heap(open.items(), is_above)
       invariant every cover in covers[next..] { column <= cover.left }
       invariant if open.peek() is some(cover) { column < cover.right and next > 0 }
@@ -230,10 +251,20 @@ fn paint(
     }
 
     power = shapes[uppermost.layer].power
+    proof heap_root_is_minimum(open.items(), is_above)
+    prove every spot: Spot {
+      if column <= spot.column < right {
+        shows(covers, shapes, spot) == (spot.power == power and power > 0)
+      }
+    } by {
+      uppermost_shows(covers, shapes, open.items(), next, column, uppermost, spot)
+    }
+
     if power > 0 { add_run(edit runs, Run { row, left: column, right, power }) }
     column = right
     while open.peek() is some(cover) and cover.right <= column {
       invariant is_heap(open.items(), is_above)
+      invariant holds_those_begun(open.items(), covers[..next], column)
 
       open.pop(is_above)
     }
@@ -250,10 +281,59 @@ pub fn add_run(edit runs: List<Run>, run: Run) {
     }
   }
 
+  claim if is_in_order(old runs) and run.left < run.right {
+    every spot: Spot {
+      times_wanted(runs, spot) == times_wanted(old runs, spot) + Int(run.has(spot))
+    }
+  }
+
   if runs.last() is some(last)
       and (last.row, last.right, last.power) == (run.row, run.left, run.power) {
     runs[runs.size - 1].right = run.right
   } else {
     runs.push(run)
+  }
+}
+
+spec fn Cover.has(self, column: Int) -> Bool { @left <= column < @right }
+
+// Whether the uppermost cover over the spot's column has its power, and that isn't 0.
+spec fn shows(covers: [Cover], shapes: [Shape], spot: Spot) -> Bool {
+  spot.power > 0 and any cover in covers {
+    cover.has(spot.column)
+      and shapes.get(cover.layer)?.power == spot.power
+      and every other in covers {
+        if other.has(spot.column) { other.layer <= cover.layer }
+      }
+  }
+}
+
+// `open` has only covers that have begun, and all of those that haven't ended by `column`.
+spec fn holds_those_begun(open: [Cover], begun: [Cover], column: Int) -> Bool {
+  (every cover in open { begun.has(cover) }) and every cover in begun {
+    cover.left <= column and (cover.right <= column or open.has(cover))
+  }
+}
+
+proof fn uppermost_shows(
+  covers: [Cover],
+  shapes: [Shape],
+  open: [Cover],
+  next: Int,
+  column: Int,
+  uppermost: Cover,
+  spot: Spot,
+) {
+  require 0 <= next <= covers.size, holds_those_begun(open, covers[..next], column)
+  require open.has(uppermost), every cover in open { cover.layer <= uppermost.layer }
+  require column <= spot.column < uppermost.right,
+    every cover in covers[next..] { spot.column < cover.left }
+  require uppermost.layer < shapes.size
+  claim shows(covers, shapes, spot)
+    == (spot.power > 0 and spot.power == shapes[uppermost.layer].power)
+
+  prove covers.has(uppermost) and uppermost.has(spot.column)
+  prove every other in covers {
+    if other.has(spot.column) { other.layer <= uppermost.layer }
   }
 }
