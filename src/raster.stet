@@ -4,7 +4,9 @@
 // A dot belongs to a shape if its center is inside. A center that's exactly on a straight edge goes
 // to the shape to its right or below it, so shapes that share an edge leave no seam. One on a
 // circle's rim is inside.
-import ./artwork { Point, Power, Shape }
+part drawn, proofs/raster
+
+import ./artwork { Outline, Point, Power, Shape }
 import ./fields { Length, max_length }
 
 // The number of a row or a column. Shapes may hang over the bed, so it may be negative.
@@ -34,7 +36,9 @@ pub spec fn comes_before(early: Run, late: Run) -> Bool {
 }
 
 // A piece of a shape's outline, which crosses the rows from `top` up to `bottom`, once each.
-data Edge { layer: Size, top: Int, bottom: Int, path: EdgePath }
+type Edge { layer: Size, top: Int, bottom: Int, path: EdgePath }
+  claim @top < @bottom
+  claim if @path is :slope(upper, lower) { upper.y < lower.y }
 
 type EdgePath =
   | upright(column: Int)
@@ -83,63 +87,150 @@ pub fn rasterize(shapes: [Shape], dot: Length) -> List<Run> {
 
 fn edges_from_top(shapes: [Shape], dot: Length) -> List<Edge> {
   claim result.sorted((a, b) => a.top < b.top)
+  claim outlines(result, shapes, dot)
 
   var edges = List<Edge>()
   for layer, shape in shapes {
-    each_edge(shape, dot, (top, bottom, path) => {
-      if top < bottom { edges.push(Edge { layer, top, bottom, path }) }
-    })
+    invariant outlines(edges, shapes[..layer], dot)
+
+    add_outline(edit edges, layer, shape.outline, dot)
   }
 
   edges.sort_by_int(edge => edge.top)
   edges
 }
 
-fn each_edge(shape: Shape, dot: Length, add: fn(Int, Int, EdgePath)) {
-  match shape.outline {
-    :rectangle(corner, width, height) => for x in [corner.x, corner.x + width] {
-      path = EdgePath.upright(first_cell(x, dot))
-      add(first_cell(corner.y, dot), first_cell(corner.y + height, dot), path)
+fn add_outline(edit edges: List<Edge>, layer: Size, outline: Outline, dot: Length) {
+  claim every spot: Spot {
+    every other: Size {
+      (edges_passed(edges, other, dot, spot) - edges_passed(old edges, other, dot, spot)) % 2
+        == Int(other == layer and holds(outline, dot, spot))
+    }
+  }
+
+  match outline {
+    :rectangle(corner, width, height) => {
+      (top, bottom) = (first_cell(corner.y, dot), first_cell(corner.y + height, dot))
+      add_edge(edit edges, layer, top, bottom, :upright(first_cell(corner.x, dot)))
+      add_edge(edit edges, layer, top, bottom, :upright(first_cell(corner.x + width, dot)))
     }
     :circle(center, radius) => {
       top = first_cell(center.y - radius, dot)
       bottom = (2 * (center.y + radius) - dot).floor_div(2 * dot) + 1
-      add(top, bottom, :left_arc(center, radius))
-      add(top, bottom, :right_arc(center, radius))
+      add_edge(edit edges, layer, top, bottom, :left_arc(center, radius))
+      add_edge(edit edges, layer, top, bottom, :right_arc(center, radius))
+      prove every spot: Spot {
+        if holds(outline, dot, spot) { top <= spot.row < bottom }
+      } by {
+        within_radius(center, radius, center_of(spot.column, dot), center_of(spot.row, dot))
+        prove (bottom <= spot.row) == (2 * (center.y + radius) < center_of(spot.row, dot))
+      }
     }
     :polygon(corners) => for i, from in corners {
-      to = corners[(i + 1) % corners.size]
-      (upper, lower) = if from.y < to.y { (from, to) } else { (to, from) }
-      add(first_cell(upper.y, dot), first_cell(lower.y, dot), :slope(upper, lower))
+      invariant every spot: Spot {
+        every other: Size {
+          edges_passed(edges, other, dot, spot)
+            == edges_passed(old edges, other, dot, spot)
+              + if other == layer { sides_passed(corners, i, dot, spot) } else { 0 }
+        }
+      }
+
+      add_side(edit edges, layer, from, corners[(i + 1) % corners.size], dot)
     }
   }
 }
 
+fn add_side(edit edges: List<Edge>, layer: Size, from: Point, to: Point, dot: Length) {
+  claim every spot: Spot {
+    every other: Size {
+      edges_passed(edges, other, dot, spot)
+        == edges_passed(old edges, other, dot, spot)
+          + Int(other == layer and is_passed(from, to, dot, spot))
+    }
+  }
+
+  (upper, lower) = if from.y < to.y { (from, to) } else { (to, from) }
+  (top, bottom) = (first_cell(upper.y, dot), first_cell(lower.y, dot))
+  add_edge(edit edges, layer, top, bottom, :slope(upper, lower))
+}
+
+fn add_edge(edit edges: List<Edge>, layer: Size, top: Int, bottom: Int, path: EdgePath) {
+  proved require if top < bottom and path is :slope(upper, lower) { upper.y < lower.y }
+
+  if top < bottom { edges.push(Edge { layer, top, bottom, path }) }
+}
+
 // Returns the first row or column whose center is at `position` or past it.
-fn first_cell(position: Int, dot: Length) -> Int { (2 * position - dot).ceil_div(2 * dot) }
+fn first_cell(position: Int, dot: Length) -> Int {
+  claim every cell: Int { (result <= cell) == (2 * position <= center_of(cell, dot)) }
+
+  (2 * position - dot).ceil_div(2 * dot)
+}
 
 // Returns the first column to the right of the edge. Lengths are doubled here, which makes the
 // center of a dot a whole number.
 fn EdgePath.crossing(self, row: Int, dot: Length) -> Int {
+  proved require if self is :slope(upper, lower) { upper.y < lower.y }
+  claim every spot: Spot {
+    if spot.row == row { (result <= spot.column) == @is_left_of(dot, spot) }
+  }
+
   y = (2 * row + 1) * dot
   match self {
     :upright(column) => column
     :slope(upper, lower) => {
       height = lower.y - upper.y
-      ((2 * upper.x - dot) * height + (y - 2 * upper.y) * (lower.x - upper.x)).ceil_div(
+      column = ((2 * upper.x - dot) * height + (y - 2 * upper.y) * (lower.x - upper.x)).ceil_div(
         2 * dot * height
       )
+      prove every spot: Spot {
+        (column <= spot.column) == is_past_line(upper, lower, center_of(spot.column, dot), y)
+      } by {
+        rounds_up(
+          (2 * upper.x - dot) * height + (y - 2 * upper.y) * (lower.x - upper.x),
+          2 * dot * height,
+          spot.column,
+        )
+      }
+
+      column
     }
     :left_arc(center, radius) => {
-      (2 * center.x - half_chord(y - 2 * center.y, 2 * radius) - dot).ceil_div(2 * dot)
+      reach = half_chord(center, radius, y)
+      column = (2 * center.x - reach - dot).ceil_div(2 * dot)
+      prove every spot: Spot {
+        (column <= spot.column) == (2 * center.x - reach <= center_of(spot.column, dot))
+      }
+
+      column
     }
     :right_arc(center, radius) => {
-      (2 * center.x + half_chord(y - 2 * center.y, 2 * radius) - dot).floor_div(2 * dot) + 1
+      reach = half_chord(center, radius, y)
+      column = (2 * center.x + reach - dot).floor_div(2 * dot) + 1
+      prove every spot: Spot {
+        (column <= spot.column) == (2 * center.x + reach < center_of(spot.column, dot))
+      }
+
+      column
     }
   }
 }
 
-fn half_chord(offset: Int, radius: Int) -> Int { (radius * radius - offset * offset).isqrt() }
+// How far the circle reaches to each side of its center, at y. Both are doubled.
+fn half_chord(center: Point, radius: Length, y: Int) -> Int {
+  claim result >= 0
+  claim every spot: Spot {
+    every dot: Length {
+      is_in_circle(center, radius, center_of(spot.column, dot), y)
+        == ((center_of(spot.column, dot) - 2 * center.x).abs() <= result)
+    }
+  } by {
+    squares_keep_order(center_of(spot.column, dot) - 2 * center.x, result)
+  }
+
+  down = y - 2 * center.y
+  (4 * radius * radius - down * down).isqrt()
+}
 
 // Pairs up each shape's crossings, which is the even-odd rule, and sorts the covers from the left.
 fn find_covers(
@@ -292,48 +383,5 @@ pub fn add_run(edit runs: List<Run>, run: Run) {
     runs[runs.size - 1].right = run.right
   } else {
     runs.push(run)
-  }
-}
-
-spec fn Cover.has(self, column: Int) -> Bool { @left <= column < @right }
-
-// Whether the uppermost cover over the spot's column has its power, and that isn't 0.
-spec fn shows(covers: [Cover], shapes: [Shape], spot: Spot) -> Bool {
-  spot.power > 0 and any cover in covers {
-    cover.has(spot.column)
-      and shapes.get(cover.layer)?.power == spot.power
-      and every other in covers {
-        if other.has(spot.column) { other.layer <= cover.layer }
-      }
-  }
-}
-
-// `open` has only covers that have begun, and all of those that haven't ended by `column`.
-spec fn holds_those_begun(open: [Cover], begun: [Cover], column: Int) -> Bool {
-  (every cover in open { begun.has(cover) }) and every cover in begun {
-    cover.left <= column and (cover.right <= column or open.has(cover))
-  }
-}
-
-proof fn uppermost_shows(
-  covers: [Cover],
-  shapes: [Shape],
-  open: [Cover],
-  next: Int,
-  column: Int,
-  uppermost: Cover,
-  spot: Spot,
-) {
-  require 0 <= next <= covers.size, holds_those_begun(open, covers[..next], column)
-  require open.has(uppermost), every cover in open { cover.layer <= uppermost.layer }
-  require column <= spot.column < uppermost.right,
-    every cover in covers[next..] { spot.column < cover.left }
-  require uppermost.layer < shapes.size
-  claim shows(covers, shapes, spot)
-    == (spot.power > 0 and spot.power == shapes[uppermost.layer].power)
-
-  prove covers.has(uppermost) and uppermost.has(spot.column)
-  prove every other in covers {
-    if other.has(spot.column) { other.layer <= uppermost.layer }
   }
 }
