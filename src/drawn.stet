@@ -2,6 +2,15 @@
 // shares no arithmetic with it.
 part of raster
 
+// Whether the last shape that holds the spot's dot has its power, and that isn't 0.
+pub spec fn is_drawn(shapes: [Shape], dot: Length, spot: Spot) -> Bool {
+  spot.power > 0 and any layer in 0..shapes.size {
+    holds(shapes[layer].outline, dot, spot)
+      and shapes[layer].power == spot.power
+      and every later in layer + 1..shapes.size { not holds(shapes[later].outline, dot, spot) }
+  }
+}
+
 // Whether the center of the spot's dot is inside. All lengths are doubled.
 spec fn holds(outline: Outline, dot: Length, spot: Spot) -> Bool {
   (x, y) = (center_of(spot.column, dot), center_of(spot.row, dot))

@@ -53,6 +53,9 @@ data Cover { left: Int, right: Int, layer: Size }
 // that touch have different powers.
 pub fn rasterize(shapes: [Shape], dot: Length) -> List<Run> {
   claim is_in_order(result)
+  claim every spot: Spot {
+    times_wanted(result, spot) == Int(is_drawn(shapes, dot, spot))
+  }
 
   edges = edges_from_top(shapes, dot)
   var runs = List<Run>(), active = List<Edge>(), next = 0, row = 0
@@ -67,19 +70,51 @@ pub fn rasterize(shapes: [Shape], dot: Length) -> List<Run> {
     }
 
     invariant every run in runs { run.row < row }
+    invariant crossings.is_empty() and active.sorted((a, b) => a.layer < b.layer)
+    invariant every edge in active { edge.top <= row < edge.bottom }
+    invariant are_active(active, edges[..next], row, dot)
+    invariant every spot: Spot {
+      times_wanted(runs, spot) == Int(next > 0 and spot.row < row and is_drawn(shapes, dot, spot))
+    }
+
+    spec reached = row
 
     if active.is_empty() { row = edges[next].top }
+    prove every spot: Spot {
+      if spot.row < row and (next == 0 or spot.row >= reached) { not is_drawn(shapes, dot, spot) }
+    } by {
+      blank_row(edges, next, shapes, reached, dot, spot)
+    }
+
+    prove are_active(active, edges[..next], row, dot)
+    spec waiting = active
     arrivals = edges[next..].partition_point(edge => edge.top == row)
     if arrivals > 0 {
       active.extend(edges[next..next + arrivals])
       active.sort_by_int(edge => edge.layer)
+      proof arrive(waiting, active, edges[..next], edges[next..next + arrivals], row, dot)
+      prove edges[..next] + edges[next..next + arrivals] == edges[..next + arrivals]
       next += arrivals
     }
 
+    prove every edge in edges[next..] { edge.top > row }
     find_covers(active, row, dot, edit crossings, edit covers)
+    prove every spot: Spot {
+      if spot.row == row { shows(covers, shapes, spot) == is_drawn(shapes, dot, spot) }
+    } by {
+      shows_what_is_drawn(covers, active, edges, next, shapes, dot, spot)
+    }
+
     paint(covers, shapes, row, edit open, edit runs)
+    proof depart(active, edges[..next], row, dot)
     row += 1
     active.retain(edge => edge.bottom > row)
+  }
+
+  prove every spot: Spot {
+    if next == 0 or spot.row >= row { not is_drawn(shapes, dot, spot) }
+  } by {
+    blank_row(edges, next, shapes, row, dot, spot)
   }
 
   runs
@@ -240,26 +275,74 @@ fn find_covers(
   edit crossings: List<Int>,
   edit covers: List<Cover>,
 ) {
-  claim are_from_left(covers)
+  proved require crossings.is_empty(), active.sorted((a, b) => a.layer < b.layer)
+  proved require every edge in active { edge.top <= row < edge.bottom }
+  claim crossings.is_empty() and are_from_left(covers)
+  claim fill_between(covers, active, row, dot)
 
   covers.clear()
   for i, edge in active {
+    spec first = i - crossings.size
+
+    invariant 0 <= first and (i < active.size or first == i)
     invariant every cover in covers { cover.left < cover.right }
+    invariant every j in first..i { active[j].layer == active[i].layer }
+    invariant first == 0 or i == active.size or active[first - 1].layer < active[i].layer
+    invariant fill_between(covers, active[..first], row, dot)
+    invariant every spot: Spot {
+      if spot.row == row {
+        crossings.count(at => at <= spot.column)
+          == active[first..i].count(each => each.path.is_left_of(dot, spot))
+      }
+    }
 
     crossings.push(edge.path.crossing(row, dot))
     if i + 1 < active.size and active[i + 1].layer == edge.layer { continue }
-    if crossings.size > 2 or crossings[0] > crossings[1] { crossings.sort() }
-    for at in 0..crossings.size by 2 {
-      invariant every cover in covers { cover.left < cover.right }
-
-      cover = Cover { left: crossings[at], right: crossings[at + 1], layer: edge.layer }
-      if cover.left < cover.right { covers.push(cover) }
-    }
-
-    crossings.clear()
+    spec before = covers
+    spec found = crossings
+    add_covers(edit covers, edge.layer, edit crossings)
+    proof one_more_shape(
+      before,
+      covers,
+      found,
+      active[..first],
+      active[first..i + 1],
+      edge.layer,
+      row,
+      dot,
+    )
+    prove active[..first] + active[first..i + 1] == active[..i + 1]
   }
 
   covers.sort_by_int(cover => cover.left)
+}
+
+// Uses up one shape's crossings of the row.
+fn add_covers(edit covers: List<Cover>, layer: Size, edit crossings: List<Int>) {
+  proved require every cover in covers { cover.left < cover.right }
+  claim crossings.is_empty(), every cover in covers { cover.left < cover.right }
+  claim adds_pairs(old covers, covers, layer, old crossings)
+
+  if crossings.size > 2 or crossings[0] > crossings[1] { crossings.sort() }
+  prove crossings.is_sorted()
+  for at in 0..crossings.size by 2 {
+    invariant every cover in covers { cover.left < cover.right }
+    invariant at % 2 == 0
+      and at <= crossings.size
+      and adds_pairs(old covers, covers, layer, crossings[..at])
+
+    cover = Cover { left: crossings[at], right: crossings[at + 1], layer }
+    prove every spot: Spot {
+      crossings[..at + 2].count(each => each <= spot.column) % 2
+        == crossings[..at].count(each => each <= spot.column) % 2 + Int(cover.has(spot.column))
+    } by {
+      one_more_pair(crossings, at, spot.column)
+    }
+
+    if cover.left < cover.right { covers.push(cover) }
+  }
+
+  crossings.clear()
 }
 
 spec fn are_from_left(covers: [Cover]) -> Bool {

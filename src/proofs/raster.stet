@@ -88,3 +88,165 @@ proof fn uppermost_shows(
     if other.has(spot.column) { other.layer <= uppermost.layer }
   }
 }
+
+spec fn covers_over(covers: [Cover], layer: Int, spot: Spot) -> Int {
+  covers.count(cover => cover.layer == layer and cover.has(spot.column))
+}
+
+// On this row, a shape covers the dots that are past an odd number of its edges.
+spec fn fill_between(covers: [Cover], edges: [Edge], row: Int, dot: Length) -> Bool {
+  every spot: Spot {
+    every layer: Size {
+      if spot.row == row {
+        covers_over(covers, layer, spot) == edges_passed(edges, layer, dot, spot) % 2
+      }
+    }
+  }
+}
+
+// The covers have gained, for this layer, the columns that are past an odd number of the crossings.
+spec fn adds_pairs(before: [Cover], after: [Cover], layer: Int, crossings: [Int]) -> Bool {
+  every spot: Spot {
+    every other: Size {
+      covers_over(after, other, spot)
+        == covers_over(before, other, spot)
+          + if other == layer { crossings.count(at => at <= spot.column) % 2 } else { 0 }
+    }
+  }
+}
+
+proof fn one_more_pair(crossings: [Int], at: Int, column: Int) {
+  require crossings.is_sorted(), 0 <= at, at % 2 == 0, at + 2 <= crossings.size
+  claim crossings[..at + 2].count(each => each <= column) % 2
+    == crossings[..at].count(each => each <= column) % 2
+      + Int(crossings[at] <= column < crossings[at + 1])
+
+  prove crossings[..at + 2].count(each => each <= column)
+    == crossings[..at].count(each => each <= column)
+      + Int(crossings[at] <= column)
+      + Int(crossings[at + 1] <= column)
+  prove if crossings[at] <= column { crossings[..at].count(each => each <= column) == at }
+}
+
+proof fn one_more_shape(
+  before: [Cover],
+  after: [Cover],
+  crossings: [Int],
+  earlier: [Edge],
+  own: [Edge],
+  layer: Int,
+  row: Int,
+  dot: Length,
+) {
+  require fill_between(before, earlier, row, dot), adds_pairs(before, after, layer, crossings)
+  require every edge in earlier { edge.layer < layer }
+  require every edge in own { edge.layer == layer and edge.top <= row < edge.bottom }
+  require every spot: Spot {
+    if spot.row == row {
+      crossings.count(at => at <= spot.column) == own.count(each => each.path.is_left_of(dot, spot))
+    }
+  }
+
+  claim fill_between(after, earlier + own, row, dot)
+
+  prove every spot: Spot { edges_passed(earlier, layer, dot, spot) == 0 }
+  prove every spot: Spot {
+    every other: Size {
+      if spot.row == row {
+        edges_passed(own, other, dot, spot)
+          == if other == layer { own.count(each => each.path.is_left_of(dot, spot)) } else { 0 }
+      }
+    }
+  }
+}
+
+// From this row down, the active edges stand for all those that have begun.
+spec fn are_active(active: [Edge], begun: [Edge], row: Int, dot: Length) -> Bool {
+  every spot: Spot {
+    every layer: Size {
+      if spot.row >= row {
+        edges_passed(active, layer, dot, spot) == edges_passed(begun, layer, dot, spot)
+      }
+    }
+  }
+}
+
+proof fn arrive(
+  before: [Edge],
+  after: [Edge],
+  begun: [Edge],
+  arrivals: [Edge],
+  row: Int,
+  dot: Length,
+) {
+  require are_active(before, begun, row, dot), is_permutation(after, before + arrivals)
+  claim are_active(after, begun + arrivals, row, dot)
+}
+
+proof fn depart(active: [Edge], begun: [Edge], row: Int, dot: Length) {
+  require are_active(active, begun, row, dot)
+  claim are_active(active.filter(edge => edge.bottom > row + 1), begun, row + 1, dot)
+
+  prove every spot: Spot {
+    every layer: Size {
+      if spot.row > row {
+        edges_passed(active.filter(edge => edge.bottom > row + 1), layer, dot, spot)
+          == edges_passed(active, layer, dot, spot)
+      }
+    }
+  }
+}
+
+// Nothing is drawn below the edges that have ended and above those that are still to begin.
+proof fn blank_row(edges: [Edge], next: Int, shapes: [Shape], row: Int, dot: Length, spot: Spot) {
+  require outlines(edges, shapes, dot), 0 <= next <= edges.size
+  require next == 0 or (spot.row >= row and are_active([], edges[..next], row, dot))
+  require every edge in edges[next..] { edge.top > spot.row }
+  claim not is_drawn(shapes, dot, spot)
+
+  prove every layer: Size { edges_passed(edges[..next], layer, dot, spot) == 0 }
+  prove every layer: Size { edges_passed(edges[next..], layer, dot, spot) == 0 }
+  prove every layer: Size { edges_passed(edges, layer, dot, spot) == 0 }
+}
+
+proof fn shows_what_is_drawn(
+  covers: [Cover],
+  active: [Edge],
+  edges: [Edge],
+  next: Int,
+  shapes: [Shape],
+  dot: Length,
+  spot: Spot,
+) {
+  require outlines(edges, shapes, dot), 0 <= next <= edges.size
+  require are_active(active, edges[..next], spot.row, dot),
+    fill_between(covers, active, spot.row, dot)
+  require every edge in edges[next..] { edge.top > spot.row }
+  claim shows(covers, shapes, spot) == is_drawn(shapes, dot, spot)
+
+  prove every layer: Size { edges_passed(edges[next..], layer, dot, spot) == 0 }
+  prove every layer: Size {
+    covers_over(covers, layer, spot)
+      == Int(layer < shapes.size and holds(shapes[layer].outline, dot, spot))
+  }
+
+  prove every cover in covers {
+    if cover.has(spot.column) { covers_over(covers, cover.layer, spot) > 0 }
+  }
+
+  prove every cover in covers {
+    if cover.has(spot.column) {
+      cover.layer < shapes.size and holds(shapes[cover.layer].outline, dot, spot)
+    }
+  }
+
+  prove every layer in 0..shapes.size {
+    if holds(shapes[layer].outline, dot, spot) { covers_over(covers, layer, spot) > 0 }
+  }
+
+  prove every layer in 0..shapes.size {
+    if holds(shapes[layer].outline, dot, spot) {
+      any cover in covers { cover.layer == layer and cover.has(spot.column) }
+    }
+  }
+}
