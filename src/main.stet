@@ -2,14 +2,15 @@
 import cli
 import io
 import system
-import ./artwork
+import ./artwork { Shape }
 import ./fields { BadFile }
 import ./job { Job }
 import ./listing
 import ./machine { Machine }
 import ./picture
-import ./raster { Run }
+import ./raster { Run, Spot }
 import ./simulator
+import ./sweep { Sweep }
 
 // Turns artwork into timed sweeps for a laser engraver.
 data Options {
@@ -30,6 +31,22 @@ table Trouble | exit_code: u8 {
 }
 
 data Failure { trouble: Trouble, message: Text }
+
+// The job that's listed burns each dot of the artwork once, at its power, and burns nothing else.
+// It does so at full speed, in line with the dots and on the bed.
+// - Reading the two files and writing the job as text are only tested.
+claim before listing.write(engraver, planned, _) {
+  last machine.parse returned described
+    and described == engraver
+    and last artwork.parse returned shapes
+    and engraves(engraver, job.sweeps_of(planned.passes), shapes)
+}
+
+spec fn engraves(engraver: Machine, sweeps: [Sweep], shapes: [Shape]) -> Bool {
+  (every each in sweeps { sweep.is_sound(engraver, each) }) and every spot: Spot {
+    job.times_burned(engraver, sweeps, spot) == Int(raster.is_drawn(shapes, engraver.dot, spot))
+  }
+}
 
 // What's listed is a job that the simulator found to burn just the artwork's dots, and what's drawn
 // is that job and that burn.
