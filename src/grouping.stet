@@ -2,6 +2,8 @@
 // pass, and cuts a pass in two for as long as that shortens the job. Later cuts can leave an
 // earlier one with nothing to show for it, so it then joins any two passes that do as well
 // together.
+part proofs/grouping
+
 import ./cuts
 import ./islands { Island }
 import ./machine { Machine }
@@ -31,19 +33,94 @@ pub fn as_one(machine: Machine, all: [Island]) -> Group {
 
 // Returns the passes in the order to engrave them.
 pub fn separate(machine: Machine, all: [Island], take whole: Group) -> List<Group> {
+  claim result.size > 0 and is_no_loss(machine, result, old whole.route)
+
+  // NOTES.md promises this for passes up to 32 apart, so the claim doesn't use `join_reach`.
+  claim every early in 0..result.size {
+    every late in early + 1..min(early + 32 + 1, result.size) {
+      separation_pays(machine, result, early, late)
+    }
+  }
+
+  spec one_pass = whole.route
   var groups = cut_up(machine, all, whole)
-  while join_some(machine, edit groups) {}
+  while join_some(machine, edit groups) {
+    invariant groups.size > 0 and is_no_loss(machine, groups, one_pass)
+  }
+
   groups
 }
 
+// The groups take no longer than one pass does, and if there are several, they're quicker.
+spec fn is_no_loss(machine: Machine, groups: [Group], one_pass: Route) -> Bool {
+  saving = time_through(machine, home, [one_pass], home) - total_time(machine, routes_of(groups))
+  if groups.size > 1 { saving > 0 } else { saving >= 0 }
+}
+
+// Sweeping these two groups together, by any route and in the place of either, would take longer.
+spec fn separation_pays(machine: Machine, groups: [Group], early: Int, late: Int) -> Bool {
+  opaque
+
+  0 <= early < late < groups.size
+    and joined_routes(machine, groups[early], groups[late]) is some(choices)
+    and every joined in choices {
+      is_slower(machine, routes_of(groups), early, late, joined)
+        and is_slower(machine, routes_of(groups), late, early, joined)
+    }
+}
+
+spec fn is_slower(
+  machine: Machine,
+  routes: [Route],
+  kept: Int,
+  dropped: Int,
+  joined: Route,
+) -> Bool {
+  0 <= kept < routes.size
+    and 0 <= dropped < routes.size
+    and total_time(machine, routes.with_item_at(kept, joined).without(dropped))
+      > total_time(machine, routes)
+}
+
+fn joined_routes(machine: Machine, a: Group, b: Group) -> [Route; 4]? {
+  route.all_routes(machine, merged(a.spans, b.spans))
+}
+
+spec fn routes_of(groups: [Group]) -> [Route] { groups.map(group => group.route) }
+
+spec fn total_time(machine: Machine, routes: [Route]) -> Int {
+  time_through(machine, home, routes, home)
+}
+
+// The time to come from one place, follow each route in turn and go on to another.
+spec fn time_through(machine: Machine, from: Position, routes: [Route], to: Position) -> Int {
+  first = routes.first() else return motion.travel_time(machine, from, to)
+  motion.travel_time(machine, from, first.entry)
+    + first.time
+    + time_through(machine, first.exit, routes[1..], to)
+}
+
 fn cut_up(machine: Machine, all: [Island], take whole: Group) -> List<Group> {
+  claim result.size > 0 and is_no_loss(machine, result, old whole.route)
+
+  spec one_pass = whole.route
+
   // The job is always `done`, and then `pending` from its end. A cut leaves the other groups'
   // routes alone, so what it saves between its two neighbors, it saves on the whole job.
   var done = List<Group>(), pending: List<Group> = [whole]
   while pending.pop() is some(group) {
+    invariant done.size + pending.size > 0
+      and is_no_loss(machine, done + pending.reversed(), one_pass)
+
     from = done.last()?.route.exit else home
     to = pending.last()?.route.entry else home
     if quicker_pair(machine, all, group, from, to) is some(pair) {
+      spec (earlier, later) = (routes_of(done), routes_of(pending.reversed()))
+      proof splits(machine, earlier, [group.route], later)
+      proof splits(machine, earlier, [pair.first.route, pair.second.route], later)
+      prove routes_of(done + (pending + [group]).reversed()) == earlier + [group.route] + later
+      prove routes_of(done + (pending + [pair.second, pair.first]).reversed())
+        == earlier + [pair.first.route, pair.second.route] + later
       pending.push(pair.second)
       pending.push(pair.first)
     } else {
@@ -63,7 +140,8 @@ fn quicker_pair(
   to: Position,
 ) -> Pair? {
   claim if result is some(pair) {
-    pair.time_between(machine, from, to) < group.route.time_between(machine, from, to)
+    time_through(machine, from, [pair.first.route, pair.second.route], to)
+      < time_through(machine, from, [group.route], to)
   }
 
   best = try cuts.propose(machine, all, group.members, group.spans)
@@ -120,11 +198,28 @@ fn time_of_both(
 
 // Goes through the job once, and returns whether it joined any groups.
 fn join_some(machine: Machine, edit groups: List<Group>) -> Bool {
+  claim result == (groups.size < old groups.size)
+  claim is_joined_from(machine, groups, old groups)
+  claim if not result {
+    every early in 0..groups.size { pays_up_to(machine, groups, early, early + join_reach + 1) }
+  }
+
   count = groups.size
   var early = 0
   while early < groups.size {
+    invariant early >= 0 and is_joined_from(machine, groups, old groups)
+    invariant if groups.size == count {
+      every done in 0..early { pays_up_to(machine, groups, done, done + join_reach + 1) }
+    }
+
     var late = early + 1
     while late < groups.size and late - early <= join_reach {
+      invariant early < late and is_joined_from(machine, groups, old groups)
+      invariant if groups.size == count {
+        pays_up_to(machine, groups, early, late)
+          and every done in 0..early { pays_up_to(machine, groups, done, done + join_reach + 1) }
+      }
+
       if not join_if_no_slower(machine, edit groups, early, late) { late += 1 }
     }
 
@@ -136,15 +231,38 @@ fn join_some(machine: Machine, edit groups: List<Group>) -> Bool {
 
 // The joined group takes the place of one of the two, and the head passes the other's by.
 fn join_if_no_slower(machine: Machine, edit groups: List<Group>, early: Size, late: Size) -> Bool {
+  proved require early < late < groups.size
+  claim result == (groups.size < old groups.size)
+  claim is_joined_from(machine, groups, old groups)
+  claim result or separation_pays(machine, groups, early, late)
+
   spans = merged(groups[early].spans, groups[late].spans)
   routes = route.all_routes(machine, spans)
-  for (kept, dropped) in [(early, late), (late, early)] {
+  for tried, (kept, dropped) in [(early, late), (late, early)] {
+    invariant groups == old groups
+    invariant every joined in routes {
+      (tried < 1 or is_slower(machine, routes_of(groups), early, late, joined))
+        and (tried < 2 or is_slower(machine, routes_of(groups), late, early, joined))
+    }
+
     (from, to, allowed) = room_for_both(machine, groups, kept, dropped)
     best = route.quickest(machine, routes, from, to)
+    prove every joined in routes {
+      time_through(machine, from, [joined], to) == joined.exact_time(machine, from, to)
+    }
+
+    prove every joined in routes {
+      is_slower(machine, routes_of(groups), kept, dropped, joined)
+        == (joined.exact_time(machine, from, to) > allowed)
+    }
+
+    prove is_slower(machine, routes_of(groups), kept, dropped, best)
+      == (best.exact_time(machine, from, to) > allowed)
     if best.time_between(machine, from, to) <= allowed {
       members = (groups[early].members + groups[late].members).sorted()
       groups[kept] = Group { members, spans, route: best }
       groups.remove(dropped)
+      prove routes_of(groups) == routes_of(old groups).with_item_at(kept, best).without(dropped)
       return true
     }
   }
@@ -160,6 +278,15 @@ fn room_for_both(
   kept: Size,
   dropped: Size,
 ) -> (Position, Position, Int) {
+  proved require kept != dropped, kept < groups.size, dropped < groups.size
+  claim every joined: Route {
+    total_time(machine, routes_of(groups).with_item_at(kept, joined).without(dropped))
+        - total_time(machine, routes_of(groups))
+      == time_through(machine, result.0, [joined], result.1) - result.2
+  } by {
+    joins(machine, routes_of(groups), kept, dropped, joined)
+  }
+
   (early, late) = (min(kept, dropped), max(kept, dropped))
   if late == early + 1 {
     (from, to) = (surroundings(groups, early).0, surroundings(groups, late).1)

@@ -58,9 +58,20 @@ pub fn Route.direction_of(self, index: Size) -> Direction {
 
 // The time to come from one place, follow the route and go on to another.
 pub fn Route.time_between(self, machine: Machine, from: Position, to: Position) -> Int {
+  claim result == @exact_time(machine, from, to)
+
+  motion.travel_time(machine, from, @entry) + @time + motion.travel_time(machine, @exit, to)
+}
+
+pub spec fn Route.exact_time(self, machine: Machine, from: Position, to: Position) -> Int {
   motion.travel_time(machine, from, @entry) + @time + motion.travel_time(machine, @exit, to)
 }
 
 pub fn quickest(machine: Machine, routes: [Route; 4], from: Position, to: Position) -> Route {
+  claim routes.has(result)
+  claim every other in routes {
+    result.exact_time(machine, from, to) <= other.exact_time(machine, from, to)
+  }
+
   routes.min_by(route => route.time_between(machine, from, to)) else never
 }
