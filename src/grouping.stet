@@ -9,6 +9,7 @@ import ./islands { Island }
 import ./machine { Machine }
 import ./motion { Position, home }
 import ./route { Route, Span }
+import ./sweep { Sweep }
 
 // Trying every two passes would take quadratic time, so only those this near in the order are
 // tried.
@@ -20,15 +21,18 @@ pub data Group { members: List<Size>, spans: List<Span>, route: Route }
 // Two groups, one after the other.
 data Pair { first: Group, second: Group }
 
-// The quickest single pass over all the islands. There has to be at least one.
-pub fn as_one(machine: Machine, all: [Island]) -> Group {
-  members = List.filled_by(all.size, i => Size(i))
-  spans = spans_of(all, members)
-  Group {
-    members,
-    spans,
-    route: route.quickest(machine, route.all_routes(machine, spans), home, home),
+// The quickest single pass over all the islands, which together have these spans. There has to be
+// at least one.
+pub fn as_one(machine: Machine, island_count: Size, take spans: List<Span>) -> Group {
+  claim result.spans == old spans and route.is_timed_for(machine, result.route, result.spans)
+  claim every sweeps: List<Sweep> {
+    if route.is_one_pass(machine, sweeps, result.spans) {
+      result.route.exact_time(machine, home, home) <= sweep.time_along(machine, home, sweeps, home)
+    }
   }
+
+  quickest = route.quickest(machine, route.all_routes(machine, spans), home, home)
+  Group { members: List.filled_by(island_count, i => Size(i)), spans, route: quickest }
 }
 
 // Returns the passes in the order to engrave them.

@@ -15,8 +15,12 @@ fn scatter(seed: u64, count: Int) -> List<Island> {
   islands.find(raster.rasterize(artwork.parse(text), 1000), 70).all
 }
 
+fn whole(all: [Island]) -> Group {
+  as_one(shop_machine, all.size, spans_of(all, List.filled_by(all.size, i => Size(i))))
+}
+
 fn planned(all: [Island]) -> List<Route> {
-  separate(shop_machine, all, as_one(shop_machine, all)).map(group => group.route)
+  separate(shop_machine, all, whole(all)).map(group => group.route)
 }
 
 fn job_time(routes: [Route]) -> Int {
@@ -31,7 +35,7 @@ fn job_time(routes: [Route]) -> Int {
 
 fn expect_every_separation_to_pay(seed: u64) {
   all = scatter(seed, 20)
-  groups = separate(shop_machine, all, as_one(shop_machine, all))
+  groups = separate(shop_machine, all, whole(all))
   expect groups.flat_map(group => group.members).sorted() == List.filled_by(all.size, i => Size(i))
 
   routes = groups.map(group => group.route)
@@ -58,9 +62,7 @@ test "that holds for layouts in which cutting alone goes too far" {
   for seed in 0..30 {
     expect_every_separation_to_pay(u64(seed))
     all = scatter(u64(seed), 20)
-    if planned(all).size < cut_up(shop_machine, all, as_one(shop_machine, all)).size {
-      joined_count += 1
-    }
+    if planned(all).size < cut_up(shop_machine, all, whole(all)).size { joined_count += 1 }
   }
 
   expect joined_count >= 3

@@ -28,13 +28,27 @@ pub fn plan(machine: Machine, runs: [Run]) -> Job {
   claim fails == any run in runs { not sweep.fits(machine, run) }
   claim if succeeds { burns_just(machine, sweeps_of(result.passes), runs) }
 
+  // A job of several passes is quicker than any one pass over all the rows.
+  // - That it beats `one_pass_time` holds because it's checked below.
+  claim if succeeds and result.passes.size > 1 {
+    sweep.time_along(machine, home, sweeps_of(result.passes), home) < result.one_pass_time
+  }
+
+  claim if succeeds {
+    every other: List<Sweep> {
+      if route.is_one_pass(machine, other, route.rows_of(runs)) {
+        result.one_pass_time <= sweep.time_along(machine, home, other, home)
+      }
+    }
+  }
+
   if runs.first_where(run => not sweep.fits(machine, run)) is some(run) {
     fail NoRoom { message: why_no_room(machine, run) }
   }
 
   if runs.is_empty() { return Job { passes: [], one_pass_time: 0 } }
   found = islands.find(runs, cuts.sweep_overhead(machine) / machine.dot)
-  whole = grouping.as_one(machine, found.all)
+  whole = grouping.as_one(machine, found.all.size, route.spans_over(runs))
   groups = grouping.separate(machine, found.all, whole)
   shares = runs_by_group(runs, found, groups)
   job = Job {
@@ -99,32 +113,43 @@ fn why_no_room(machine: Machine, run: Run) -> Text {
     + "Move it in, or lower the speed"
 }
 
-fn follow(machine: Machine, route: Route, runs: [Run]) -> Pass {
+fn follow(machine: Machine, way: Route, runs: [Run]) -> Pass {
   proved require raster.is_in_order(runs)
   claim burns_just(machine, result.sweeps, runs)
+  claim route.go_back_and_forth(
+    machine,
+    result.sweeps,
+    route.rows_of(runs),
+    way.is_upward,
+    way.top_direction,
+  )
 
   rows = runs.chunks_by(run => run.row)
   var sweeps =
-    List.filled_by(rows.size, i => sweep.sweep_row(machine, rows[i], route.direction_of(i)))
+    List.filled_by(rows.size, i => sweep.sweep_row(machine, rows[i], way.direction_of(i)))
   proof one_for_each_row(machine, sweeps, runs)
-  if route.is_upward { sweeps.reverse() }
+  if way.is_upward { sweeps.reverse() }
   Pass { sweeps }
 }
 
 // The estimate in µs: every sweep and every move, from home and back.
 pub fn Job.time(self, machine: Machine) -> Int {
-  claim result == round_trip_time(machine, sweeps_of(@passes))
+  claim result == sweep.time_along(machine, home, sweeps_of(@passes), home)
 
   var head = home, time = 0
   for index, pass in @passes {
     spec earlier = sweeps_of(@passes[..index])
 
-    invariant head == head_after(earlier) and time == time_to_sweep(machine, earlier)
+    invariant every to: Position {
+      time + motion.travel_time(machine, head, to) == sweep.time_along(machine, home, earlier, to)
+    }
 
     for at, each in pass.sweeps {
       spec done = earlier + pass.sweeps[..at]
 
-      invariant head == head_after(done) and time == time_to_sweep(machine, done)
+      invariant every to: Position {
+        time + motion.travel_time(machine, head, to) == sweep.time_along(machine, home, done, to)
+      }
 
       time += motion.travel_time(machine, head, each.start())
       time += motion.travel_time(machine, each.start(), each.end())
@@ -147,21 +172,4 @@ pub spec fn burns_just(machine: Machine, sweeps: [Sweep], runs: [Run]) -> Bool {
 
 pub spec fn times_burned(machine: Machine, sweeps: [Sweep], spot: Spot) -> Int {
   sweeps.sum(each => sweep.exposures(machine, each, spot))
-}
-
-// The time to go from home, through these sweeps, and back.
-spec fn round_trip_time(machine: Machine, sweeps: [Sweep]) -> Int {
-  time_to_sweep(machine, sweeps) + motion.travel_time(machine, head_after(sweeps), home)
-}
-
-spec fn time_to_sweep(machine: Machine, sweeps: [Sweep]) -> Int {
-  last = sweeps.last() else return 0
-  earlier = sweeps[..sweeps.size - 1]
-  time_to_sweep(machine, earlier)
-    + motion.travel_time(machine, head_after(earlier), Position { x: last.from, y: last.y })
-    + motion.move_time(machine, (last.to - last.from).abs())
-}
-
-spec fn head_after(sweeps: [Sweep]) -> Position {
-  if sweeps.last() is some(last) { Position { x: last.to, y: last.y } } else { home }
 }

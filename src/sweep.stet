@@ -107,6 +107,14 @@ fn pulse_for(machine: Machine, from: Distance, to: Distance, run: Run) -> Pulse 
   Pulse { on: lit - lag, off: dark - lag, power: run.power }
 }
 
+// The time in µs to come from one place, make these sweeps in turn and go on to another.
+pub spec fn time_along(machine: Machine, from: Position, sweeps: [Sweep], to: Position) -> Int {
+  last = sweeps.last() else return motion.travel_time(machine, from, to)
+  time_along(machine, from, sweeps[..sweeps.size - 1], Position { x: last.from, y: last.y })
+    + motion.move_time(machine, (last.to - last.from).abs())
+    + motion.travel_time(machine, Position { x: last.to, y: last.y }, to)
+}
+
 // The sweep is on the bed, its switches are in order, and each pulse burns whole dots at full
 // speed.
 pub spec fn is_sound(machine: Machine, sweep: Sweep) -> Bool {
