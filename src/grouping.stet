@@ -313,9 +313,17 @@ fn detour(machine: Machine, groups: [Group], at: Size) -> Int {
 }
 
 fn merged(a: [Span], b: [Span]) -> List<Span> {
+  claim if go_down(a) and go_down(b) { go_down(result) and just_enclose(result, a, b) }
+
   var spans = List<Span>(), next = 0
-  for span in a {
+  for at, span in a {
+    invariant 0 <= next <= b.size
+    invariant if go_down(a) and go_down(b) { is_merged_so_far(spans, a, at, b, next) }
+
     while next < b.size and b[next].row < span.row {
+      invariant 0 <= next <= b.size
+      invariant if go_down(a) and go_down(b) { is_merged_so_far(spans, a, at, b, next) }
+
       spans.push(b[next])
       next += 1
     }
@@ -330,6 +338,36 @@ fn merged(a: [Span], b: [Span]) -> List<Span> {
 
   spans.extend(b[next..])
   spans
+}
+
+spec fn go_down(spans: [Span]) -> Bool {
+  every j, span in spans {
+    every i in 0..j { spans[i].row < span.row }
+  }
+}
+
+// Each span of `a` and `b` is within one of `spans`, and those reach no farther than they must.
+spec fn just_enclose(spans: [Span], a: [Span], b: [Span]) -> Bool {
+  (every own in a { is_within(own, spans) })
+    and (every own in b { is_within(own, spans) })
+    and every span in spans {
+      a.has(span) or b.has(span) or any one in a {
+        any other in b {
+          one.row == other.row
+            and span == Span {
+              row: one.row,
+              left: min(one.left, other.left),
+              right: max(one.right, other.right),
+            }
+        }
+      }
+    }
+}
+
+spec fn is_within(own: Span, spans: [Span]) -> Bool {
+  any span in spans {
+    span.row == own.row and span.left <= own.left and own.right <= span.right
+  }
 }
 
 // The sweeps of one pass over these islands, from top to bottom.

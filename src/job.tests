@@ -81,32 +81,64 @@ test "islands on alternate rows are separated, to save crossing between them" {
   expect pulses_by_pass(plan_text(text)) == [10, 10]
 }
 
-// The quickest way to sweep every row from end to end, found by trying all four.
-fn plain_one_pass_time(machine: Machine, runs: [Run]) -> Int {
-  var times = List<Int>()
+// The four ways to sweep every row from end to end.
+fn plain_passes(runs: [Run]) -> List<Pass> {
+  var passes = List<Pass>()
   for rows in [runs.chunks_by(run => run.row), runs.chunks_by(run => run.row).reversed()] {
     for phase in 0..2 {
       sweeps = List.filled_by(rows.size, i => {
-        sweep.sweep_row(machine, rows[i], if i % 2 == phase { :rightward } else { :leftward })
+        sweep.sweep_row(
+          nimble_machine,
+          rows[i],
+          if i % 2 == phase { :rightward } else { :leftward },
+        )
       })
 
-      times.push(Job { passes: [Pass { sweeps }], one_pass_time: 0 }.time(machine))
+      passes.push(Pass { sweeps })
     }
   }
 
-  times.min() else panic("there are four")
+  passes
+}
+
+fn time_of(passes: [Pass]) -> Int { Job { passes, one_pass_time: 0 }.time(nimble_machine) }
+
+fn burned_by(passes: [Pass]) -> List<Run> {
+  simulator.burn(nimble_machine, Job { passes, one_pass_time: 0 })
+}
+
+// The planner's claims are about the rows that it notes for each group. This uses the real sweeps.
+fn expect_every_separation_to_pay(job: Job) {
+  time = job.time(nimble_machine)
+  for late in 0..job.passes.size {
+    for early in max(late - 32, 0)..late {
+      for joined in plain_passes(burned_by([job.passes[early], job.passes[late]])) {
+        for (kept, dropped) in [(early, late), (late, early)] {
+          var changed = copy job.passes
+          changed[kept] = joined
+          changed.remove(dropped)
+          expect time_of(changed) > time
+        }
+      }
+    }
+  }
 }
 
 fn expect_good_plan(runs: [Run]) -> Job {
   job = plan(nimble_machine, runs)
   expect simulator.burn(nimble_machine, job) == runs
-  expect job.one_pass_time == plain_one_pass_time(nimble_machine, runs)
+  expect plain_passes(runs).map(pass => time_of([pass])).min() == job.one_pass_time
   if job.passes.size > 1 {
     expect job.time(nimble_machine) < job.one_pass_time
   } else {
     expect job.time(nimble_machine) == job.one_pass_time
   }
 
+  expect_every_separation_to_pay(job)
+
+  // No island is cut up.
+  expect job.passes.sum(pass => islands.find(burned_by([pass]), 0).all.size)
+    == islands.find(runs, 0).all.size
   job
 }
 

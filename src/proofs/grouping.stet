@@ -97,3 +97,11 @@ proof fn joins(machine: Machine, routes: [Route], kept: Int, dropped: Int, joine
       and entry_of(both[dropped + 1..]) == entry_of(routes[dropped + 1..])
   }
 }
+
+spec fn is_merged_so_far(spans: [Span], a: [Span], at: Int, b: [Span], next: Int) -> Bool {
+  require 0 <= at <= a.size and 0 <= next <= b.size
+
+  go_down(spans) and just_enclose(spans, a[..at], b[..next]) and every span in spans {
+    (at == a.size or span.row < a[at].row) and (next == b.size or span.row < b[next].row)
+  }
+}
