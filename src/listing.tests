@@ -1,0 +1,62 @@
+import ./helpers { Drawing, nimble_machine, shapes_of }
+import ./job { Pass }
+import ./raster { Run }
+import ./sweep { Pulse, Sweep }
+
+// Reads a number with this many decimals, as a count of its last place.
+fn units(word: Str, decimals: Int) -> Int {
+  (whole, some(fraction)) = word.cut('.') else panic("`{word}` has no point")
+  expect fraction.size == decimals
+  "{whole}{fraction}".to_int() else panic("`{word}` isn't a number")
+}
+
+fn expect_to_read_back(machine: Machine, runs: [Run]) {
+  planned = job.plan(machine, runs)
+  var bytes = List<u8>()
+  write(machine, planned, piece => bytes.extend(piece))
+
+  var passes = List<Pass>(), times = List<Int>()
+  for line in (bytes.utf8() else panic("it isn't text")).lines() {
+    expect times.is_empty()
+    match line.words().list() {
+      ["#", ..] => {}
+      ["pass", number] => {
+        passes.push(Pass { sweeps: [] })
+        expect number.to_int() == passes.size
+      }
+      ["sweep", y, from, to] => {
+        each = Sweep { y: units(y, 3), from: units(from, 3), to: units(to, 3), pulses: [] }
+        passes[passes.size - 1].sweeps.push(each)
+      }
+      ["run", on, off, power] => {
+        edit sweeps = passes[passes.size - 1].sweeps
+        percent = power.to_int() else panic("`{power}` isn't a number")
+        sweeps[sweeps.size - 1].pulses.push(Pulse {
+          on: units(on, 3),
+          off: units(off, 3),
+          power: percent,
+        })
+      }
+      ["time", seconds] => times.push(units(seconds, 6))
+      else => panic("`{line}` isn't in the format")
+    }
+  }
+
+  expect passes == planned.passes
+  expect times == [planned.time(machine)]
+}
+
+test "the text has the whole job, and ends with its time" (drawing: Drawing) {
+  expect_to_read_back(nimble_machine, raster.rasterize(shapes_of(drawing, 1000, 20_000), 1000))
+}
+
+test "so does that of a long pass, or a crowded sweep" {
+  set_time_limit(120s)
+  is_one_row = each(true, false)
+  runs = List.filled_by(100_001, i => {
+    (row, left) = if is_one_row { (0, 1000 + 2 * i) } else { (i, 1000) }
+    Run { row, left, right: left + 1, power: 1 + i % 100 }
+  })
+
+  expect_to_read_back(Machine { ..nimble_machine, dot: 1 }, runs)
+}
