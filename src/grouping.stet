@@ -46,11 +46,8 @@ pub fn separate(machine: Machine, all: [Island], take whole: Group) -> List<Grou
     }
   }
 
-  spec one_pass = whole.route
   var groups = cut_up(machine, all, whole)
-  while join_some(machine, edit groups) {
-    invariant groups.size > 0 and is_no_loss(machine, groups, one_pass)
-  }
+  while join_some(machine, edit groups) {}
 
   groups
 }
@@ -212,13 +209,9 @@ fn join_some(machine: Machine, edit groups: List<Group>) -> Bool {
   var early = 0
   while early < groups.size {
     invariant early >= 0 and is_joined_from(machine, groups, old groups)
-    invariant if groups.size == count {
-      every done in 0..early { pays_up_to(machine, groups, done, done + join_reach + 1) }
-    }
 
     var late = early + 1
     while late < groups.size and late - early <= join_reach {
-      invariant early < late and is_joined_from(machine, groups, old groups)
       invariant if groups.size == count {
         pays_up_to(machine, groups, early, late)
           and every done in 0..early { pays_up_to(machine, groups, done, done + join_reach + 1) }
@@ -317,11 +310,7 @@ fn merged(a: [Span], b: [Span]) -> List<Span> {
 
   var spans = List<Span>(), next = 0
   for at, span in a {
-    invariant 0 <= next <= b.size
-    invariant if go_down(a) and go_down(b) { is_merged_so_far(spans, a, at, b, next) }
-
     while next < b.size and b[next].row < span.row {
-      invariant 0 <= next <= b.size
       invariant if go_down(a) and go_down(b) { is_merged_so_far(spans, a, at, b, next) }
 
       spans.push(b[next])

@@ -81,13 +81,13 @@ fn runs_by_group(runs: [Run], found: Islands, groups: [Group]) -> List<List<Run>
 
   var shares = List.filled(groups.size, List<Run>())
   for index, run in runs {
-    invariant every share in shares { raster.is_in_order(share) }
     invariant every share in shares {
       every early in share {
         every late in runs[index..] { raster.comes_before(early, late) }
       }
     }
 
+    // Each run goes to exactly one share, whatever the groups are.
     invariant every spot: Spot {
       shares.sum(share => raster.times_wanted(share, spot))
         == raster.times_wanted(runs[..index], spot)

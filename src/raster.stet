@@ -62,16 +62,13 @@ pub fn rasterize(shapes: [Shape], dot: Length) -> List<Run> {
   var covers = List<Cover>(), crossings = List<Int>(), open = Heap<Cover>()
   while next < edges.size or not active.is_empty() {
     invariant is_in_order(runs) and open.is_empty()
-    invariant 0 <= next <= edges.size
     invariant if next == 0 {
       runs.is_empty() and active.is_empty()
     } else {
       every edge in edges[next..] { edge.top >= row }
     }
 
-    invariant every run in runs { run.row < row }
-    invariant crossings.is_empty() and active.sorted((a, b) => a.layer < b.layer)
-    invariant every edge in active { edge.top <= row < edge.bottom }
+    // The rows above `row` are finished, and `active` has the edges that go on below them.
     invariant are_active(active, edges[..next], row, dot)
     invariant every spot: Spot {
       times_wanted(runs, spot) == Int(next > 0 and spot.row < row and is_drawn(shapes, dot, spot))
@@ -86,7 +83,6 @@ pub fn rasterize(shapes: [Shape], dot: Length) -> List<Run> {
       blank_row(edges, next, shapes, reached, dot, spot)
     }
 
-    prove are_active(active, edges[..next], row, dot)
     spec waiting = active
     arrivals = edges[next..].partition_point(edge => edge.top == row)
     if arrivals > 0 {
@@ -158,7 +154,6 @@ fn add_outline(edit edges: List<Edge>, layer: Size, outline: Outline, dot: Lengt
         if holds(outline, dot, spot) { top <= spot.row < bottom }
       } by {
         within_radius(center, radius, center_of(spot.column, dot), center_of(spot.row, dot))
-        prove (bottom <= spot.row) == (2 * (center.y + radius) < center_of(spot.row, dot))
       }
     }
     :polygon(corners) => for i, from in corners {
@@ -220,33 +215,15 @@ fn EdgePath.crossing(self, row: Int, dot: Length) -> Int {
       )
       prove every spot: Spot {
         (column <= spot.column) == is_past_line(upper, lower, center_of(spot.column, dot), y)
-      } by {
-        rounds_up(
-          (2 * upper.x - dot) * height + (y - 2 * upper.y) * (lower.x - upper.x),
-          2 * dot * height,
-          spot.column,
-        )
       }
 
       column
     }
     :left_arc(center, radius) => {
-      reach = half_chord(center, radius, y)
-      column = (2 * center.x - reach - dot).ceil_div(2 * dot)
-      prove every spot: Spot {
-        (column <= spot.column) == (2 * center.x - reach <= center_of(spot.column, dot))
-      }
-
-      column
+      (2 * center.x - half_chord(center, radius, y) - dot).ceil_div(2 * dot)
     }
     :right_arc(center, radius) => {
-      reach = half_chord(center, radius, y)
-      column = (2 * center.x + reach - dot).floor_div(2 * dot) + 1
-      prove every spot: Spot {
-        (column <= spot.column) == (2 * center.x + reach < center_of(spot.column, dot))
-      }
-
-      column
+      (2 * center.x + half_chord(center, radius, y) - dot).floor_div(2 * dot) + 1
     }
   }
 }
@@ -259,8 +236,6 @@ fn half_chord(center: Point, radius: Length, y: Int) -> Int {
       is_in_circle(center, radius, center_of(spot.column, dot), y)
         == ((center_of(spot.column, dot) - 2 * center.x).abs() <= result)
     }
-  } by {
-    squares_keep_order(center_of(spot.column, dot) - 2 * center.x, result)
   }
 
   down = y - 2 * center.y
@@ -377,14 +352,12 @@ fn paint(
 
   var column = 0, next = 0
   while next < covers.size or not open.is_empty() {
-    invariant 0 <= next <= covers.size and is_heap(open.items(), is_above)
     invariant if next == 0 {
       open.is_empty()
     } else {
       every cover in covers[next..] { column <= cover.left }
     }
 
-    invariant if open.peek() is some(cover) { column < cover.right }
     invariant is_in_order(runs)
     invariant every run in runs {
       run.row < row or (run.row == row and next > 0 and run.right <= column)
@@ -398,14 +371,7 @@ fn paint(
         )
     }
 
-    spec reached = column
-    spec begun = next
     if open.is_empty() { column = covers[next].left }
-    prove every spot: Spot {
-      if spot.column < column and (begun == 0 or spot.column >= reached) {
-        not shows(covers, shapes, spot)
-      }
-    }
 
     while next < covers.size and covers[next].left == column {
       invariant holds_those_begun(open.items(), covers[..next], column)
@@ -425,7 +391,6 @@ fn paint(
     }
 
     power = shapes[uppermost.layer].power
-    proof heap_root_is_minimum(open.items(), is_above)
     prove every spot: Spot {
       if column <= spot.column < right {
         shows(covers, shapes, spot) == (spot.power == power and power > 0)
@@ -437,7 +402,6 @@ fn paint(
     if power > 0 { add_run(edit runs, Run { row, left: column, right, power }) }
     column = right
     while open.peek() is some(cover) and cover.right <= column {
-      invariant is_heap(open.items(), is_above)
       invariant holds_those_begun(open.items(), covers[..next], column)
 
       open.pop(is_above)

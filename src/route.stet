@@ -49,6 +49,8 @@ pub fn all_routes(machine: Machine, spans: [Span]) -> [Route; 4] {
 
   rightward = downward(machine, spans, :rightward)
   leftward = downward(machine, spans, :leftward)
+
+  // The upward routes aren't timed, but take their times from the downward ones.
   proof times_backward(machine, rightward, rightward.reversed(), spans)
   proof times_backward(machine, leftward, leftward.reversed(), spans)
   [rightward, leftward, rightward.reversed(), leftward.reversed()]

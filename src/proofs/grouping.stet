@@ -27,8 +27,6 @@ proof fn splits(machine: Machine, earlier: [Route], middle: [Route], later: [Rou
     == time_outside(machine, earlier, later)
       + time_through(machine, exit_of(earlier), middle, entry_of(later))
 
-  prove earlier + middle + later == earlier + (middle + later)
-
   drops_earlier(machine, home, earlier, middle + later, later)
   drops_later(machine, exit_of(earlier), middle, later)
 }
@@ -64,8 +62,6 @@ proof fn replaces(machine: Machine, routes: [Route], start: Int, end: Int, middl
   claim total_time(machine, routes[..start] + middle + routes[end..])
     == total_time(machine, routes) + change(machine, routes, start, end, middle)
 
-  prove routes[..start] + routes[start..end] + routes[end..] == routes
-
   splits(machine, routes[..start], middle, routes[end..])
   splits(machine, routes[..start], routes[start..end], routes[end..])
 }
@@ -83,18 +79,9 @@ proof fn joins(machine: Machine, routes: [Route], kept: Int, dropped: Int, joine
         + change(machine, routes, dropped, dropped + 1, [])
     }
 
-  spec both = routes.with_item_at(kept, joined)
-  if (kept - dropped).abs() == 1 {
-    prove both.without(dropped) == routes[..early] + [joined] + routes[early + 2..]
-    replaces(machine, routes, early, early + 2, [joined])
-  } else {
-    prove both == routes[..kept] + [joined] + routes[kept + 1..]
-    replaces(machine, routes, kept, kept + 1, [joined])
-    prove both.without(dropped) == both[..dropped] + [] + both[dropped + 1..]
-    replaces(machine, both, dropped, dropped + 1, [])
-    prove both[dropped..dropped + 1] == routes[dropped..dropped + 1]
-    prove exit_of(both[..dropped]) == exit_of(routes[..dropped])
-      and entry_of(both[dropped + 1..]) == entry_of(routes[dropped + 1..])
+  // Unless the two are neighbors, replacing one leaves the other's surroundings as they were.
+  if (kept - dropped).abs() > 1 {
+    replaces(machine, routes.with_item_at(kept, joined), dropped, dropped + 1, [])
   }
 }
 

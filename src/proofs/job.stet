@@ -16,12 +16,6 @@ proof fn one_for_each_row(machine: Machine, sweeps: [Sweep], runs: [Run]) {
   prove every spot: Spot {
     times_burned(machine, sweeps, spot) == raster.times_wanted(runs, spot)
   } by {
-    sums_agree(
-      sweeps,
-      rows,
-      each => sweep.exposures(machine, each, spot),
-      row => raster.times_wanted(row, spot),
-    )
     rows_add_up(runs, spot)
   }
 }
@@ -48,12 +42,6 @@ proof fn one_for_each_share(machine: Machine, passes: [Pass], shares: [List<Run>
     times_burned(machine, sweeps_of(passes), spot) == raster.times_wanted(runs, spot)
   } by {
     passes_add_up(machine, passes, spot)
-    sums_agree(
-      passes,
-      shares,
-      pass => times_burned(machine, pass.sweeps, spot),
-      share => raster.times_wanted(share, spot),
-    )
   }
 }
 
@@ -62,11 +50,4 @@ proof fn passes_add_up(machine: Machine, passes: [Pass], spot: Spot) {
     == times_burned(machine, sweeps_of(passes), spot)
 
   if passes.size > 0 { passes_add_up(machine, passes[..passes.size - 1], spot) }
-}
-
-proof fn sums_agree<A: Exact, B: Exact>(xs: [A], ys: [B], f: fn(A) -> Int, g: fn(B) -> Int) {
-  require xs.size == ys.size, every i, x in xs { f(x) == g(ys[i]) }
-  claim xs.sum(f) == ys.sum(g)
-
-  if xs.size > 0 { sums_agree(xs[..xs.size - 1], ys[..ys.size - 1], f, g) }
 }

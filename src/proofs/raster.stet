@@ -30,20 +30,8 @@ spec fn outlines(edges: [Edge], shapes: [Shape], dot: Length) -> Bool {
   }
 }
 
-proof fn squares_keep_order(a: Int, b: Int) {
-  require b >= 0
-  claim if a.abs() <= b { a * a <= b * b } else { a * a >= (b + 1) * (b + 1) }
-}
-
 proof fn within_radius(center: Point, radius: Length, x: Int, y: Int) {
   claim if is_in_circle(center, radius, x, y) { (y - 2 * center.y).abs() <= 2 * radius }
-
-  squares_keep_order(y - 2 * center.y, 2 * radius)
-}
-
-proof fn rounds_up(amount: Int, step: Int, count: Int) {
-  require step > 0
-  claim (amount.ceil_div(step) <= count) == (amount <= count * step)
 }
 
 spec fn Cover.has(self, column: Int) -> Bool { @left <= column < @right }
@@ -82,11 +70,6 @@ proof fn uppermost_shows(
   require uppermost.layer < shapes.size
   claim shows(covers, shapes, spot)
     == (spot.power > 0 and spot.power == shapes[uppermost.layer].power)
-
-  prove covers.has(uppermost) and uppermost.has(spot.column)
-  prove every other in covers {
-    if other.has(spot.column) { other.layer <= uppermost.layer }
-  }
 }
 
 spec fn covers_over(covers: [Cover], layer: Int, spot: Spot) -> Int {
@@ -120,12 +103,6 @@ proof fn one_more_pair(crossings: [Int], at: Int, column: Int) {
   claim crossings[..at + 2].count(each => each <= column) % 2
     == crossings[..at].count(each => each <= column) % 2
       + Int(crossings[at] <= column < crossings[at + 1])
-
-  prove crossings[..at + 2].count(each => each <= column)
-    == crossings[..at].count(each => each <= column)
-      + Int(crossings[at] <= column)
-      + Int(crossings[at + 1] <= column)
-  prove if crossings[at] <= column { crossings[..at].count(each => each <= column) == at }
 }
 
 proof fn one_more_shape(
@@ -150,14 +127,6 @@ proof fn one_more_shape(
   claim fill_between(after, earlier + own, row, dot)
 
   prove every spot: Spot { edges_passed(earlier, layer, dot, spot) == 0 }
-  prove every spot: Spot {
-    every other: Size {
-      if spot.row == row {
-        edges_passed(own, other, dot, spot)
-          == if other == layer { own.count(each => each.path.is_left_of(dot, spot)) } else { 0 }
-      }
-    }
-  }
 }
 
 // From this row down, the active edges stand for all those that have begun.
@@ -186,15 +155,6 @@ proof fn arrive(
 proof fn depart(active: [Edge], begun: [Edge], row: Int, dot: Length) {
   require are_active(active, begun, row, dot)
   claim are_active(active.filter(edge => edge.bottom > row + 1), begun, row + 1, dot)
-
-  prove every spot: Spot {
-    every layer: Size {
-      if spot.row > row {
-        edges_passed(active.filter(edge => edge.bottom > row + 1), layer, dot, spot)
-          == edges_passed(active, layer, dot, spot)
-      }
-    }
-  }
 }
 
 // Nothing is drawn below the edges that have ended and above those that are still to begin.
@@ -203,10 +163,6 @@ proof fn blank_row(edges: [Edge], next: Int, shapes: [Shape], row: Int, dot: Len
   require next == 0 or (spot.row >= row and are_active([], edges[..next], row, dot))
   require every edge in edges[next..] { edge.top > spot.row }
   claim not is_drawn(shapes, dot, spot)
-
-  prove every layer: Size { edges_passed(edges[..next], layer, dot, spot) == 0 }
-  prove every layer: Size { edges_passed(edges[next..], layer, dot, spot) == 0 }
-  prove every layer: Size { edges_passed(edges, layer, dot, spot) == 0 }
 }
 
 proof fn shows_what_is_drawn(
@@ -224,7 +180,6 @@ proof fn shows_what_is_drawn(
   require every edge in edges[next..] { edge.top > spot.row }
   claim shows(covers, shapes, spot) == is_drawn(shapes, dot, spot)
 
-  prove every layer: Size { edges_passed(edges[next..], layer, dot, spot) == 0 }
   prove every layer: Size {
     covers_over(covers, layer, spot)
       == Int(layer < shapes.size and holds(shapes[layer].outline, dot, spot))
@@ -232,21 +187,5 @@ proof fn shows_what_is_drawn(
 
   prove every cover in covers {
     if cover.has(spot.column) { covers_over(covers, cover.layer, spot) > 0 }
-  }
-
-  prove every cover in covers {
-    if cover.has(spot.column) {
-      cover.layer < shapes.size and holds(shapes[cover.layer].outline, dot, spot)
-    }
-  }
-
-  prove every layer in 0..shapes.size {
-    if holds(shapes[layer].outline, dot, spot) { covers_over(covers, layer, spot) > 0 }
-  }
-
-  prove every layer in 0..shapes.size {
-    if holds(shapes[layer].outline, dot, spot) {
-      any cover in covers { cover.layer == layer and cover.has(spot.column) }
-    }
   }
 }

@@ -44,7 +44,6 @@ proof fn times_backward(machine: Machine, down: Route, up: Route, spans: [Span])
       are_timed(machine, sweeps, up.entry, up.time, up.exit)
     }
   } by {
-    prove go_back_and_forth(machine, backward(sweeps), spans, false, down.top_direction)
     prove are_timed(machine, backward(sweeps), down.entry, down.time, down.exit)
     prove every from: Position {
       every to: Position {
