@@ -46,6 +46,40 @@ test "each kind of bad job is caught" {
   panic("it wasn't caught")
 }
 
+test "a sweep can't start off the bed, or run below it" {
+  var damaged = sample_job()
+  edit first = damaged.passes[0].sweeps[0]
+  if each(true, false) { first.from = 600_001 } else { first.y = 400_500 }
+  expect burn(shop_machine, damaged) fails :off_the_bed
+}
+
+test "a pulse can't begin before its sweep, or end before it begins" {
+  var damaged = sample_job()
+  edit pulse = damaged.passes[0].sweeps[0].pulses[0]
+  if each(true, false) { pulse.on = -1 } else { pulse.off = pulse.on }
+  expect burn(shop_machine, damaged) fails :out_of_order
+}
+
+test "burns that share only one dot are caught" {
+  var damaged = sample_job()
+  damaged.passes.append(job.plan(shop_machine, runs_of(["22"], top: 6, left: 20)).passes)
+  expect burn(shop_machine, damaged) fails :burned_twice
+}
+
+// The head goes 0.01 µm in 33 ns.
+test "a burn may be a hundredth of a micrometer out of line, and no more" {
+  runs = runs_of(["111"], left: 30)
+  var planned = job.plan(shop_machine, runs)
+  edit pulse = planned.passes[0].sweeps[0].pulses[0]
+  (late, early) = each((1, 0), (0, 1))
+  (pulse.on, pulse.off) = (pulse.on + 33 * late, pulse.off - 33 * early)
+  expect burn(shop_machine, planned) == runs
+
+  edit again = planned.passes[0].sweeps[0].pulses[0]
+  (again.on, again.off) = (again.on + late, again.off - early)
+  expect burn(shop_machine, planned) fails :out_of_line
+}
+
 test "on any machine, a job burns what was wanted, or there's no room for it" (
   any_machine: Machine,
   drawing: Drawing,
