@@ -25,7 +25,7 @@ pub data NoRoom { message: Text }
 // The runs are in the order that `raster.rasterize` gives.
 pub fn plan(machine: Machine, runs: [Run]) -> Job {
   proved require raster.is_in_order(runs)
-  claim fails == any run in runs { not sweep.fits(machine, run) }
+  claim fails == any run in runs { lacks_room(machine, run) }
   claim if succeeds { burns_just(machine, sweeps_of(result.passes), runs) }
 
   // A job of several passes is quicker than any one pass over all the rows.
@@ -158,6 +158,13 @@ pub fn Job.time(self, machine: Machine) -> Int {
   }
 
   time + motion.travel_time(machine, head, home)
+}
+
+// Some of the run is above or below the bed, or nearer to a side than the run-up. This doesn't use
+// `sweep.fits`, so that a slip there can't turn good artwork away unnoticed.
+spec fn lacks_room(machine: Machine, run: Run) -> Bool {
+  margin = min(run.left * machine.dot, machine.width - run.right * machine.dot)
+  margin < motion.run_up(machine) or run.row < 0 or run.row >= machine.height / machine.dot
 }
 
 // All the sweeps, in the order that the machine makes them.
