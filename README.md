@@ -49,14 +49,22 @@ A sweep needs a run-up at each end: speed² / (2 × acceleration), or speed × d
 - `time` is the estimate in seconds, from the top left corner and back.
 
 ## How sure it is
-**Proved** of every sweep that it makes, on any machine:
-- A sweep starts and ends on the bed, and has one run for each stretch of dots that it's given, at that stretch's power.
-- In either direction, after the delay, the beam lights and goes dark within a nanosecond of the stretch's two ends, and never outside them. The head is at full speed at both moments, and no switch comes before the sweep starts.
+**Proved,** for any machine and any shapes, of the job that's handed over to be written:
+- Every dot that's drawn is burned exactly once, at its power, and no other dot is burned. src/drawn.stet says which dots a drawing asks for.
+- In either direction, after the delay, the beam lights and goes dark within a nanosecond of the side of a dot. The head is at full speed at both moments. A sweep's switches are in order, and none comes before it starts.
+- Every sweep starts and ends on the bed.
+- The planner refuses artwork just if a dot is off the bed or within the run-up of a side, and the run-up is no longer than it has to be.
+- The estimate is the sum of the job's sweeps and moves, from the top left corner and back. Each counts as the least whole number of microseconds in which the head can make it.
+- The picture is made from that same job, and from the simulator's burn of it.
 
-It's also proved that a pass is only cut in two if the planner's times for the two, with their travel, are less than its time for the one. That those times are right is only tested.
+It's also proved that the planner keeps several passes only if their times, with the travel between them, add up to less than one pass. No two of them that are at most 32 apart in the order would do as well joined. Those times are proved for the rows that the planner has noted for each pass. That it notes the right rows for a pass's islands is only tested.
 
-**Checked on every run,** before anything is written. A simulator with its own arithmetic follows the whole job. The command stops unless every rasterized dot is burned exactly once, at its power, in line and at full speed, with nothing else burned and the head on the bed. A job of several passes also has to be shorter than one pass.
+The proofs start from the machine and the shapes as they were read, and stop before the job becomes text. They take the head to move as NOTES.md says. They don't say that the command finishes, or that it never panics.
 
-**Only tested:** reading the files, which dots a shape covers, finding islands, the time estimate, the written sweeps and the picture. So is how good the grouping is. The search doesn't promise the best plan. On the small layouts in the tests it's within 2% of it, and no two passes could be joined without making the job longer.
+**Checked on every run,** before anything is written:
+- A job of several passes has to be shorter, by its real sweeps, than the time for one pass. It's proved that no single back-and-forth pass over all the rows beats that time.
+- A simulator with its own arithmetic follows the whole job. The command stops unless every rasterized dot is burned exactly once, at its power, in line and at full speed, with nothing else burned and the head on the bed. It's proved that neither output is made without this check. The simulator itself is only tested.
+
+**Only tested:** reading the files, finding islands and keeping each one whole, the summary, and the text of the sweeps and of the picture, which the tests read back and compare with the job. So is how good the grouping is. The search doesn't promise the best plan. On the small layouts in the tests it's within 2% of it.
 
 A full-bed halftone of 870,000 shapes takes about 3 s and 330 MB.
