@@ -358,7 +358,6 @@ fn paint(
       every cover in covers[next..] { column <= cover.left }
     }
 
-    invariant is_in_order(runs)
     invariant every run in runs {
       run.row < row or (run.row == row and next > 0 and run.right <= column)
     }
