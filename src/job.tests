@@ -26,6 +26,15 @@ test "artwork that fills the usable bed takes the head to both sides" {
   expect paths(job) == [[(399_500, 0, 600_000)]]
 }
 
+// In a delay of 0.2 s, the head goes 15 mm as it speeds up, and 30 mm more at full speed.
+test "a slow beam needs only the room that the head covers during its delay" {
+  slow_beam = Machine { ..shop_machine, delay: 200_000 }
+  runs = [Run { row: 0, left: 45, right: 555, power: 1 }]
+  job = plan(slow_beam, runs)
+  expect paths(job) == [[(500, 0, 600_000)]]
+  expect simulator.burn(slow_beam, job) == runs
+}
+
 test "artwork with no room is refused" {
   (top, left, message) = each(
     (-1, 20, "the artwork from x = 20 to 22 at y = -1 goes off the bed"),
