@@ -181,6 +181,17 @@ spec fn is_at_full_speed(machine: Machine, length: Int, time: Int) -> Bool {
     and time * machine.speed <= 1_000_000 * length
 }
 
+// No artwork is refused for room that isn't needed. However early in a sweep the beam is switched
+// on, if it lights at full speed, then the head has gone the whole run-up, to the micrometer.
+pub proof fn needs_the_run_up(machine: Machine, on: Int, distance: Int) {
+  spec lit = on + 1000 * machine.delay
+
+  require on >= 0, is_at_full_speed(machine, machine.width, lit)
+  require overshoot(machine, lit, distance) <= 0
+
+  claim distance >= motion.run_up(machine)
+}
+
 // Once the head is past the run-up, it's at full speed and the firing delay has gone by.
 proof fn after_run_up(machine: Machine, time: Int, distance: Int) {
   require distance >= motion.run_up(machine), overshoot(machine, time, distance) >= 0
