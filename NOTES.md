@@ -18,6 +18,7 @@
 - A center that's exactly on a straight edge goes to the shape on its right or below it. One on a circle's rim is inside.
 - A polygon that crosses itself is filled by the even-odd rule.
 - A shape may hang over the bed, as long as none of the dots that are left to burn do. A dot that's partly off the bed is off it.
+- A sweep leaves the same room at both ends, since any row may be swept in either direction. So with a slow beam, it ends with more room than it needs to brake.
 - Artwork with no dots is a job with no passes, which takes no time.
 - Dots that touch, even at a corner or with different powers, are one island.
 - If it takes as long either way, islands stay together.

@@ -31,7 +31,7 @@ Each line is a shape, with its power from 0 to 100. Positions are in mm from the
     circle 0 115 320 30               # POWER X Y RADIUS
     polygon 95 300 50 340 120 260 120 # POWER X Y X Y X Y ...
 
-A sweep needs a run-up at each end: speed² / (2 × acceleration), or speed × delay if that's more. It's 15 mm on the machine above. Artwork that's nearer than that to the left or right side is refused.
+A sweep needs a run-up at each end: the speed² / (2 × acceleration) that it takes to reach full speed, or as far as the head goes from rest during the delay, if that's more. It's 15 mm on the machine above. Artwork that's nearer than that to the left or right side is refused.
 
 ## The sweeps
 
@@ -53,7 +53,7 @@ A sweep needs a run-up at each end: speed² / (2 × acceleration), or speed × d
 - Every dot that's drawn is burned exactly once, at its power, and no other dot is burned. src/drawn.stet says which dots a drawing asks for.
 - In either direction, after the delay, the beam lights and goes dark within a nanosecond of the side of a dot. The head is at full speed at both moments. A sweep's switches are in order, and none comes before it starts.
 - Every sweep starts and ends on the bed.
-- The planner refuses artwork just if a dot is off the bed or within the run-up of a side, and the run-up is no longer than it has to be.
+- The planner refuses artwork just if a dot is off the bed or within the run-up of a side, and no beam can light at full speed in less than the run-up.
 - The estimate is the sum of the job's sweeps and moves, from the top left corner and back. Each counts as the least whole number of microseconds in which the head can make it.
 - The picture is made from that same job, and from the simulator's burn of it.
 

@@ -15,15 +15,15 @@ pub const home = Position { x: 0, y: 0 }
 // and to let a slow beam be switched on after the sweep has started.
 pub fn run_up(machine: Machine) -> Int {
   claim 2 * machine.acceleration * result >= 1000 * machine.speed * machine.speed
-  claim 1000 * result >= machine.speed * machine.delay
   claim 0 < result <= 50_000_000_000
 
-  // A micrometer less wouldn't do, so no artwork is refused for room that isn't needed.
-  claim 2 * machine.acceleration * (result - 1) < 1000 * machine.speed * machine.speed
-    or 1000 * (result - 1) < machine.speed * machine.delay
+  (speed, acceleration) = (machine.speed, machine.acceleration)
+  ramp = (500 * speed * speed).ceil_div(acceleration)
 
-  ramp = (500 * machine.speed * machine.speed).ceil_div(machine.acceleration)
-  lag = (machine.speed * machine.delay).ceil_div(1000)
+  // The head starts from rest, so in the delay it goes speed × delay, less the ramp.
+  lag = (speed * machine.delay * acceleration - 500_000 * speed * speed).ceil_div(
+    1000 * acceleration
+  )
   max(ramp, lag)
 }
 

@@ -3,7 +3,8 @@ import ./helpers { shop_machine }
 test "the run-up is the distance to full speed, or the distance in the delay if that's more" {
   expect run_up(shop_machine) == 15_000
   expect run_up(Machine { ..shop_machine, acceleration: 7000 }) == 6429
-  expect run_up(Machine { ..shop_machine, delay: 100_000 }) == 30_000
+  expect run_up(Machine { ..shop_machine, delay: 100_000 }) == 15_000
+  expect run_up(Machine { ..shop_machine, delay: 110_001 }) == 18_001
 }
 
 test "moves, worked by hand" {

@@ -95,7 +95,8 @@ test "on any machine, a job burns what was wanted, or there's no room for it" (
   planned = job.plan(machine, runs) catch NoRoom(_) {
     // The drawing is within 180 mm of the middle of the bed.
     (v, a) = (F64(machine.speed), F64(machine.acceleration))
-    expect max(v * v / (2.0 * a), v * F64(machine.delay) / 1e6) > 4800.0
+    ramp = v * v / (2.0 * a)
+    expect max(ramp, v * F64(machine.delay) / 1e6 - ramp) > 4800.0
     return
   }
 

@@ -28,8 +28,8 @@ test "a row in each direction, worked by hand" {
 
 test "a beam that's slower than the head gets a longer run-up" {
   sweep =
-    sweep_row(Machine { ..shop_machine, delay: 200_000 }, runs_of(["111"], left: 60), :rightward)
-  expect sweep.from == 0 and sweep.pulses == [Pulse { on: 50_000_000, off: 60_000_000, power: 1 }]
+    sweep_row(Machine { ..shop_machine, delay: 200_000 }, runs_of(["111"], left: 45), :rightward)
+  expect sweep.from == 0 and sweep.pulses == [Pulse { on: 0, off: 10_000_000, power: 1 }]
 }
 
 test "a run fits up to the run-up from each side, and up to the top and bottom" {
