@@ -33,6 +33,13 @@ expect_text burn.svg 'M45 10H48v1H45z'
 expect_exit 0 bash -c '"$PROGRAM" machine <(cat art) -o piped -p >(cat > /dev/null)'
 diff job piped
 
+# The two outputs can't share a file, through standard output or through a link.
+expect_exit 2 "$PROGRAM" machine art -p out
+expect_text err 'standard output would overwrite out'
+ln -s unmade link
+expect_exit 2 "$PROGRAM" machine art -o unmade -p link
+expect_text err 'unmade would overwrite link'
+
 echo 'rect 60 5 10 3 1' > edge
 expect_exit 1 "$PROGRAM" machine edge
 expect_text err 'too near the side of the bed'
