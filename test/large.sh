@@ -25,7 +25,7 @@ expect_summary '^280,000 sweeps in 280 passes'
 
 # The largest bed, with the smallest dots and the slowest head.
 machine '10000 10000' 0.001 1 1 1000000
-echo 'rect 100 1 0 9998 10000' > art
+echo 'rect 100 0.5 0 9999 10000' > art
 "$PROGRAM" machine art 2> err | tail -n 1 > out
 grep -q '^10,000,000 sweeps in 1 pass' err
 grep -q '^time 100010642460\.' out
