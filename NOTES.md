@@ -26,5 +26,5 @@
 - The head stops at the end of every sweep and every move. Moves use the engraving speed and acceleration on each axis, both axes at once.
 - The delay is the same for switching on and off, and switches that are still pending don't get in each other's way.
 - A sweep runs along the middle of its row, rounded down to a micrometer. The estimate rounds each move up to a microsecond.
-- An output may not be one of the inputs, or the other output. Each file is saved whole or not at all, the picture first.
+- An output may not be one of the inputs, or the other output, by any name or link. Without `--out`, that includes a file or a pipe that standard output is sent to. Each file is saved whole or not at all, the picture first.
 - The limits on lengths, speed, acceleration and delay are far past any gantry engraver's. They keep the arithmetic exact.

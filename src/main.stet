@@ -1,5 +1,6 @@
 // The command: reads the two files, plans the job, tries it on the simulator and writes it out.
 import cli
+import file_details
 import io
 import system
 import ./artwork { Shape }
@@ -66,12 +67,10 @@ spec fn was_tried(engraver: Machine, planned: Job) -> Bool {
 }
 
 fn run(options: Options) {
-  for input in [options.machine, options.artwork] {
-    refuse_to_overwrite(options.out, input)
-    refuse_to_overwrite(options.picture, input)
+  refuse_to_overwrite(options) catch io.Error(e) {
+    fail Failure { trouble: :bad_command, message: e.unquoted() }
   }
 
-  refuse_to_overwrite(options.out, options.picture)
   engraver = load(options.machine, text => machine.parse(text))
   shapes = load(options.artwork, text => artwork.parse(text))
   wanted = raster.rasterize(shapes, engraver.dot)
@@ -95,25 +94,42 @@ fn try_and_write(options: Options, engraver: Machine, planned: Job, wanted: [Run
   io.print_error(listing.summary(engraver, planned))
 }
 
-fn refuse_to_overwrite(output: cli.File?, other: cli.File?) {
-  (some(first), some(second)) = (output, other) else return
+// Neither output may be an input, or the other output.
+fn refuse_to_overwrite(options: Options) {
+  for input in [options.machine, options.artwork] {
+    keep_apart(options.out, input)
+    if options.picture is some(picture) { keep_apart(picture, input) }
+  }
 
-  is_same = is_same_place(first.path(), second.path()) catch e {
-    fail Failure { trouble: :bad_command, message: e.unquoted() }
+  if options.picture is some(picture) { keep_apart(options.out, picture) }
+}
+
+// An output of none is standard output.
+fn keep_apart(output: cli.File?, other: cli.File) {
+  (name, is_same) = if output is some(file) {
+    (file.text(), is_same_place(file.path(), other.path()))
+  } else {
+    ("standard output", is_standard_output(other.path()))
   }
 
   if is_same {
-    fail Failure {
-      trouble: :bad_command,
-      message: "{first.text()} would overwrite {second.text()}",
-    }
+    fail Failure { trouble: :bad_command, message: "{name} would overwrite {other.text()}" }
   }
 }
 
 // Names are only compared if neither file exists yet, since a pipe such as <(…) has no full name.
+// Saving to a link makes the file that it leads to.
 fn is_same_place(first: Path, second: Path) -> Bool {
-  if io.exists(first) or io.exists(second) { return io.is_same_file(first, second) }
-  io.is_within(first, second)
+  if io.stat(first) is not none or io.stat(second) is not none {
+    return io.is_same_file(first, second)
+  }
+
+  io.is_within(file_details.resolve_link(first), file_details.resolve_link(second))
+}
+
+// A terminal or /dev/null doesn't count, since it holds nothing that could be spoiled.
+fn is_standard_output(path: Path) -> Bool {
+  io.stat(path)?.kind is some(:file | :pipe) and io.is_same_file(path, "/dev/stdout")
 }
 
 fn load<T: Owned>(file: cli.File, parse: fn(Str) -> T fails BadFile) -> T {
