@@ -18,6 +18,10 @@ test "reads each kind of shape, in order" {
 
 test "a file may have no shapes" { expect parse("# nothing yet\n").is_empty() }
 
+test "a comment ends at a carriage return" {
+  expect parse("rect 60 1 2 3 4 # first\rcircle 9 1 2 3\r").size == 2
+}
+
 test "a mistake is reported with its line" {
   (line, message) = each(
     ("star 1 2 3", "expected rect, circle or polygon, not `star`"),
