@@ -14,6 +14,7 @@
 6. The time estimate and the picture are those of the sweeps that I was given.
 
 ## Other rules
+- A line of either file ends with LF, CR LF or CR.
 - A dot belongs to a shape if its center is inside. So a shape that's thinner than a dot may burn nothing, and there's no warning.
 - A center that's exactly on a straight edge goes to the shape on its right or below it. One on a circle's rim is inside.
 - A polygon that crosses itself is filled by the even-odd rule.

@@ -17,7 +17,9 @@ type Millimeters = Decimal(3)
 
 // Calls `handle` with the first word of each line and the words after it. `#` starts a comment.
 pub fn each_line(text: Str, handle: fn(Str, [Str]) fails BadLine) {
-  for index, line in text.lines() {
+  // `lines` doesn't end a line at a bare CR, though editors do.
+  plain = text.replace("\r\n", "\n").replace("\r", "\n")
+  for index, line in plain.lines() {
     (content, _) = line.cut('#')
     words = content.words().list()
     if words.is_empty() { continue }
