@@ -122,3 +122,22 @@ test "a job that doesn't burn the artwork is never written" with scenarios {
     expect read_file("job") is none and read_file("burn.svg") is none
   })
 }
+
+// Exits with 102 if the tool needs more than a megabyte.
+fn main_in_little_memory() -> u8 {
+  tasks.isolated(limits: tasks.Limits { memory: 1 << 20 }, () => main()) catch _ { 102 }
+}
+
+// The bed has 100 rows.
+fn expect_cheap_refusal(shapes: Str) {
+  scenarios.run(main_in_little_memory, autostart: false, () => {
+    write_file("m", "bed 40 10\ndot 0.1\nspeed 30\nacceleration 3000\ndelay 250\n")
+    write_file("a", shapes)
+    result = run_command("m a")
+    expect result.exit_code == 1 and result.stderr.ends_with(" goes off the bed\n")
+  })
+}
+
+test "a stripe that runs 10 m past the bed is refused in little memory" with scenarios {
+  expect_cheap_refusal("rect 9 20 0 1 10000")
+}
