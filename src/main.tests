@@ -141,3 +141,16 @@ fn expect_cheap_refusal(shapes: Str) {
 test "a stripe that runs 10 m past the bed is refused in little memory" with scenarios {
   expect_cheap_refusal("rect 9 20 0 1 10000")
 }
+
+// Each of these has 100,000 runs or more.
+test "so is any kind of shape, past any side" with scenarios {
+  (x, y) = (each(-10_000, 16, 50), each(-10_000, -5000, 0))
+  expect_cheap_refusal(
+    each(
+      "rect 9 {x} {y} 1 10000",
+      "circle 9 {x} {y} 10000",
+      "polygon 9 {x} {y} {x + 1} 10000 {x + 9} 10000",
+      List.filled_by(1000, i => "rect 9 {x + 4 * i} 0 1 10").join("\n"),
+    )
+  )
+}
