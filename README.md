@@ -53,7 +53,7 @@ A sweep needs a run-up at each end: the speed² / (2 × acceleration) that it ta
 - Every dot that's drawn is burned exactly once, at its power, and no other dot is burned. src/drawn.stet says which dots a drawing asks for.
 - In either direction, after the delay, the beam lights and goes dark within a nanosecond of the side of a dot. The head is at full speed at both moments. A sweep's switches are in order, and none comes before it starts.
 - Every sweep starts and ends on the bed.
-- The planner refuses artwork just if a dot is off the bed or within the run-up of a side, and no beam can light at full speed in less than the run-up.
+- Artwork is refused for lack of room just if a dot is off the bed or within the run-up of a side, and no beam can light at full speed in less than the run-up.
 - The estimate is the sum of the job's sweeps and moves, from the top left corner and back. Each counts as the least whole number of microseconds in which the head can make it.
 - The picture is made from that same job, and from the simulator's burn of it.
 

@@ -50,3 +50,10 @@ spec fn is_passed(a: Point, b: Point, dot: Length, spot: Spot) -> Bool {
 spec fn is_past_line(upper: Point, lower: Point, x: Int, y: Int) -> Bool {
   (x - 2 * upper.x) * (lower.y - upper.y) >= (y - 2 * upper.y) * (lower.x - upper.x)
 }
+
+pub spec fn draws_outside(shapes: [Shape], dot: Length, grid: Grid) -> Bool {
+  any spot: Spot {
+    is_drawn(shapes, dot, spot)
+      and not (0 <= spot.row < grid.rows and 0 <= spot.column < grid.columns)
+  }
+}

@@ -1,13 +1,14 @@
 // Turns the wanted runs into a whole job: sweeps in the order that the machine makes them.
 part proofs/job
 
+import ./artwork { Shape }
 import ./cuts
 import ./fields { millimeters }
 import ./grouping { Group }
 import ./islands { Islands }
 import ./machine { Machine }
 import ./motion { Position, home }
-import ./raster { Run, Spot }
+import ./raster { Grid, Run, Spot }
 import ./route { Route }
 import ./sweep { Sweep }
 
@@ -21,6 +22,20 @@ pub data Job {
 
 // The artwork can't be burned at full speed without leaving the bed.
 pub data NoRoom { message: Text }
+
+// The runs that the shapes ask for on this machine.
+pub fn wanted_runs(machine: Machine, shapes: [Shape]) -> List<Run> {
+  claim if fails {
+    any spot: Spot {
+      raster.is_drawn(shapes, machine.dot, spot) and is_off_the_bed(machine, spot)
+    }
+  }
+
+  bed = Grid { columns: machine.width / machine.dot, rows: machine.height / machine.dot }
+  raster.rasterize(shapes, machine.dot, bed) catch e {
+    fail NoRoom { message: why_no_room(machine, e.run) }
+  }
+}
 
 // The runs are in the order that `raster.rasterize` gives.
 pub fn plan(machine: Machine, runs: [Run]) -> Job {
@@ -158,6 +173,12 @@ pub fn Job.time(self, machine: Machine) -> Int {
   }
 
   time + motion.travel_time(machine, head, home)
+}
+
+spec fn is_off_the_bed(machine: Machine, spot: Spot) -> Bool {
+  min(spot.row, spot.column) < 0
+    or (spot.column + 1) * machine.dot > machine.width
+    or (spot.row + 1) * machine.dot > machine.height
 }
 
 // Some of the run is above or below the bed, or nearer to a side than the run-up. This doesn't use

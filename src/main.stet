@@ -5,7 +5,7 @@ import io
 import system
 import ./artwork { Shape }
 import ./fields { BadFile }
-import ./job { Job }
+import ./job { Job, NoRoom }
 import ./listing
 import ./machine { Machine }
 import ./picture
@@ -59,7 +59,7 @@ claim before picture.write(engraver, planned, burned, _) {
 
 spec fn was_tried(engraver: Machine, planned: Job) -> Bool {
   last artwork.parse returned shapes
-    and last raster.rasterize(drawn, dot) returned wanted
+    and last raster.rasterize(drawn, dot, _) returned wanted
     and drawn == shapes
     and dot == engraver.dot
     and last simulator.burn(engraver, planned) returned burned
@@ -73,12 +73,13 @@ fn run(options: Options) {
 
   engraver = load(options.machine, text => machine.parse(text))
   shapes = load(options.artwork, text => artwork.parse(text))
-  wanted = raster.rasterize(shapes, engraver.dot)
-  planned = job.plan(engraver, wanted) catch e {
-    fail Failure { trouble: :bad_input, message: "{options.artwork.text()}: {e.message}" }
-  }
-
+  wanted = job.wanted_runs(engraver, shapes) catch e { fail no_room(options.artwork, e) }
+  planned = job.plan(engraver, wanted) catch e { fail no_room(options.artwork, e) }
   try_and_write(options, engraver, planned, wanted)
+}
+
+fn no_room(file: cli.File, reason: NoRoom) -> Failure {
+  Failure { trouble: :bad_input, message: "{file.text()}: {reason.message}" }
 }
 
 // A wrong job would spoil someone's wood, so nothing is written until it has been tried.

@@ -35,6 +35,16 @@ pub spec fn comes_before(early: Run, late: Run) -> Bool {
   early.row < late.row or (early.row == late.row and early.right <= late.left)
 }
 
+// The whole dots that a bed has room for.
+pub data Grid { columns: Int, rows: Int }
+
+// Some of this run is outside the grid.
+pub data OffGrid { run: Run }
+
+fn Grid.holds(self, run: Run) -> Bool {
+  0 <= run.row < @rows and 0 <= run.left and run.right <= @columns
+}
+
 // A piece of a shape's outline, which crosses the rows from `top` up to `bottom`, once each.
 type Edge { layer: Size, top: Int, bottom: Int, path: EdgePath }
   claim @top < @bottom
@@ -50,12 +60,17 @@ type EdgePath =
 data Cover { left: Int, right: Int, layer: Size }
 
 // Returns the runs from top to bottom and from left to right. None is empty or has power 0, and two
-// that touch have different powers.
-pub fn rasterize(shapes: [Shape], dot: Length) -> List<Run> {
-  claim is_in_order(result)
-  claim every spot: Spot {
-    times_wanted(result, spot) == Int(is_drawn(shapes, dot, spot))
+// that touch have different powers. Given a grid, it fails at the first row with a dot outside it,
+// since a shape can have far more dots off the bed than would fit in memory.
+pub fn rasterize(shapes: [Shape], dot: Length, bed: Grid? = none) -> List<Run> {
+  claim if succeeds { is_in_order(result) }
+  claim if succeeds {
+    every spot: Spot {
+      times_wanted(result, spot) == Int(is_drawn(shapes, dot, spot))
+    }
   }
+
+  claim if fails { bed is some(grid) and draws_outside(shapes, dot, grid) }
 
   edges = edges_from_top(shapes, dot)
   var runs = List<Run>(), active = List<Edge>(), next = 0, row = 0
@@ -101,7 +116,14 @@ pub fn rasterize(shapes: [Shape], dot: Length) -> List<Run> {
       shows_what_is_drawn(covers, active, edges, next, shapes, dot, spot)
     }
 
+    row_start = runs.size
     paint(covers, shapes, row, edit open, edit runs)
+    if bed is some(grid)
+        and runs[row_start..].first_where(run => not grid.holds(run)) is some(run) {
+      proof has_dot_outside(runs, run, shapes, dot, grid)
+      fail OffGrid { run }
+    }
+
     proof depart(active, edges[..next], row, dot)
     row += 1
     active.retain(edge => edge.bottom > row)

@@ -189,3 +189,22 @@ proof fn shows_what_is_drawn(
     if cover.has(spot.column) { covers_over(covers, cover.layer, spot) > 0 }
   }
 }
+
+// A run that the grid doesn't hold has one of its ends outside.
+proof fn has_dot_outside(runs: [Run], run: Run, shapes: [Shape], dot: Length, grid: Grid) {
+  require runs.has(run), run.left < run.right, not grid.holds(run)
+  require every spot: Spot {
+    if times_wanted(runs, spot) > 0 { is_drawn(shapes, dot, spot) }
+  }
+
+  claim draws_outside(shapes, dot, grid)
+
+  spec end = Spot {
+    row: run.row,
+    column: if run.left < 0 { run.left } else { run.right - 1 },
+    power: run.power,
+  }
+
+  prove times_wanted(runs, end) > 0
+  prove is_drawn(shapes, dot, end)
+}
