@@ -120,7 +120,7 @@ fn burned_by(passes: [Pass]) -> List<Run> {
 fn expect_every_separation_to_pay(job: Job) {
   time = job.time(nimble_machine)
   for late in 0..job.passes.size {
-    for early in max(late - 32, 0)..late {
+    for early in 0..late {
       for joined in plain_passes(burned_by([job.passes[early], job.passes[late]])) {
         for (kept, dropped) in [(early, late), (late, early)] {
           var changed = copy job.passes
@@ -163,4 +163,19 @@ test "so is a scatter of many islands" (seed: u32) {
   }
 
   _ = expect_good_plan(raster.rasterize(artwork.parse(text), 1000))
+}
+
+// Thin bars, so far apart that most of them are worth a pass.
+fn wide_scatter(seed: u32) -> List<Run> {
+  var rng = random.new(seed), text = ""
+  for _ in 0..70 {
+    text.add("rect 9 {1 + rng.below(590)} {rng.below(20)} {1 + rng.below(3)} {1 + rng.below(30)}\n")
+  }
+
+  raster.rasterize(artwork.parse(text), 1000) catch _ { panic("there's no grid") }
+}
+
+test "in a job of many passes, those far apart in the order pay for their separation too" {
+  set_time_limit(120s)
+  expect expect_good_plan(wide_scatter(each(23, 16))).passes.size > 33
 }
