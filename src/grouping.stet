@@ -38,12 +38,8 @@ pub fn as_one(machine: Machine, island_count: Size, take spans: List<Span>) -> G
 // Returns the passes in the order to engrave them.
 pub fn separate(machine: Machine, all: [Island], take whole: Group) -> List<Group> {
   claim result.size > 0 and is_no_loss(machine, result, old whole.route)
-
-  // NOTES.md promises this for passes up to 32 apart, so the claim doesn't use `join_reach`.
   claim every early in 0..result.size {
-    every late in early + 1..min(early + 32 + 1, result.size) {
-      separation_pays(machine, result, early, late)
-    }
+    every late in early + 1..result.size { separation_pays(machine, result, early, late) }
   }
 
   var groups = cut_up(machine, all, whole)

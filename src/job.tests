@@ -179,3 +179,8 @@ test "in a job of many passes, those far apart in the order pay for their separa
   set_time_limit(120s)
   expect expect_good_plan(wide_scatter(each(23, 16))).passes.size > 33
 }
+
+test "so do those of any wide scatter" (seed: u32) {
+  set_time_limit(120s)
+  _ = expect_good_plan(wide_scatter(seed))
+}
