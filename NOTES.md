@@ -23,7 +23,7 @@
 - Artwork with no dots is a job with no passes, which takes no time.
 - Dots that touch, even at a corner or with different powers, are one island.
 - If it takes as long either way, islands stay together.
-- Each separation has to pay for itself: two passes are joined if sweeping them together, in the place of either, is no slower. That's tried for every two that are at most 32 apart in the order.
+- Each separation has to pay for itself: two passes are joined if sweeping them together, in the place of either, is no slower.
 - The head stops at the end of every sweep and every move. Moves use the engraving speed and acceleration on each axis, both axes at once.
 - The delay is the same for switching on and off, and switches that are still pending don't get in each other's way.
 - A sweep runs along the middle of its row, rounded down to a micrometer. The estimate rounds each move up to a microsecond.

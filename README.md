@@ -57,7 +57,7 @@ A sweep needs a run-up at each end: the speed² / (2 × acceleration) that it ta
 - The estimate is the sum of the job's sweeps and moves, from the top left corner and back. Each counts as the least whole number of microseconds in which the head can make it.
 - The picture is made from that same job, and from the simulator's burn of it.
 
-It's also proved that the planner keeps several passes only if their times, with the travel between them, add up to less than one pass. No two of them that are at most 32 apart in the order would do as well joined. Those times are proved for the rows that the planner has noted for each pass. That it notes the right rows for a pass's islands is only tested.
+It's also proved that the planner keeps several passes only if their times, with the travel between them, add up to less than one pass. No two of them would do as well joined, in the place of either and with the other passes left as they are. Those times are proved for the rows that the planner has noted for each pass. That it notes the right rows for a pass's islands is only tested.
 
 The proofs start from the machine and the shapes as they were read, and stop before the job becomes text. They take the head to move as NOTES.md says. They don't say that the command finishes, or that it never panics.
 

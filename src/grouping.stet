@@ -11,9 +11,9 @@ import ./motion { Position, home }
 import ./route { Route, Span }
 import ./sweep { Sweep }
 
-// Trying every two passes would take quadratic time, so only those this near in the order are
-// tried.
-const join_reach = 32
+// Passes this near in the order are joined first. They're fewer to try, and an early join with a
+// far one can spoil a better one.
+const near_reach = 32
 
 // The islands of one pass, as positions in the list of all islands, in rising order.
 pub data Group { members: List<Size>, spans: List<Span>, route: Route }
@@ -43,7 +43,8 @@ pub fn separate(machine: Machine, all: [Island], take whole: Group) -> List<Grou
   }
 
   var groups = cut_up(machine, all, whole)
-  while join_some(machine, edit groups) {}
+  while join_some(machine, edit groups, near_reach) {}
+  while join_some(machine, edit groups, groups.size) {}
 
   groups
 }
@@ -193,12 +194,13 @@ fn time_of_both(
   first.time_between(machine, from, second.entry) + second.time_between(machine, second.entry, to)
 }
 
-// Goes through the job once, and returns whether it joined any groups.
-fn join_some(machine: Machine, edit groups: List<Group>) -> Bool {
+// Goes through the job once, trying groups that are at most `reach` apart in the order. Returns
+// whether it joined any.
+fn join_some(machine: Machine, edit groups: List<Group>, reach: Size) -> Bool {
   claim result == (groups.size < old groups.size)
   claim is_joined_from(machine, groups, old groups)
   claim if not result {
-    every early in 0..groups.size { pays_up_to(machine, groups, early, early + join_reach + 1) }
+    every early in 0..groups.size { pays_up_to(machine, groups, early, early + reach + 1) }
   }
 
   count = groups.size
@@ -207,10 +209,10 @@ fn join_some(machine: Machine, edit groups: List<Group>) -> Bool {
     invariant early >= 0 and is_joined_from(machine, groups, old groups)
 
     var late = early + 1
-    while late < groups.size and late - early <= join_reach {
+    while late < groups.size and late - early <= reach {
       invariant if groups.size == count {
         pays_up_to(machine, groups, early, late)
-          and every done in 0..early { pays_up_to(machine, groups, done, done + join_reach + 1) }
+          and every done in 0..early { pays_up_to(machine, groups, done, done + reach + 1) }
       }
 
       if not join_if_no_slower(machine, edit groups, early, late) { late += 1 }

@@ -75,13 +75,13 @@ fn bar(member: Size, column: Int) -> Group {
   Group { members: [member], spans, route: route.all_routes(nimble_machine, spans)[0] }
 }
 
-test "two passes that belong together are joined from up to 32 apart in the order" {
-  (before, apart) = (each(0, 3), each(1, 2, 9, 32))
+test "two passes that belong together are joined, however far apart in the order" {
+  (before, apart) = (each(0, 3), each(1, 2, 9, 32, 34))
 
   // Only these two bars are close enough to share their sweeps.
   var groups = List.filled_by(38, i => bar(i, 10 + 15 * i))
   groups[before + apart] = bar(before + apart, 12 + 15 * before)
-  expect join_some(nimble_machine, edit groups)
+  expect join_some(nimble_machine, edit groups, 38)
   expect groups.size == 37 and groups.any(group => group.members == [before, before + apart])
 }
 
