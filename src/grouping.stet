@@ -59,29 +59,25 @@ spec fn is_no_loss(machine: Machine, groups: [Group], one_pass: Route) -> Bool {
 spec fn separation_pays(machine: Machine, groups: [Group], early: Int, late: Int) -> Bool {
   opaque
 
-  0 <= early < late < groups.size
-    and joined_routes(machine, groups[early], groups[late]) is some(choices)
-    and every joined in choices {
-      is_slower(machine, routes_of(groups), early, late, joined)
-        and is_slower(machine, routes_of(groups), late, early, joined)
+  join_is_slower(machine, groups, early, late) and join_is_slower(machine, groups, late, early)
+}
+
+// `joined` is the route that some real sweeps over both groups' rows take.
+spec fn join_is_slower(machine: Machine, groups: [Group], kept: Int, dropped: Int) -> Bool {
+  opaque
+
+  0 <= kept < groups.size and 0 <= dropped < groups.size and every sweeps: List<Sweep> {
+    every joined: Route {
+      if route.is_one_pass(
+        machine,
+        sweeps,
+        merge_of(groups[min(kept, dropped)].spans, groups[max(kept, dropped)].spans),
+      ) and route.are_timed(machine, sweeps, joined.entry, joined.time, joined.exit) {
+        total_time(machine, routes_of(groups).with_item_at(kept, joined).without(dropped))
+          > total_time(machine, routes_of(groups))
+      }
     }
-}
-
-spec fn is_slower(
-  machine: Machine,
-  routes: [Route],
-  kept: Int,
-  dropped: Int,
-  joined: Route,
-) -> Bool {
-  0 <= kept < routes.size
-    and 0 <= dropped < routes.size
-    and total_time(machine, routes.with_item_at(kept, joined).without(dropped))
-      > total_time(machine, routes)
-}
-
-fn joined_routes(machine: Machine, a: Group, b: Group) -> [Route; 4]? {
-  route.all_routes(machine, merged(a.spans, b.spans))
+  }
 }
 
 spec fn routes_of(groups: [Group]) -> [Route] { groups.map(group => group.route) }
@@ -231,35 +227,31 @@ fn join_if_no_slower(machine: Machine, edit groups: List<Group>, early: Size, la
   claim is_joined_from(machine, groups, old groups)
   claim result or separation_pays(machine, groups, early, late)
 
-  spans = merged(groups[early].spans, groups[late].spans)
-  routes = route.all_routes(machine, spans)
   for tried, (kept, dropped) in [(early, late), (late, early)] {
     invariant groups == old groups
-    invariant every joined in routes {
-      (tried < 1 or is_slower(machine, routes_of(groups), early, late, joined))
-        and (tried < 2 or is_slower(machine, routes_of(groups), late, early, joined))
-    }
+    invariant tried < 1 or join_is_slower(machine, groups, early, late)
+    invariant tried < 2 or join_is_slower(machine, groups, late, early)
 
     (from, to, allowed) = room_for_both(machine, groups, kept, dropped)
-    best = route.quickest(machine, routes, from, to)
-    prove every joined in routes {
-      time_through(machine, from, [joined], to) == joined.exact_time(machine, from, to)
+    (a, b) = (groups[early].spans[..], groups[late].spans[..])
+    if is_too_far(machine, a, b, allowed) {
+      proof all_take_longer(machine, merge_of(a, b), from, to, allowed)
+      proof cannot_join(machine, groups, kept, dropped, from, to, allowed)
+      continue
     }
 
-    prove every joined in routes {
-      is_slower(machine, routes_of(groups), kept, dropped, joined)
-        == (joined.exact_time(machine, from, to) > allowed)
-    }
-
-    prove is_slower(machine, routes_of(groups), kept, dropped, best)
-      == (best.exact_time(machine, from, to) > allowed)
+    spans = merged(a, b)
+    best = route.quickest(machine, route.all_routes(machine, spans), from, to)
     if best.time_between(machine, from, to) <= allowed {
+      prove time_through(machine, from, [best], to) == best.exact_time(machine, from, to)
       members = (groups[early].members + groups[late].members).sorted()
       groups[kept] = Group { members, spans, route: best }
       groups.remove(dropped)
       prove routes_of(groups) == routes_of(old groups).with_item_at(kept, best).without(dropped)
       return true
     }
+
+    proof cannot_join(machine, groups, kept, dropped, from, to, allowed)
   }
 
   false
@@ -303,28 +295,76 @@ fn detour(machine: Machine, groups: [Group], at: Size) -> Int {
   groups[at].route.time_between(machine, from, to) - motion.travel_time(machine, from, to)
 }
 
-fn merged(a: [Span], b: [Span]) -> List<Span> {
-  claim if go_down(a) and go_down(b) { go_down(result) and just_enclose(result, a, b) }
+// The spans of two passes as those of one, a row at a time.
+data Merger { a: [Span], b: [Span] }
 
-  var spans = List<Span>(), next = 0
-  for at, span in a {
-    while next < b.size and b[next].row < span.row {
-      invariant if go_down(a) and go_down(b) { is_merged_so_far(spans, a, at, b, next) }
+Merger is Iterator {
+  fn next(edit self) -> Span? {
+    claim (old self).remaining() == if result is some(span) { [span] + @remaining() } else { [] }
+    claim result is not none or @remaining().is_empty()
 
-      spans.push(b[next])
-      next += 1
-    }
-
-    if next < b.size and b[next].row == span.row {
-      spans.push(span.with(b[next]))
-      next += 1
+    is_in_a = @a.size > 0 and (@b.is_empty() or @a[0].row <= @b[0].row)
+    is_in_b = @b.size > 0 and (@a.is_empty() or @b[0].row <= @a[0].row)
+    span = if is_in_a and is_in_b {
+      @a[0].with(@b[0])
+    } else if is_in_a {
+      @a[0]
     } else {
-      spans.push(span)
+      try @b.first()
     }
+
+    if is_in_a { @a = @a[1..] }
+    if is_in_b { @b = @b[1..] }
+    span
+  }
+}
+
+spec fn Merger.remaining(self) -> [Span] { merge_of(@a, @b) }
+
+spec fn merge_of(a: [Span], b: [Span]) -> [Span] {
+  decreases a.size + b.size
+
+  if a.is_empty() or b.is_empty() { return a + b }
+  if a[0].row < b[0].row { return [a[0]] + merge_of(a[1..], b) }
+  if b[0].row < a[0].row { return [b[0]] + merge_of(a, b[1..]) }
+  [Span { row: a[0].row, left: min(a[0].left, b[0].left), right: max(a[0].right, b[0].right) }]
+    + merge_of(a[1..], b[1..])
+}
+
+fn merged(a: [Span], b: [Span]) -> List<Span> {
+  claim result == merge_of(a, b)
+  claim if go_down(a) and go_down(b) { go_down(result) and just_enclose(result, a, b) } by {
+    merge_encloses(a, b)
   }
 
-  spans.extend(b[next..])
-  spans
+  Merger { a, b }.list()
+}
+
+// Whether one pass over both sets of spans has too far to go to be made in `time`. For most pairs
+// a few rows show that, which is what makes it affordable to try them all.
+fn is_too_far(machine: Machine, a: [Span], b: [Span], time: Int) -> Bool {
+  claim if result {
+    1000 * machine.dot * route.least_dots(merge_of(a, b)) > time * machine.speed
+  }
+
+  most_dots = time * machine.speed / (1000 * machine.dot)
+  var dots = 0, above: Span? = none
+  spec var seen: [Span] = []
+  for span in Merger { a, b } {
+    invariant seen + _rest.remaining() == merge_of(a, b)
+    invariant dots == route.least_dots(seen) and above == seen.last()
+
+    dots += span.least_dots_after(above)
+    spec seen = seen + [span]
+    if dots > most_dots {
+      proof route.more_rows_go_farther(merge_of(a, b), seen.size)
+      return true
+    }
+
+    above = span
+  }
+
+  false
 }
 
 spec fn go_down(spans: [Span]) -> Bool {

@@ -85,6 +85,13 @@ test "two passes that belong together are joined, however far apart in the order
   expect groups.size == 37 and groups.any(group => group.members == [before, before + apart])
 }
 
+// Each of the 200 rows is 101 mm across, which takes 2.02 s at full speed.
+test "a join is ruled out early if the head would have too far to go" {
+  (a, b) = (bar(0, 10).spans, bar(1, 110).spans)
+  expect is_too_far(nimble_machine, a, b, 403_999_999)
+  expect not is_too_far(nimble_machine, a, b, 404_000_000)
+}
+
 // Tries every grouping of the islands in the set `left`, in every order and by every route.
 // `routes[set - 1]` are those of one pass over a set.
 fn least_time(routes: [[Route; 4]], left: Int, head: Position) -> Int {

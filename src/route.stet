@@ -14,6 +14,24 @@ pub fn Span.with(self, other: Span) -> Span {
   Span { row: @row, left: min(@left, other.left), right: max(@right, other.right) }
 }
 
+// The head goes at least this many dots sideways to sweep this span, coming from the one above.
+pub fn Span.least_dots_after(self, above: Span?) -> Int {
+  step = if above is some(other) {
+    min((@left - other.left).abs(), (@right - other.right).abs())
+  } else {
+    0
+  }
+
+  step + max(@right - @left, 0)
+}
+
+// One pass over the spans goes at least this many dots sideways, as `takes_at_least` proves.
+pub spec fn least_dots(spans: [Span]) -> Int {
+  last = spans.last() else return 0
+  earlier = spans[..spans.size - 1]
+  least_dots(earlier) + last.least_dots_after(earlier.last())
+}
+
 // A span for each row that has runs. They're in the order that `raster.rasterize` gives.
 pub fn spans_over(runs: [Run]) -> List<Span> {
   claim result == rows_of(runs)

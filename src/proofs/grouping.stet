@@ -85,10 +85,70 @@ proof fn joins(machine: Machine, routes: [Route], kept: Int, dropped: Int, joine
   }
 }
 
-spec fn is_merged_so_far(spans: [Span], a: [Span], at: Int, b: [Span], next: Int) -> Bool {
-  require 0 <= at <= a.size and 0 <= next <= b.size
+proof fn merge_encloses(a: [Span], b: [Span]) {
+  require go_down(a) and go_down(b)
+  claim go_down(merge_of(a, b)) and just_enclose(merge_of(a, b), a, b)
+  decreases a.size + b.size
 
-  go_down(spans) and just_enclose(spans, a[..at], b[..next]) and every span in spans {
-    (at == a.size or span.row < a[at].row) and (next == b.size or span.row < b[next].row)
+  if a.size > 0 and b.size > 0 {
+    merge_encloses(a[Int(a[0].row <= b[0].row)..], b[Int(b[0].row <= a[0].row)..])
+  }
+}
+
+// Every single pass over the spans takes longer than `time` to get from one place to the other.
+spec fn takes_longer(
+  machine: Machine,
+  spans: [Span],
+  from: Position,
+  to: Position,
+  time: Int,
+) -> Bool {
+  every sweeps: List<Sweep> {
+    if route.is_one_pass(machine, sweeps, spans) {
+      sweep.time_along(machine, from, sweeps, to) > time
+    }
+  }
+}
+
+proof fn all_take_longer(machine: Machine, spans: [Span], from: Position, to: Position, time: Int) {
+  require 1000 * machine.dot * route.least_dots(spans) > time * machine.speed
+  claim takes_longer(machine, spans, from, to, time)
+
+  prove every sweeps: List<Sweep> {
+    if route.is_one_pass(machine, sweeps, spans) {
+      sweep.time_along(machine, from, sweeps, to) > time
+    }
+  } by {
+    route.takes_at_least(machine, sweeps, spans, from, to)
+  }
+}
+
+proof fn cannot_join(
+  machine: Machine,
+  groups: [Group],
+  kept: Int,
+  dropped: Int,
+  from: Position,
+  to: Position,
+  allowed: Int,
+) {
+  require 0 <= kept < groups.size, 0 <= dropped < groups.size
+  require takes_longer(
+    machine,
+    merge_of(groups[min(kept, dropped)].spans, groups[max(kept, dropped)].spans),
+    from,
+    to,
+    allowed,
+  )
+  require every joined: Route {
+    total_time(machine, routes_of(groups).with_item_at(kept, joined).without(dropped))
+        - total_time(machine, routes_of(groups))
+      == time_through(machine, from, [joined], to) - allowed
+  }
+
+  claim join_is_slower(machine, groups, kept, dropped)
+
+  prove every joined: Route {
+    time_through(machine, from, [joined], to) == joined.exact_time(machine, from, to)
   }
 }

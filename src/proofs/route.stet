@@ -81,3 +81,103 @@ proof fn starts_with_first(machine: Machine, from: Position, sweeps: [Sweep], to
     starts_with_first(machine, from, sweeps[..sweeps.size - 1], sweeps[sweeps.size - 1].start())
   }
 }
+
+// No pass over the spans is quicker than going `least_dots` at full speed.
+pub proof fn takes_at_least(
+  machine: Machine,
+  sweeps: [Sweep],
+  spans: [Span],
+  from: Position,
+  to: Position,
+) {
+  require is_one_pass(machine, sweeps, spans)
+  claim 1000 * machine.dot * least_dots(spans)
+    <= sweep.time_along(machine, from, sweeps, to) * machine.speed
+
+  if go_back_and_forth(machine, sweeps, spans, false, :rightward) {
+    downward_takes_at_least(machine, sweeps, spans, :rightward, from, to)
+  } else if go_back_and_forth(machine, sweeps, spans, false, :leftward) {
+    downward_takes_at_least(machine, sweeps, spans, :leftward, from, to)
+  } else {
+    spec direction: Direction = if go_back_and_forth(machine, sweeps, spans, true, :rightward) {
+      :leftward
+    } else {
+      :rightward
+    }
+
+    prove go_back_and_forth(machine, sweeps, spans, true, direction.opposite())
+    same_time_backward(machine, from, sweeps, to)
+    downward_takes_at_least(machine, backward(sweeps), spans, direction, to, from)
+  }
+}
+
+proof fn downward_takes_at_least(
+  machine: Machine,
+  sweeps: [Sweep],
+  spans: [Span],
+  top_direction: Direction,
+  from: Position,
+  to: Position,
+) {
+  require go_back_and_forth(machine, sweeps, spans, false, top_direction)
+
+  spec onward = if sweeps.last() is some(last) { (to.x - last.to).abs() } else { 0 }
+  claim 1000 * (machine.dot * least_dots(spans) + onward)
+    <= sweep.time_along(machine, from, sweeps, to) * machine.speed
+
+  if sweeps.last() is some(last) {
+    spec at = spans.size - 1
+    spec length = (last.to - last.from).abs()
+    spec step = if at > 0 { (last.from - sweeps[at - 1].to).abs() } else { 0 }
+    spec is_rightward = (at % 2 == 0) == (top_direction is :rightward)
+    downward_takes_at_least(machine, sweeps[..at], spans[..at], top_direction, from, last.start())
+    prove machine.dot * spans[at].least_dots_after(spans[..at].last()) <= step + length by {
+      sweep_is_as_long(machine, last, spans[at], is_rightward)
+      if at > 0 {
+        step_is_as_long(machine, sweeps[at - 1], spans[at - 1], last, spans[at], is_rightward)
+      }
+    }
+
+    prove machine.dot * least_dots(spans) <= machine.dot * least_dots(spans[..at]) + step + length
+    no_faster_than_full_speed(machine, length, motion.move_time(machine, length))
+    no_faster_than_full_speed(machine, onward, motion.travel_time(machine, last.end(), to))
+    prove sweep.time_along(machine, from, sweeps, to)
+      == sweep.time_along(machine, from, sweeps[..at], last.start())
+        + motion.move_time(machine, length)
+        + motion.travel_time(machine, last.end(), to)
+  }
+}
+
+proof fn sweep_is_as_long(machine: Machine, each: Sweep, span: Span, is_rightward: Bool) {
+  require crosses(machine, each, span, is_rightward)
+  claim machine.dot * max(span.right - span.left, 0) <= (each.to - each.from).abs()
+}
+
+proof fn step_is_as_long(
+  machine: Machine,
+  first: Sweep,
+  above: Span,
+  second: Sweep,
+  span: Span,
+  is_rightward: Bool,
+) {
+  require crosses(machine, first, above, not is_rightward),
+    crosses(machine, second, span, is_rightward)
+  claim machine.dot * min((span.left - above.left).abs(), (span.right - above.right).abs())
+    <= (second.from - first.to).abs()
+
+  spec step = if is_rightward { span.left - above.left } else { span.right - above.right }
+  prove machine.dot * step.abs() <= (second.from - first.to).abs() by { cases step < 0 }
+}
+
+proof fn no_faster_than_full_speed(machine: Machine, distance: Int, time: Int) {
+  require motion.can_go(machine, distance, time)
+  claim 1000 * distance <= time * machine.speed
+}
+
+pub proof fn more_rows_go_farther(spans: [Span], count: Int) {
+  require 0 <= count <= spans.size
+  claim least_dots(spans[..count]) <= least_dots(spans)
+
+  if count < spans.size { more_rows_go_farther(spans[..spans.size - 1], count) }
+}
