@@ -184,3 +184,18 @@ test "so do those of any wide scatter" (seed: u32) {
   set_time_limit(120s)
   _ = expect_good_plan(wide_scatter(seed))
 }
+
+// A row of marks of one size, evenly spaced.
+fn marks(count: Int, pitch: Int, height: Int) -> List<List<Run>> {
+  List.filled_by(count, i => runs_of(List.filled(height, "1"[..]), top: 5, left: 10 + pitch * i))
+}
+
+fn planned_time(pieces: [List<Run>]) -> Int {
+  expect_good_plan(pieces.flat_map(runs => runs).sorted_by(run => (run.row, run.left)))
+    .time(nimble_machine)
+}
+
+// One pass over them would take 96 s.
+test "a row of marks is separated, though no one cut would pay" {
+  expect planned_time(marks(20, 25, 10)) < 35_000_000
+}
