@@ -199,3 +199,10 @@ fn planned_time(pieces: [List<Run>]) -> Int {
 test "a row of marks is separated, though no one cut would pay" {
   expect planned_time(marks(20, 25, 10)) < 35_000_000
 }
+
+// The search doesn't promise the best plan, so this uses fixed layouts, to notice if it gets worse.
+test "no row of marks takes much longer than engraving each in turn" {
+  pieces = marks(each(3, 8, 21, 36), each(2, 5, 16), each(1, 2, 3, 6, 15))
+  in_turn = time_of(pieces.map(runs => plain_passes(runs)[0]))
+  expect planned_time(pieces) <= in_turn * 105 / 100
+}
