@@ -1,4 +1,4 @@
-// Proposes ways to cut a group of islands in two. These are guesses from a rough measure of time.
+// Proposes ways to cut up a group of islands. These are guesses from a rough measure of time.
 // It's the grouping module that decides, by the real estimate.
 import ./islands { Extent, Island }
 import ./machine { Machine }
@@ -47,6 +47,25 @@ pub fn propose(machine: Machine, all: [Island], members: [Size], spans: [Span]) 
   }
 
   cuts
+}
+
+// Parts the islands at every gap that runs the whole way down, and is worth leaving out of a row.
+// The strips are from left to right, and each lists its islands in rising order.
+pub fn strips(machine: Machine, all: [Island], members: [Size]) -> List<List<Size>> {
+  close_gap = sweep_overhead(machine) / machine.dot
+  var order = copy members
+  order.sort_by_int(member => all[member].extent.left)
+  var found = List<List<Size>>(), right = 0
+  for member in order {
+    extent = all[member].extent
+    if found.is_empty() or extent.left - right > close_gap { found.push([]) }
+    found[found.size - 1].push(member)
+    right = max(right, extent.right)
+  }
+
+  for edit strip in found { strip.sort_by_int(member => member) }
+
+  found
 }
 
 fn pieces_of(all: [Island], members: [Size], spans: [Span]) -> List<Piece> {

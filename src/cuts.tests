@@ -24,3 +24,15 @@ test "a cut is tried that keeps a line of text whole" {
   expect cuts_of(["1..1..1..1..1", ".............", "..1.......1.."])
     .has(Cut { left: [5], right: [0, 1, 2, 3, 4, 6] })
 }
+
+test "strips are parted only by gaps of more than 4 dots that no island reaches across" {
+  picture = [
+    "..........1......1..........1",
+    ".............................",
+    "1....1............1111111....",
+  ]
+
+  all = islands.find(runs_of(picture.map(row => row[..])), 4).all
+  expect strips(nimble, all, [0, 1, 2, 3, 4, 5]) == [[0, 3, 4], [1, 2, 5]]
+  expect strips(nimble, all, [0, 1, 2, 3]) == [[3], [0], [1], [2]]
+}

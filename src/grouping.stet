@@ -1,7 +1,7 @@
 // Decides which islands to engrave together, and in what order. It starts with all of them in one
-// pass, and cuts a pass in two for as long as that shortens the job. Later cuts can leave an
-// earlier one with nothing to show for it, so it then joins any two passes that do as well
-// together.
+// pass, and cuts a pass in two, or else into strips, for as long as that shortens the job. Later
+// cuts can leave an earlier one with nothing to show for it, so it then joins any two passes that
+// do as well together.
 part proofs/grouping
 
 import ./cuts
@@ -108,21 +108,96 @@ fn cut_up(machine: Machine, all: [Island], take whole: Group) -> List<Group> {
 
     from = done.last()?.route.exit else home
     to = pending.last()?.route.entry else home
-    if quicker_pair(machine, all, group, from, to) is some(pair) {
+    if quicker_parts(machine, all, group, from, to) is some(parts) {
       spec (earlier, later) = (routes_of(done), routes_of(pending.reversed()))
       proof splits(machine, earlier, [group.route], later)
-      proof splits(machine, earlier, [pair.first.route, pair.second.route], later)
+      proof splits(machine, earlier, routes_of(parts), later)
       prove routes_of(done + (pending + [group]).reversed()) == earlier + [group.route] + later
-      prove routes_of(done + (pending + [pair.second, pair.first]).reversed())
-        == earlier + [pair.first.route, pair.second.route] + later
-      pending.push(pair.second)
-      pending.push(pair.first)
+      prove routes_of(done + (pending + parts.reversed()).reversed())
+        == earlier + routes_of(parts) + later
+      pending.append(parts.reversed())
     } else {
       done.push(group)
     }
   }
 
   done
+}
+
+// Returns the group's parts in the order to engrave them, if they're quicker than leaving it whole.
+fn quicker_parts(
+  machine: Machine,
+  all: [Island],
+  group: Group,
+  from: Position,
+  to: Position,
+) -> List<Group>? {
+  claim if result is some(parts) {
+    parts.size > 0
+      and time_through(machine, from, routes_of(parts), to)
+        < time_through(machine, from, [group.route], to)
+  }
+
+  if quicker_pair(machine, all, group, from, to) is some(pair) {
+    prove routes_of([pair.first, pair.second]) == [pair.first.route, pair.second.route]
+    return [pair.first, pair.second]
+  }
+
+  // Half of a row of short marks may save less than the trip to the other half, though it pays to
+  // take the marks one by one.
+  strips = cuts.strips(machine, all, group.members)
+  if strips.size < 3 { return none }
+  rightward = in_turn(machine, all, strips, from, to)
+  leftward = in_turn(machine, all, strips.reversed(), from, to)
+  best = if time_of_all(machine, leftward, from, to) < time_of_all(machine, rightward, from, to) {
+    leftward
+  } else {
+    rightward
+  }
+
+  is_quicker = time_of_all(machine, best, from, to) < group.route.time_between(machine, from, to)
+  if is_quicker { best } else { none }
+}
+
+// A group for each strip, whose route suits where the head comes from and where it goes next.
+fn in_turn(
+  machine: Machine,
+  all: [Island],
+  strips: [List<Size>],
+  from: Position,
+  to: Position,
+) -> List<Group> {
+  claim result.size == strips.size
+
+  spans = strips.map(members => spans_of(all, members))
+  routes = spans.map(own => route.all_routes(machine, own))
+  var groups = List<Group>()
+  for i, members in strips {
+    head = groups.last()?.route.exit else from
+    next = if i + 1 < strips.size { routes[i + 1][0].entry } else { to }
+    groups.push(Group {
+      members,
+      spans: spans[i],
+      route: route.quickest(machine, routes[i], head, next),
+    })
+  }
+
+  groups
+}
+
+fn time_of_all(machine: Machine, groups: [Group], from: Position, to: Position) -> Int {
+  claim result == time_through(machine, from, routes_of(groups), to)
+
+  var head = from, time = 0
+  for at, group in groups {
+    invariant time + time_through(machine, head, routes_of(groups)[at..], to)
+      == time_through(machine, from, routes_of(groups), to)
+
+    time += motion.travel_time(machine, head, group.route.entry) + group.route.time
+    head = group.route.exit
+  }
+
+  time + motion.travel_time(machine, head, to)
 }
 
 // Returns the best of the proposed cuts, if it's quicker than leaving the group whole.
