@@ -57,6 +57,10 @@ claim before picture.write(engraver, planned, burned, _) {
   was_tried(engraver, planned) and last simulator.burn returned found and found == burned
 }
 
+// No other job is tried once an output is written, so the picture and the sweeps are of the same
+// one.
+claim before simulator.burn(_, _) { picture.write never called and listing.write never called }
+
 spec fn was_tried(engraver: Machine, planned: Job) -> Bool {
   last artwork.parse returned shapes
     and last raster.rasterize(drawn, dot, _) returned wanted
