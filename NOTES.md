@@ -4,6 +4,8 @@
 - **What should happen to artwork so near the side of the bed that the head can't reach full speed?** It can't be burned at full speed without leaving the bed, and SPEC.md allows neither. The job is refused. It isn't slowed, moved or cropped.
 - **May one connected shape be cut up?** SPEC.md speaks only of separate islands, so it's never cut, and the head still sweeps across the middle of a hollow frame.
 - **Which power does a dot get where shapes overlap?** That of the last shape in the file, as in a drawing program.
+- **How hard should the planner look for separations?** SPEC.md only says when islands mustn't be separated. The planner only takes a cut that pays at once, and can miss a much better plan. At 20 mm/s and 20,000 mm/s², 40 tick marks that are 4 mm tall and 14 mm apart take 2.5 minutes. With a line above them that spans them all, they stay in one pass, which takes 19 minutes. A wider search would find more, but would make planning slower.
+- **What does a separation have to be shorter than?** It's taken to be one pass over everything, and also the same job with two passes joined in the place of either. Moving the joined pass elsewhere in the order isn't tried. That would do as well in about 2% of small random layouts, where it saved up to 0.4%.
 
 ## Rules that must always hold
 1. Every dot that I drew is burned exactly once, at its power, and nothing else is burned.

@@ -11,7 +11,7 @@ That prints a summary on standard error:
 
 Without `--out`, the sweeps go to standard output. In the picture, more power is darker, the wood that the head swept is pale, and its trips between passes are dashed lines.
 
-The exit code is 1 for a mistake in a file or artwork that doesn't fit, 2 for a wrong command line or a file that can't be read, and 3 if an output couldn't be written.
+The exit code is 1 for a mistake in a file or artwork that doesn't fit, 2 for a wrong command line or a file that can't be read, and 3 if an output couldn't be written. A reader that stops early, as `| head` does, ends it quietly with 141.
 
 ## The machine
 All five settings are needed. In both files, `#` starts a comment.
@@ -65,6 +65,6 @@ The proofs start from the machine and the shapes as they were read, and stop bef
 - A job of several passes has to be shorter, by its real sweeps, than the time for one pass. It's proved that no single back-and-forth pass over all the rows beats that time.
 - A simulator with its own arithmetic follows the whole job. The command stops unless every rasterized dot is burned exactly once, at its power, in line and at full speed, with nothing else burned and the head on the bed. It's proved that neither output is made without this check. The simulator itself is only tested.
 
-**Only tested:** reading the files, finding islands and keeping each one whole, the summary, and the text of the sweeps and of the picture, which the tests read back and compare with the job. So is how good the grouping is. The search doesn't promise the best plan. On the small layouts in the tests it's within 2% of it.
+**Only tested:** reading the files, keeping the outputs apart from them and from each other, finding islands and keeping each one whole, the summary, and the text of the sweeps and of the picture, which the tests read back and compare with the job. So is how good the grouping is. The search doesn't promise the best plan. On the tests' layouts of four islands it's within 2% of it, and on their rows of marks it's within 5% of engraving each in turn. On others it can be several times slower (see NOTES.md).
 
-A full-bed halftone of 870,000 shapes takes about 3 s and 330 MB.
+A full-bed halftone of 870,000 shapes takes about 1 s and 425 MB. A job of more than a thousand passes can take 10 to 15 s to plan.
