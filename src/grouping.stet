@@ -138,10 +138,7 @@ fn quicker_parts(
         < time_through(machine, from, [group.route], to)
   }
 
-  if quicker_pair(machine, all, group, from, to) is some(pair) {
-    prove routes_of([pair.first, pair.second]) == [pair.first.route, pair.second.route]
-    return [pair.first, pair.second]
-  }
+  if quicker_pair(machine, all, group, from, to) is some(pair) { return [pair.first, pair.second] }
 
   // Half of a row of short marks may save less than the trip to the other half, though it pays to
   // take the marks one by one.

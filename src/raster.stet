@@ -422,11 +422,7 @@ fn paint(
 
     if power > 0 { add_run(edit runs, Run { row, left: column, right, power }) }
     column = right
-    while open.peek() is some(cover) and cover.right <= column {
-      invariant holds_those_begun(open.items(), covers[..next], column)
-
-      open.pop(is_above)
-    }
+    while open.peek() is some(cover) and cover.right <= column { open.pop(is_above) }
   }
 }
 

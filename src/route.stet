@@ -101,7 +101,6 @@ fn downward(machine: Machine, spans: [Span], top_direction: Direction) -> Route 
         )
       }
     } by {
-      prove sweeps[at].start() == start and sweeps[at].end() == end
       one_more_sweep(machine, sweeps, at, entry, time, head)
     }
 

@@ -147,8 +147,4 @@ proof fn cannot_join(
   }
 
   claim join_is_slower(machine, groups, kept, dropped)
-
-  prove every joined: Route {
-    time_through(machine, from, [joined], to) == joined.exact_time(machine, from, to)
-  }
 }

@@ -105,7 +105,6 @@ pub proof fn takes_at_least(
       :rightward
     }
 
-    prove go_back_and_forth(machine, sweeps, spans, true, direction.opposite())
     same_time_backward(machine, from, sweeps, to)
     downward_takes_at_least(machine, backward(sweeps), spans, direction, to, from)
   }
@@ -132,25 +131,14 @@ proof fn downward_takes_at_least(
     spec is_rightward = (at % 2 == 0) == (top_direction is :rightward)
     downward_takes_at_least(machine, sweeps[..at], spans[..at], top_direction, from, last.start())
     prove machine.dot * spans[at].least_dots_after(spans[..at].last()) <= step + length by {
-      sweep_is_as_long(machine, last, spans[at], is_rightward)
       if at > 0 {
         step_is_as_long(machine, sweeps[at - 1], spans[at - 1], last, spans[at], is_rightward)
       }
     }
 
-    prove machine.dot * least_dots(spans) <= machine.dot * least_dots(spans[..at]) + step + length
     no_faster_than_full_speed(machine, length, motion.move_time(machine, length))
     no_faster_than_full_speed(machine, onward, motion.travel_time(machine, last.end(), to))
-    prove sweep.time_along(machine, from, sweeps, to)
-      == sweep.time_along(machine, from, sweeps[..at], last.start())
-        + motion.move_time(machine, length)
-        + motion.travel_time(machine, last.end(), to)
   }
-}
-
-proof fn sweep_is_as_long(machine: Machine, each: Sweep, span: Span, is_rightward: Bool) {
-  require crosses(machine, each, span, is_rightward)
-  claim machine.dot * max(span.right - span.left, 0) <= (each.to - each.from).abs()
 }
 
 proof fn step_is_as_long(
@@ -165,9 +153,6 @@ proof fn step_is_as_long(
     crosses(machine, second, span, is_rightward)
   claim machine.dot * min((span.left - above.left).abs(), (span.right - above.right).abs())
     <= (second.from - first.to).abs()
-
-  spec step = if is_rightward { span.left - above.left } else { span.right - above.right }
-  prove machine.dot * step.abs() <= (second.from - first.to).abs() by { cases step < 0 }
 }
 
 proof fn no_faster_than_full_speed(machine: Machine, distance: Int, time: Int) {
