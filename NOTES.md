@@ -1,11 +1,7 @@
 # Notes
 
 ## Open questions
-- **What should happen to artwork so near the side of the bed that the head can't reach full speed?** It can't be burned at full speed without leaving the bed, and SPEC.md allows neither. The job is refused. It isn't slowed, moved or cropped.
-- **May one connected shape be cut up?** SPEC.md speaks only of separate islands, so it's never cut, and the head still sweeps across the middle of a hollow frame.
-- **Which power does a dot get where shapes overlap?** That of the last shape in the file, as in a drawing program.
-- **How hard should the planner look for separations?** SPEC.md only says when islands mustn't be separated. The planner only takes a cut that pays at once, and can miss a much better plan. At 20 mm/s and 20,000 mm/s², 40 tick marks that are 4 mm tall and 14 mm apart take 2.5 minutes. With a line above them that spans them all, they stay in one pass, which takes 19 minutes. A wider search would find more, but would make planning slower.
-- **What does a separation have to be shorter than?** It's taken to be one pass over everything, and also the same job with two passes joined in the place of either. Moving the joined pass elsewhere in the order isn't tried. That would do as well in about 2% of small random layouts, where it saved up to 0.4%.
+None.
 
 ## Rules that must always hold
 1. Every dot that I drew is burned exactly once, at its power, and nothing else is burned.
@@ -14,18 +10,26 @@
 4. The head never leaves the bed.
 5. Islands are engraved separately only when that makes the estimated job shorter.
 6. The time estimate and the picture are those of the sweeps that I was given.
+7. Each stretch is burned by one sweep, and no seam runs through an area that I protected.
+8. Splitting never lengthens my job, and saves more than I asked for each seam.
+9. The seams that I'm told of are exactly those in my job.
 
 ## Other rules
 - A line of either file ends with LF, CR LF or CR.
+- Where shapes overlap, a dot gets the power of the last one in the file.
 - A dot belongs to a shape if its center is inside. So a shape that's thinner than a dot may burn nothing, and there's no warning.
 - A center that's exactly on a straight edge goes to the shape on its right or below it. One on a circle's rim is inside.
 - A polygon that crosses itself is filled by the even-odd rule.
 - A shape may hang over the bed, as long as none of the dots that are left to burn do. A dot that's partly off the bed is off it.
+- Artwork so near a side that the head can't reach full speed is refused. It isn't slowed, moved or cropped.
 - A sweep leaves the same room at both ends, since any row may be swept in either direction. So with a slow beam, it ends with more room than it needs to brake.
 - Artwork with no dots is a job with no passes, which takes no time.
-- Dots that touch, even at a corner or with different powers, are one island.
+- Dots that touch, even at a corner or with different powers, are one island. Only `--split` shares an island among passes.
 - If it takes as long either way, islands stay together.
-- Each separation has to pay for itself: two passes are joined if sweeping them together, in the place of either, is no slower.
+- Each separation has to pay for itself: two passes are joined if sweeping them together, in the place of either, is no slower. With `--split`, they're joined if that loses no more than SECONDS for each seam between them. Other places in the order aren't tried.
+- The search needn't find the best plan, with `--split` or without.
+- With `--split`, the job is shorter than the one without it by more than SECONDS for each seam, or else it's exactly that job.
+- A protected area holds the dots that a rectangle with its numbers would. Two touching dots in the same area are burned in one pass. So a seam may lie along an area's edge, or between two areas.
 - The head stops at the end of every sweep and every move. Moves use the engraving speed and acceleration on each axis, both axes at once.
 - The delay is the same for switching on and off, and switches that are still pending don't get in each other's way.
 - A sweep runs along the middle of its row, rounded down to a micrometer. The estimate rounds each move up to a microsecond.
