@@ -1,5 +1,5 @@
-// Filled shapes with power levels, and the file that lists them. Lengths are in µm, from the top
-// left corner of the bed.
+// Filled shapes with power levels, areas to keep seams out of, and the file that lists them.
+// Lengths are in µm, from the top left corner of the bed.
 import ./fields { BadLine, Coordinate, Length }
 
 const max_power = 100
@@ -16,17 +16,34 @@ pub type Outline =
 
 pub data Shape { power: Power, outline: Outline }
 
+// A rectangle that no seam may run through. It burns and covers nothing.
+pub data Area { corner: Point, width: Length, height: Length }
+
+// The shapes are in the order of the file, in which later ones cover earlier ones.
+pub data Artwork { shapes: List<Shape> = [], protected: List<Area> = [] }
+
 table Kind | usage: Str {
   rect     | "rect POWER X Y WIDTH HEIGHT"
   circle   | "circle POWER X Y RADIUS"
   polygon  | "polygon POWER X Y X Y X Y ..."
 }
 
-// Returns the shapes in the order of the file, in which later ones cover earlier ones.
-pub fn parse(text: Str) -> List<Shape> {
-  var shapes = List<Shape>()
-  fields.each_line(text, (name, values) => shapes.push(parse_shape(name, values)))
-  shapes
+pub fn parse(text: Str) -> Artwork {
+  var art = Artwork {}
+  fields.each_line(text, (name, values) => {
+    if name == "whole" {
+      art.protected.push(parse_area(values))
+    } else {
+      art.shapes.push(parse_shape(name, values))
+    }
+  })
+
+  art
+}
+
+fn parse_area(values: [Str]) -> Area {
+  [x, y, width, height] = values else fail BadLine { message: "expected `whole X Y WIDTH HEIGHT`" }
+  Area { corner: point(x, y), width: fields.length(width), height: fields.length(height) }
 }
 
 fn parse_shape(name: Str, values: [Str]) -> Shape {

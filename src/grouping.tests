@@ -12,7 +12,7 @@ fn scatter(seed: u64, count: Int) -> List<Island> {
     text.add("{1 + rng.below(60)} {1 + rng.below(120)}\n")
   }
 
-  islands.find(raster.rasterize(artwork.parse(text), 1000), 70).all
+  islands.find(raster.rasterize(artwork.parse(text).shapes, 1000), 70).all
 }
 
 fn whole(all: [Island]) -> Group {

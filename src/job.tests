@@ -56,7 +56,7 @@ test "artwork with no room is refused" {
 }
 
 fn plan_text(text: Str) -> Job {
-  plan(shop_machine, raster.rasterize(artwork.parse(text), 1000))
+  plan(shop_machine, raster.rasterize(artwork.parse(text).shapes, 1000))
 }
 
 fn pulses_by_pass(job: Job) -> List<Int> {
@@ -162,7 +162,7 @@ test "so is a scatter of many islands" (seed: u32) {
     text.add("rect 9 {1 + rng.below(100)} {rng.below(40)} {1 + rng.below(8)} {1 + rng.below(15)}\n")
   }
 
-  _ = expect_good_plan(raster.rasterize(artwork.parse(text), 1000))
+  _ = expect_good_plan(raster.rasterize(artwork.parse(text).shapes, 1000))
 }
 
 // Thin bars, so far apart that most of them are worth a pass.
@@ -172,7 +172,7 @@ fn wide_scatter(seed: u32) -> List<Run> {
     text.add("rect 9 {1 + rng.below(590)} {rng.below(20)} {1 + rng.below(3)} {1 + rng.below(30)}\n")
   }
 
-  raster.rasterize(artwork.parse(text), 1000) catch _ { panic("there's no grid") }
+  raster.rasterize(artwork.parse(text).shapes, 1000) catch _ { panic("there's no grid") }
 }
 
 test "in a job of many passes, those far apart in the order pay for their separation too" {

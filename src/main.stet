@@ -39,8 +39,8 @@ data Failure { trouble: Trouble, message: Text }
 claim before listing.write(engraver, planned, _) {
   last machine.parse returned described
     and described == engraver
-    and last artwork.parse returned shapes
-    and engraves(engraver, job.sweeps_of(planned.passes), shapes)
+    and last artwork.parse returned art
+    and engraves(engraver, job.sweeps_of(planned.passes), art.shapes)
 }
 
 spec fn engraves(engraver: Machine, sweeps: [Sweep], shapes: [Shape]) -> Bool {
@@ -62,9 +62,9 @@ claim before picture.write(engraver, planned, burned, _) {
 claim before simulator.burn(_, _) { picture.write never called and listing.write never called }
 
 spec fn was_tried(engraver: Machine, planned: Job) -> Bool {
-  last artwork.parse returned shapes
+  last artwork.parse returned art
     and last raster.rasterize(drawn, dot, _) returned wanted
-    and drawn == shapes
+    and drawn == art.shapes
     and dot == engraver.dot
     and last simulator.burn(engraver, planned) returned burned
     and burned == wanted
@@ -76,8 +76,8 @@ fn run(options: Options) {
   }
 
   engraver = load(options.machine, text => machine.parse(text))
-  shapes = load(options.artwork, text => artwork.parse(text))
-  wanted = job.wanted_runs(engraver, shapes) catch e { fail no_room(options.artwork, e) }
+  art = load(options.artwork, text => artwork.parse(text))
+  wanted = job.wanted_runs(engraver, art.shapes) catch e { fail no_room(options.artwork, e) }
   planned = job.plan(engraver, wanted) catch e { fail no_room(options.artwork, e) }
   try_and_write(options, engraver, planned, wanted)
 }

@@ -1,7 +1,7 @@
 import ./artwork
 import ./helpers { Drawing, runs_of, shapes_of, wanted_power }
 
-fn draw(text: Str) -> List<Run> { rasterize(artwork.parse(text), 1000) }
+fn draw(text: Str) -> List<Run> { rasterize(artwork.parse(text).shapes, 1000) }
 
 test "a later shape covers an earlier one, and power 0 erases" {
   expect draw("rect 1 0 0 6 3\nrect 2 4 1 4 1\nrect 0 1 1 2 1")
@@ -26,7 +26,7 @@ test "the largest shapes don't overflow" {
   text =
     "circle 1 10000 10000 10000\ncircle 2 -10000 -10000 10000\nrect 3 10000 10000 10000 10000\n"
       + "polygon 4 -10000 -10000 10000 10000 -10000 10000"
-  expect_model(artwork.parse(text), each(1_000_000, 10_000_000), 21)
+  expect_model(artwork.parse(text).shapes, each(1_000_000, 10_000_000), 21)
 }
 
 type SmallDot = Int where 1 <= it <= 5
