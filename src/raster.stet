@@ -6,7 +6,7 @@
 // circle's rim is inside.
 part drawn, proofs/raster
 
-import ./artwork { Outline, Point, Power, Shape }
+import ./artwork { Area, Outline, Point, Power, Shape }
 import ./fields { Length, max_length }
 
 // The number of a row or a column. Shapes may hang over the bed, so it may be negative.
@@ -210,6 +210,19 @@ fn add_edge(edit edges: List<Edge>, layer: Size, top: Int, bottom: Int, path: Ed
   proved require if top < bottom and path is :slope(upper, lower) { upper.y < lower.y }
 
   if top < bottom { edges.push(Edge { layer, top, bottom, path }) }
+}
+
+// The dots in the rows from `top` up to `bottom`, and the columns from `left` up to `right`.
+pub data Block { top: Int, bottom: Int, left: Int, right: Int }
+
+// The dots that a rectangle in the area's place would hold.
+pub fn block_of(area: Area, dot: Length) -> Block {
+  Block {
+    top: first_cell(area.corner.y, dot),
+    bottom: first_cell(area.corner.y + area.height, dot),
+    left: first_cell(area.corner.x, dot),
+    right: first_cell(area.corner.x + area.width, dot),
+  }
 }
 
 // Returns the first row or column whose center is at `position` or past it.
