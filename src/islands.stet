@@ -2,10 +2,12 @@
 import ./raster { Run }
 import ./route { Span }
 
+// With `--split`, the planner takes each piece of an island as an island with neighbors.
 pub data Island {
   spans: List<Span>,  // one for each row from its top to its bottom
   extent: Extent,
   cluster_extent: Extent,  // with the islands that are close beside it, such as a word's letters
+  neighbors: List<Size> = [],  // the piece across each seam that it could have
 }
 
 // The columns from `left` up to `right`.
@@ -23,16 +25,16 @@ pub fn Extent.with(self, other: Extent) -> Extent {
 // The runs are in the order that `raster.rasterize` gives. Islands are in one cluster if there's a
 // row on which they're at most `close_gap` dots apart.
 pub fn find(runs: [Run], close_gap: Int) -> Islands {
-  var sets = touching_runs(runs)
-  var all = List<Island>(), of_run = List<Size>()
+  gather(runs, touching_runs(runs).numbered(), close_gap)
+}
+
+// `of_run` numbers the islands in the order of their first dots. None of them may skip a row.
+pub fn gather(runs: [Run], take of_run: List<Size>, close_gap: Int) -> Islands {
+  var all = List<Island>()
   for index, run in runs {
-    first = sets.first_of(index)
-    extent = Extent { left: run.left, right: run.right }
-    if first == index {
-      of_run.push(all.size)
+    if of_run[index] == all.size {
+      extent = Extent { left: run.left, right: run.right }
       all.push(Island { spans: [], extent, cluster_extent: extent })
-    } else {
-      of_run.push(of_run[first])
     }
 
     all[of_run[index]].add(run)
@@ -93,9 +95,9 @@ fn Islands.measure_clusters(edit self, runs: [Run], close_gap: Int) {
 }
 
 // Disjoint sets of numbers (union-find). Each is known by its lowest member.
-type Sets { parents: List<Size> }
+pub type Sets { parents: List<Size> }
 
-fn Sets.new(count: Size) -> Sets { Sets { parents: List.filled_by(count, i => Size(i)) } }
+pub fn Sets.new(count: Size) -> Sets { Sets { parents: List.filled_by(count, i => Size(i)) } }
 
 fn Sets.first_of(edit self, member: Size) -> Size {
   var at = member
@@ -107,8 +109,23 @@ fn Sets.first_of(edit self, member: Size) -> Size {
   at
 }
 
-fn Sets.join(edit self, a: Size, b: Size) {
+pub fn Sets.join(edit self, a: Size, b: Size) {
   first = @first_of(a)
   second = @first_of(b)
   @parents[max(first, second)] = min(first, second)
+}
+
+// Returns each member's set. They're numbered from 0, in the order of their lowest members.
+pub fn Sets.numbered(self) -> List<Size> {
+  var numbers = List<Size>(), count = 0
+  for member, parent in @parents {
+    if parent == member {
+      numbers.push(count)
+      count += 1
+    } else {
+      numbers.push(numbers[parent])  // A parent is lower than its children.
+    }
+  }
+
+  numbers
 }

@@ -1,0 +1,47 @@
+import ./helpers { runs_of }
+
+// Draws the dots again, each with the letter of its piece. A gap of one dot is close.
+fn lettered(picture: [Str], protected: [Block] = []) -> List<Text> {
+  runs = runs_of(picture)
+  stretches = seams.stretches_of(runs)
+  found = find(runs, stretches, protected, 1)
+  var rows = picture.map(row => copy row.bytes)
+  for at, stretch in stretches.all {
+    rows[stretch.row][stretch.left..stretch.right].fill('a' + u8(found.of_stretch[at]))
+  }
+
+  rows.map(row => "{row.utf8_lossy()}")
+}
+
+const frame: List<Str> = ["11111", "11111", "1...2", "1...2", "1...2", "11111"]
+
+test "a frame is four bars, each of which knows its neighbors" {
+  expect lettered(frame) == ["aaaaa", "aaaaa", "b...c", "b...c", "b...c", "ddddd"]
+  runs = runs_of(frame)
+  expect find(runs, seams.stretches_of(runs), [], 1).all.map(piece => piece.neighbors)
+    == [[1, 2], [0, 3], [0, 3], [1, 2]]
+}
+
+test "an island isn't divided around a narrow gap, or joined to another across one" {
+  expect lettered(["111.1", "1.1.1", "111.1"]) == ["aaa.b", "a.a.b", "aaa.b"]
+  expect lettered(["111111", "1.1..1", "1....1"]) == ["aaaaaa", "b.b..c", "b....c"]
+}
+
+test "a piece that would end in a protected area goes on to its edge" {
+  expect lettered(frame, [Block { top: 0, bottom: 4, left: 0, right: 5 }])
+    == ["aaaaa", "aaaaa", "a...a", "a...a", "b...c", "ddddd"]
+  expect lettered(frame, [Block { top: 0, bottom: 6, left: 0, right: 1 }])
+    == ["aaaaa", "aaaaa", "a...b", "a...b", "a...b", "aaaaa"]
+}
+
+test "each piece knows its island, by the number that it has undivided" (grid: [[Bool; 9]; 7]) {
+  lines = grid.map(marks => marks.map(mark => if mark { "." } else { "1" }).join(""))
+  runs = runs_of(lines.map(line => line[..]))
+  stretches = seams.stretches_of(runs)
+  found = find(runs, stretches, [], 1)
+  expect stretches.of_run.map(at => found.island_of[found.of_stretch[at]])
+    == islands.find(runs, 1).of_run
+  for piece in found.all {
+    for i, span in piece.spans { expect span.row == piece.spans[0].row + i }
+  }
+}
