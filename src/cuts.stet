@@ -27,13 +27,20 @@ data Piece {
 }
 
 // `members` are positions in `all`, in rising order, and `spans` are their sweeps as one pass.
-pub fn propose(machine: Machine, all: [Island], members: [Size], spans: [Span]) -> List<Cut> {
+// `price` is the µs that a seam has to save.
+pub fn propose(
+  machine: Machine,
+  all: [Island],
+  members: [Size],
+  spans: [Span],
+  price: Size = 0,
+) -> List<Cut> {
   var cuts = List<Cut>()
   if members.size < 2 { return cuts }
 
   var order = pieces_of(all, members, spans)
   order.sort_by_int(piece => piece.middle)
-  cuts.push(cut_at(order, least_sweeping(machine, order, spans.size)))
+  cuts.push(cut_at(order, least_sweeping(machine, all, order, spans.size, price)))
 
   // Islands that share no rows save nothing in sweeps, but may save crossing from side to side.
   halfway = (order[0].middle + order[order.size - 1].middle) / 2
@@ -43,14 +50,23 @@ pub fn propose(machine: Machine, all: [Island], members: [Size], spans: [Span]) 
   // This order keeps a line of text whole, when the islands to part are above or below it.
   if not order.map(piece => piece.cluster_middle).is_sorted() {
     order.sort_by_int(piece => piece.cluster_middle)
-    cuts.push_unique(cut_at(order, least_sweeping(machine, order, spans.size)))
+    cuts.push_unique(cut_at(order, least_sweeping(machine, all, order, spans.size, price)))
+  }
+
+  // These keep a frame's top and bottom with one of its sides, and not with what it surrounds.
+  if members.any(member => not all[member].neighbors.is_empty()) {
+    order.sort_by_int(piece => all[piece.member].extent.left)
+    cuts.push_unique(cut_at(order, least_sweeping(machine, all, order, spans.size, price)))
+    order.sort_by_int(piece => all[piece.member].extent.right)
+    cuts.push_unique(cut_at(order, least_sweeping(machine, all, order, spans.size, price)))
   }
 
   cuts
 }
 
 // Parts the islands at every gap that runs the whole way down, and is worth leaving out of a row.
-// The strips are from left to right, and each lists its islands in rising order.
+// The strips are from left to right, and each lists its islands in rising order. A bridge doesn't
+// close a gap, and goes in the strip at its left end.
 pub fn strips(machine: Machine, all: [Island], members: [Size]) -> List<List<Size>> {
   close_gap = sweep_overhead(machine) / machine.dot
   var order = copy members
@@ -60,12 +76,19 @@ pub fn strips(machine: Machine, all: [Island], members: [Size]) -> List<List<Siz
     extent = all[member].extent
     if found.is_empty() or extent.left - right > close_gap { found.push([]) }
     found[found.size - 1].push(member)
-    right = max(right, extent.right)
+    right = max(right, if is_bridge(all, member, close_gap) { extent.left } else { extent.right })
   }
 
   for edit strip in found { strip.sort_by_int(member => member) }
 
   found
+}
+
+// Whether a piece leads from one neighbor to a distant one, as the line above a ruler's ticks does.
+fn is_bridge(all: [Island], member: Size, close_gap: Int) -> Bool {
+  neighbors = all[member].neighbors
+  first_end = neighbors.map(other => all[other].extent.right).min() else return false
+  neighbors.any(other => all[other].extent.left - first_end > close_gap)
 }
 
 fn pieces_of(all: [Island], members: [Size], spans: [Span]) -> List<Piece> {
@@ -98,18 +121,43 @@ fn members_of(pieces: [Piece]) -> List<Size> {
 }
 
 // Returns how many islands to take from the front of `order`, so that the two sides sweep the
-// least. A tie goes to the most even cut, which keeps a regular pattern from being cut a column at
-// a time.
-fn least_sweeping(machine: Machine, order: [Piece], row_count: Size) -> Int {
+// least, counting each seam as its price. A tie goes to the most even cut, which keeps a regular
+// pattern from being cut a column at a time.
+fn least_sweeping(
+  machine: Machine,
+  all: [Island],
+  order: [Piece],
+  row_count: Size,
+  price: Size,
+) -> Int {
   front = running_lengths(machine, order, row_count)
   back = running_lengths(machine, order.reversed(), row_count)
-  var best = 1, best_score = (Int.max_value(), 0)
+  seam_length = i128(price * machine.speed / 1000)
+  seams = if price > 0 { running_seams(all, order) } else { List.filled(order.size, 0) }
+  var best = 1, best_score = (i128.max_value(), 0)
   for count in 1..order.size {
-    score = (front[count] + back[order.size - count], (2 * count - order.size).abs())
+    length = seam_length * seams[count] + front[count] + back[order.size - count]
+    score = (length, (2 * count - order.size).abs())
     if score < best_score { (best, best_score) = (count, score) }
   }
 
   best
+}
+
+// Item n is how many seams there would be between the first n pieces and the rest.
+fn running_seams(all: [Island], order: [Piece]) -> List<Int> {
+  var places = Map<Size, Int>()
+  for at, piece in order {
+    if not all[piece.member].neighbors.is_empty() { places[piece.member] = at }
+  }
+
+  var counts: List<Int> = [0]
+  for at, piece in order {
+    change = all[piece.member].neighbors.sum(other => ((places.get(other) else at) - at).sign())
+    counts.push(counts[at] + change)
+  }
+
+  counts
 }
 
 // Item n is the length in µm of the sweeps over the first n islands, with their overhead.

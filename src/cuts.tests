@@ -1,4 +1,4 @@
-import ./helpers { runs_of, shop_machine }
+import ./helpers { pieces_in, runs_of, shop_machine }
 
 // One more sweep costs it about as much as 4 dots do.
 const nimble = Machine { ..shop_machine, speed: 100, acceleration: 10_000 }
@@ -35,4 +35,29 @@ test "strips are parted only by gaps of more than 4 dots that no island reaches 
   all = islands.find(runs_of(picture.map(row => row[..])), 4).all
   expect strips(nimble, all, [0, 1, 2, 3, 4, 5]) == [[0, 3, 4], [1, 2, 5]]
   expect strips(nimble, all, [0, 1, 2, 3]) == [[3], [0], [1], [2]]
+}
+
+fn cuts_through(picture: [Str], price: Size) -> List<Cut> {
+  all = pieces_in(runs_of(picture), 4)
+  spans = List.filled_by(picture.size, row => Span { row, left: 0, right: picture[0].size })
+  propose(nimble, all, List.filled_by(all.size, i => Size(i)), spans, price)
+}
+
+test "a narrower gap is chosen if the widest takes more seams than it's worth" {
+  comb: List<Str> = ["11111111111111111111111111111111", "1......1.....1.........1.......1"]
+  expect cuts_through(comb, 0)[0].right == [0, 4, 5]
+  expect cuts_through(comb, 1_000_000)[0].right == [5]
+}
+
+test "a cut is tried that takes three sides of a frame from what it surrounds" {
+  frame: List<Str> = [
+    "11111111111111111", "1.......1.......1", "1...............1", "11111111111111111",
+  ]
+  inside: List<Str> = [frame[0], frame[2], frame[1], frame[2], frame[3]]
+  expect cuts_through(inside, 1000).any(cut => cut.left == [0, 1, 4] or cut.right == [0, 2, 4])
+}
+
+test "a ruler's line doesn't keep its ticks in one strip" {
+  all = pieces_in(runs_of(["1111111111111111", "1......1.1.....1"]), 4)
+  expect strips(nimble, all, [0, 1, 2, 3]) == [[0, 1], [2], [3]]
 }
