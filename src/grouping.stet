@@ -1,7 +1,8 @@
 // Decides which islands to engrave together, and in what order. It starts with all of them in one
 // pass, and cuts a pass in two, or else into strips, for as long as that shortens the job. Later
 // cuts can leave an earlier one with nothing to show for it, so it then joins any two passes that
-// do as well together.
+// do as well together. With `--split`, it goes on in the same way with the islands' pieces, and
+// each seam counts as `price` µs.
 part proofs/grouping
 
 import ./cuts
@@ -16,7 +17,12 @@ import ./sweep { Sweep }
 const near_reach = 32
 
 // The islands of one pass, as positions in the list of all islands, in rising order.
-pub data Group { members: List<Size>, spans: List<Span>, route: Route }
+pub data Group {
+  members: List<Size>,
+  spans: List<Span>,
+  route: Route,
+  across: List<Size> = [],  // the piece on the other side of each of its seams
+}
 
 // Two groups, one after the other.
 data Pair { first: Group, second: Group }
@@ -39,14 +45,52 @@ pub fn as_one(machine: Machine, island_count: Size, take spans: List<Span>) -> G
 pub fn separate(machine: Machine, all: [Island], take whole: Group) -> List<Group> {
   claim result.size > 0 and is_no_loss(machine, result, old whole.route)
   claim every early in 0..result.size {
-    every late in early + 1..result.size { separation_pays(machine, result, early, late) }
+    every late in early + 1..result.size { separation_pays(machine, result, early, late, 0) }
   }
 
-  var groups = cut_up(machine, all, whole)
-  while join_some(machine, edit groups, near_reach) {}
-  while join_some(machine, edit groups, groups.size) {}
+  regroup(machine, all, [whole], 0)
+}
+
+// Goes on from passes that take these routes. `pass_of` has the one that each piece is in.
+pub fn split(
+  machine: Machine,
+  pieces: [Island],
+  pass_of: [Size],
+  routes: [Route],
+  price: Size,
+) -> List<Group> {
+  claim every early in 0..result.size {
+    every late in early + 1..result.size { separation_pays(machine, result, early, late, price) }
+  }
+
+  var members = List.filled(routes.size, List<Size>())
+  for piece, pass in pass_of { members[pass].push(piece) }
+
+  start = List.filled_by(routes.size, i => {
+    group_of(pieces, members[i], spans_of(pieces, members[i]), routes[i])
+  })
+
+  regroup(machine, pieces, start, price)
+}
+
+fn regroup(machine: Machine, all: [Island], take start: List<Group>, price: Size) -> List<Group> {
+  claim if price == 0 { is_no_worse(machine, result, old start) }
+  claim every early in 0..result.size {
+    every late in early + 1..result.size { separation_pays(machine, result, early, late, price) }
+  }
+
+  var groups = cut_up(machine, all, start, price)
+  while join_some(machine, edit groups, near_reach, price) {}
+  while join_some(machine, edit groups, groups.size, price) {}
 
   groups
+}
+
+// The groups take no longer than they did, and if there are more of them, they're quicker.
+spec fn is_no_worse(machine: Machine, groups: [Group], before: [Group]) -> Bool {
+  saving = total_time(machine, routes_of(before)) - total_time(machine, routes_of(groups))
+  (groups.size > 0) == (before.size > 0)
+    and if groups.size > before.size { saving > 0 } else { saving >= 0 }
 }
 
 // The groups take no longer than one pass does, and if there are several, they're quicker.
@@ -55,15 +99,31 @@ spec fn is_no_loss(machine: Machine, groups: [Group], one_pass: Route) -> Bool {
   if groups.size > 1 { saving > 0 } else { saving >= 0 }
 }
 
-// Sweeping these two groups together, by any route and in the place of either, would take longer.
-spec fn separation_pays(machine: Machine, groups: [Group], early: Int, late: Int) -> Bool {
+// Sweeping these two groups together, by any route and in the place of either, would lose more
+// than the price of the seams between them.
+spec fn separation_pays(
+  machine: Machine,
+  groups: [Group],
+  early: Int,
+  late: Int,
+  price: Int,
+) -> Bool {
   opaque
 
-  join_is_slower(machine, groups, early, late) and join_is_slower(machine, groups, late, early)
+  if not (0 <= early < late < groups.size) { return false }
+  loss = price * seams_between(groups[early], groups[late])
+  join_is_slower(machine, groups, early, late, loss)
+    and join_is_slower(machine, groups, late, early, loss)
 }
 
 // `joined` is the route that some real sweeps over both groups' rows take.
-spec fn join_is_slower(machine: Machine, groups: [Group], kept: Int, dropped: Int) -> Bool {
+spec fn join_is_slower(
+  machine: Machine,
+  groups: [Group],
+  kept: Int,
+  dropped: Int,
+  loss: Int,
+) -> Bool {
   opaque
 
   0 <= kept < groups.size and 0 <= dropped < groups.size and every sweeps: List<Sweep> {
@@ -74,7 +134,7 @@ spec fn join_is_slower(machine: Machine, groups: [Group], kept: Int, dropped: In
         merge_of(groups[min(kept, dropped)].spans, groups[max(kept, dropped)].spans),
       ) and route.are_timed(machine, sweeps, joined.entry, joined.time, joined.exit) {
         total_time(machine, routes_of(groups).with_item_at(kept, joined).without(dropped))
-          > total_time(machine, routes_of(groups))
+          > total_time(machine, routes_of(groups)) + loss
       }
     }
   }
@@ -94,21 +154,19 @@ spec fn time_through(machine: Machine, from: Position, routes: [Route], to: Posi
     + time_through(machine, first.exit, routes[1..], to)
 }
 
-fn cut_up(machine: Machine, all: [Island], take whole: Group) -> List<Group> {
-  claim result.size > 0 and is_no_loss(machine, result, old whole.route)
-
-  spec one_pass = whole.route
+fn cut_up(machine: Machine, all: [Island], take pending: List<Group>, price: Size) -> List<Group> {
+  claim is_no_worse(machine, result, old pending)
 
   // The job is always `done`, and then `pending` from its end. A cut leaves the other groups'
   // routes alone, so what it saves between its two neighbors, it saves on the whole job.
-  var done = List<Group>(), pending: List<Group> = [whole]
+  var done = List<Group>()
+  pending.reverse()
   while pending.pop() is some(group) {
-    invariant done.size + pending.size > 0
-      and is_no_loss(machine, done + pending.reversed(), one_pass)
+    invariant is_no_worse(machine, done + pending.reversed(), old pending)
 
     from = done.last()?.route.exit else home
     to = pending.last()?.route.entry else home
-    if quicker_parts(machine, all, group, from, to) is some(parts) {
+    if quicker_parts(machine, all, group, from, to, price) is some(parts) {
       spec (earlier, later) = (routes_of(done), routes_of(pending.reversed()))
       proof splits(machine, earlier, [group.route], later)
       proof splits(machine, earlier, routes_of(parts), later)
@@ -124,13 +182,15 @@ fn cut_up(machine: Machine, all: [Island], take whole: Group) -> List<Group> {
   done
 }
 
-// Returns the group's parts in the order to engrave them, if they're quicker than leaving it whole.
+// Returns the group's parts in the order to engrave them, if they're quicker than leaving it whole
+// by more than the price of the seams between them.
 fn quicker_parts(
   machine: Machine,
   all: [Island],
   group: Group,
   from: Position,
   to: Position,
+  price: Size,
 ) -> List<Group>? {
   claim if result is some(parts) {
     parts.size > 0
@@ -138,22 +198,54 @@ fn quicker_parts(
         < time_through(machine, from, [group.route], to)
   }
 
-  if quicker_pair(machine, all, group, from, to) is some(pair) { return [pair.first, pair.second] }
-
-  // Half of a row of short marks may save less than the trip to the other half, though it pays to
-  // take the marks one by one.
-  strips = cuts.strips(machine, all, group.members)
-  if strips.size < 3 { return none }
-  rightward = in_turn(machine, all, strips, from, to)
-  leftward = in_turn(machine, all, strips.reversed(), from, to)
-  best = if time_of_all(machine, leftward, from, to) < time_of_all(machine, rightward, from, to) {
-    leftward
-  } else {
-    rightward
+  var best: List<Group>? = none, least = group.route.time_between(machine, from, to)
+  if quicker_pair(machine, all, group, from, to, price) is some(pair) {
+    if seams_between(pair.first, pair.second) == 0 { return [pair.first, pair.second] }
+    least = pair.cost(machine, from, to, price)
+    best = [pair.first, pair.second]
   }
 
-  is_quicker = time_of_all(machine, best, from, to) < group.route.time_between(machine, from, to)
-  if is_quicker { best } else { none }
+  // Half of a row of short marks may save less than the trip to the other half, though it pays to
+  // take the marks one by one. And the cut with the fewest seams takes just one bar off a grille,
+  // which would be a slow way to part them all.
+  strips = cuts.strips(machine, all, group.members)
+  if strips.size < 3 { return best }
+  for order in [strips, strips.reversed()] {
+    parts = in_turn(machine, all, order, from, to)
+
+    // Each new seam is counted from both of its sides.
+    seam_count = parts.sum(part => seams_between(part, group)) / 2
+    cost = time_of_all(machine, parts, from, to) + price * seam_count
+    if cost < least { (best, least) = (parts, cost) }
+  }
+
+  best
+}
+
+// Those of `neighbors` that aren't among the members.
+fn outside(members: [Size], neighbors: [Size]) -> List<Size> {
+  neighbors.filter(piece => not is_among(members, piece))
+}
+
+fn is_among(members: [Size], piece: Size) -> Bool {
+  members.get(members.partition_point(member => member < piece)) == piece
+}
+
+fn group_of(all: [Island], take members: List<Size>, take spans: List<Span>, way: Route) -> Group {
+  var neighbors = List<Size>()
+  for member in members { neighbors.extend(all[member].neighbors) }
+
+  Group { across: outside(members, neighbors), members, spans, route: way }
+}
+
+fn seams_between(first: Group, second: Group) -> Int {
+  first.across.count(piece => is_among(second.members, piece))
+}
+
+// What the seams between two groups have to save. If they're free there may be millions, so they
+// aren't counted.
+fn toll(first: Group, second: Group, price: Size) -> Int {
+  if price == 0 { 0 } else { price * seams_between(first, second) }
 }
 
 // A group for each strip, whose route suits where the head comes from and where it goes next.
@@ -172,11 +264,7 @@ fn in_turn(
   for i, members in strips {
     head = groups.last()?.route.exit else from
     next = if i + 1 < strips.size { routes[i + 1][0].entry } else { to }
-    groups.push(Group {
-      members,
-      spans: spans[i],
-      route: route.quickest(machine, routes[i], head, next),
-    })
+    groups.push(group_of(all, members, spans[i], route.quickest(machine, routes[i], head, next)))
   }
 
   groups
@@ -197,23 +285,24 @@ fn time_of_all(machine: Machine, groups: [Group], from: Position, to: Position) 
   time + motion.travel_time(machine, head, to)
 }
 
-// Returns the best of the proposed cuts, if it's quicker than leaving the group whole.
+// Returns the best of the proposed cuts, if it costs less than leaving the group whole.
 fn quicker_pair(
   machine: Machine,
   all: [Island],
   group: Group,
   from: Position,
   to: Position,
+  price: Size,
 ) -> Pair? {
   claim if result is some(pair) {
     time_through(machine, from, [pair.first.route, pair.second.route], to)
       < time_through(machine, from, [group.route], to)
   }
 
-  best = try cuts.propose(machine, all, group.members, group.spans)
+  best = try cuts.propose(machine, all, group.members, group.spans, price)
     .map(cut => quickest_pair(machine, all, cut, from, to))
-    .min_by(pair => pair.time_between(machine, from, to))
-  is_quicker = best.time_between(machine, from, to) < group.route.time_between(machine, from, to)
+    .min_by(pair => pair.cost(machine, from, to, price))
+  is_quicker = best.cost(machine, from, to, price) < group.route.time_between(machine, from, to)
   if is_quicker { best } else { none }
 }
 
@@ -239,8 +328,8 @@ fn quickest_pair(
 
   (_, is_left_first, left_route, right_route) =
     choices.min_by(choice => choice.0) else panic("there are 32 choices")
-  left = Group { members: cut.left, spans: left_spans, route: left_route }
-  right = Group { members: cut.right, spans: right_spans, route: right_route }
+  left = group_of(all, cut.left, left_spans, left_route)
+  right = group_of(all, cut.right, right_spans, right_route)
   if is_left_first {
     Pair { first: left, second: right }
   } else {
@@ -248,8 +337,8 @@ fn quickest_pair(
   }
 }
 
-fn Pair.time_between(self, machine: Machine, from: Position, to: Position) -> Int {
-  time_of_both(machine, @first.route, @second.route, from, to)
+fn Pair.cost(self, machine: Machine, from: Position, to: Position, price: Size) -> Int {
+  time_of_both(machine, @first.route, @second.route, from, to) + toll(@first, @second, price)
 }
 
 fn time_of_both(
@@ -264,26 +353,26 @@ fn time_of_both(
 
 // Goes through the job once, trying groups that are at most `reach` apart in the order. Returns
 // whether it joined any.
-fn join_some(machine: Machine, edit groups: List<Group>, reach: Size) -> Bool {
+fn join_some(machine: Machine, edit groups: List<Group>, reach: Size, price: Size) -> Bool {
   claim result == (groups.size < old groups.size)
-  claim is_joined_from(machine, groups, old groups)
+  claim is_joined_from(machine, groups, old groups, price)
   claim if not result {
-    every early in 0..groups.size { pays_up_to(machine, groups, early, early + reach + 1) }
+    every early in 0..groups.size { pays_up_to(machine, groups, early, early + reach + 1, price) }
   }
 
   count = groups.size
   var early = 0
   while early < groups.size {
-    invariant early >= 0 and is_joined_from(machine, groups, old groups)
+    invariant early >= 0 and is_joined_from(machine, groups, old groups, price)
 
     var late = early + 1
     while late < groups.size and late - early <= reach {
       invariant if groups.size == count {
-        pays_up_to(machine, groups, early, late)
-          and every done in 0..early { pays_up_to(machine, groups, done, done + reach + 1) }
+        pays_up_to(machine, groups, early, late, price)
+          and every done in 0..early { pays_up_to(machine, groups, done, done + reach + 1, price) }
       }
 
-      if not join_if_no_slower(machine, edit groups, early, late) { late += 1 }
+      if not join_if_no_worse(machine, edit groups, early, late, price) { late += 1 }
     }
 
     early += 1
@@ -293,22 +382,30 @@ fn join_some(machine: Machine, edit groups: List<Group>, reach: Size) -> Bool {
 }
 
 // The joined group takes the place of one of the two, and the head passes the other's by.
-fn join_if_no_slower(machine: Machine, edit groups: List<Group>, early: Size, late: Size) -> Bool {
+fn join_if_no_worse(
+  machine: Machine,
+  edit groups: List<Group>,
+  early: Size,
+  late: Size,
+  price: Size,
+) -> Bool {
   proved require early < late < groups.size
   claim result == (groups.size < old groups.size)
-  claim is_joined_from(machine, groups, old groups)
-  claim result or separation_pays(machine, groups, early, late)
+  claim is_joined_from(machine, groups, old groups, price)
+  claim result or separation_pays(machine, groups, early, late, price)
 
+  loss = toll(groups[early], groups[late], price)
   for tried, (kept, dropped) in [(early, late), (late, early)] {
     invariant groups == old groups
-    invariant tried < 1 or join_is_slower(machine, groups, early, late)
-    invariant tried < 2 or join_is_slower(machine, groups, late, early)
+    invariant tried < 1 or join_is_slower(machine, groups, early, late, loss)
+    invariant tried < 2 or join_is_slower(machine, groups, late, early, loss)
 
-    (from, to, allowed) = room_for_both(machine, groups, kept, dropped)
+    (from, to, room) = room_for_both(machine, groups, kept, dropped)
+    allowed = room + loss
     (a, b) = (groups[early].spans[..], groups[late].spans[..])
     if is_too_far(machine, a, b, allowed) {
       proof all_take_longer(machine, merge_of(a, b), from, to, allowed)
-      proof cannot_join(machine, groups, kept, dropped, from, to, allowed)
+      proof cannot_join(machine, groups, kept, dropped, from, to, room, loss)
       continue
     }
 
@@ -317,13 +414,14 @@ fn join_if_no_slower(machine: Machine, edit groups: List<Group>, early: Size, la
     if best.time_between(machine, from, to) <= allowed {
       prove time_through(machine, from, [best], to) == best.exact_time(machine, from, to)
       members = (groups[early].members + groups[late].members).sorted()
-      groups[kept] = Group { members, spans, route: best }
+      across = outside(members, groups[early].across + groups[late].across)
+      groups[kept] = Group { members, spans, route: best, across }
       groups.remove(dropped)
       prove routes_of(groups) == routes_of(old groups).with_item_at(kept, best).without(dropped)
       return true
     }
 
-    proof cannot_join(machine, groups, kept, dropped, from, to, allowed)
+    proof cannot_join(machine, groups, kept, dropped, from, to, room, loss)
   }
 
   false

@@ -1,6 +1,6 @@
 import random
 import ./artwork
-import ./helpers { nimble_machine, shop_machine }
+import ./helpers { nimble_machine, pieces_in, shop_machine }
 import ./islands
 import ./raster
 
@@ -62,7 +62,7 @@ test "that holds for layouts in which cutting alone goes too far" {
   for seed in 0..30 {
     expect_every_separation_to_pay(u64(seed))
     all = scatter(u64(seed), 20)
-    if planned(all).size < cut_up(shop_machine, all, whole(all)).size { joined_count += 1 }
+    if planned(all).size < cut_up(shop_machine, all, [whole(all)], 0).size { joined_count += 1 }
   }
 
   expect joined_count >= 3
@@ -81,7 +81,7 @@ test "two passes that belong together are joined, however far apart in the order
   // Only these two bars are close enough to share their sweeps.
   var groups = List.filled_by(38, i => bar(i, 10 + 15 * i))
   groups[before + apart] = bar(before + apart, 12 + 15 * before)
-  expect join_some(nimble_machine, edit groups, 38)
+  expect join_some(nimble_machine, edit groups, 38, 0)
   expect groups.size == 37 and groups.any(group => group.members == [before, before + apart])
 }
 
@@ -120,4 +120,30 @@ test "on small layouts, the plan is within 2% of the best there is" {
 
   least = least_time(routes, full_set, home)
   expect least <= job_time(planned(all)) <= least * 102 / 100
+}
+
+// Starts from one pass, where a seam has to save this many seconds.
+fn split_up(text: Str, seconds: Int) -> List<Group> {
+  all = pieces_in(raster.rasterize(artwork.parse(text).shapes, 1000), 70)
+  split(shop_machine, all, List.filled(all.size, Size(0)), [whole(all).route], seconds * 1_000_000)
+}
+
+fn seam_count(groups: [Group]) -> Int { groups.sum(group => group.across.size) / 2 }
+
+// Leaving out the middle saves 352 × (532 - 71) mm, which is 541 s.
+test "a frame is split if that saves more than its two seams cost" {
+  frame = "rect 70 30 20 540 360\nrect 0 34 24 532 352"
+  cheap = split_up(frame, each(0, 260))
+  expect cheap.size == 2 and seam_count(cheap) == 2
+  expect split_up(frame, 280).size == 1
+}
+
+test "only the gaps that are worth their seams are left out" {
+  panes = "rect 70 30 20 540 360\n" + each(
+    "rect 0 34 24 120 352\nrect 0 158 24 408 352",
+    "rect 0 34 24 408 352\nrect 0 446 24 120 352",
+  )
+
+  expect split_up(panes, 10).size == 3 and seam_count(split_up(panes, 10)) == 4
+  expect split_up(panes, 150).size == 2 and seam_count(split_up(panes, 150)) == 2
 }

@@ -1,15 +1,18 @@
 // How cutting and joining groups changes the time of the whole job.
 part of grouping
 
-// Either nothing has changed, or there are fewer groups, and they take no longer.
-spec fn is_joined_from(machine: Machine, groups: [Group], before: [Group]) -> Bool {
+// Either nothing has changed, or there are fewer groups. If seams are free, they take no longer.
+spec fn is_joined_from(machine: Machine, groups: [Group], before: [Group], price: Int) -> Bool {
   groups == before
     or (0 < groups.size < before.size
-      and total_time(machine, routes_of(groups)) <= total_time(machine, routes_of(before)))
+      and (price > 0
+        or total_time(machine, routes_of(groups)) <= total_time(machine, routes_of(before))))
 }
 
-spec fn pays_up_to(machine: Machine, groups: [Group], early: Int, end: Int) -> Bool {
-  every late in early + 1..min(end, groups.size) { separation_pays(machine, groups, early, late) }
+spec fn pays_up_to(machine: Machine, groups: [Group], early: Int, end: Int, price: Int) -> Bool {
+  every late in early + 1..min(end, groups.size) {
+    separation_pays(machine, groups, early, late, price)
+  }
 }
 
 spec fn exit_of(routes: [Route]) -> Position { routes.last()?.exit else home }
@@ -130,7 +133,8 @@ proof fn cannot_join(
   dropped: Int,
   from: Position,
   to: Position,
-  allowed: Int,
+  room: Int,
+  loss: Int,
 ) {
   require 0 <= kept < groups.size, 0 <= dropped < groups.size
   require takes_longer(
@@ -138,13 +142,13 @@ proof fn cannot_join(
     merge_of(groups[min(kept, dropped)].spans, groups[max(kept, dropped)].spans),
     from,
     to,
-    allowed,
+    room + loss,
   )
   require every joined: Route {
     total_time(machine, routes_of(groups).with_item_at(kept, joined).without(dropped))
         - total_time(machine, routes_of(groups))
-      == time_through(machine, from, [joined], to) - allowed
+      == time_through(machine, from, [joined], to) - room
   }
 
-  claim join_is_slower(machine, groups, kept, dropped)
+  claim join_is_slower(machine, groups, kept, dropped, loss)
 }
