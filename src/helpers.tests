@@ -4,7 +4,6 @@ import ./islands { Island }
 import ./machine { Machine }
 import ./pieces
 import ./raster { Run }
-import ./seams
 
 // It takes 0.1 s and 15 mm to reach full speed. Its dots are 1 mm, to keep the numbers easy.
 pub const shop_machine = Machine {
@@ -99,5 +98,5 @@ pub fn runs_of(rows: [Str], top: Int = 0, left: Int = 0) -> List<Run> {
 
 // The pieces of a drawing with no protected areas.
 pub fn pieces_in(runs: [Run], close_gap: Int) -> List<Island> {
-  pieces.find(runs, seams.stretches_of(runs), [], close_gap).all
+  pieces.find(runs, [], close_gap).all
 }

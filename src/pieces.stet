@@ -1,37 +1,32 @@
 // Divides the islands into pieces, which `--split` may put in different passes. A piece ends where
 // its island forks around a wide gap, or as near to there as the protected areas allow. So a frame
 // is its four bars, and a letter is one piece.
-import ./islands { Island, Sets }
+import ./islands { Islands, Sets }
 import ./protection
 import ./raster { Block, Run }
 import ./route { Span }
-import ./seams { Contact, Stretches }
+import ./seams { Contact }
 
-// The pieces are in the order of their first dots, and so are the islands in `island_of`.
-pub data Pieces { all: List<Island>, of_stretch: List<Size>, island_of: List<Size> }
-
-// A gap of at most `close_gap` dots isn't worth leaving out of a row.
-pub fn find(runs: [Run], stretches: Stretches, protected: [Block], close_gap: Int) -> Pieces {
+// The runs are in the order that `raster.rasterize` gives. A gap of at most `close_gap` dots isn't
+// worth leaving out of a row.
+pub fn find(runs: [Run], protected: [Block], close_gap: Int) -> Islands {
+  stretches = seams.stretches_of(runs)
   contacts = seams.contacts_of(stretches.all)
-  island_of_stretch = connected(stretches.all.size, contacts)
   var sets = Sets(stretches.all.size)
   join_protected(edit sets, stretches.all, contacts, protected)
-  join_close(edit sets, stretches.all, island_of_stretch, close_gap)
+  join_close(edit sets, stretches.all, connected(stretches.all.size, contacts), close_gap)
   join_stacked(edit sets, stretches.all, contacts)
 
-  of_stretch = sets.numbered()
-  var all = islands.gather(runs, stretches.of_run.map(at => of_stretch[at]), close_gap).all
+  piece_of = sets.numbered()
+  var found = islands.gather(runs, stretches.of_run.map(at => piece_of[at]), close_gap)
   for contact in contacts {
-    (upper, lower) = (of_stretch[contact.upper], of_stretch[contact.lower])
+    (upper, lower) = (piece_of[contact.upper], piece_of[contact.lower])
     if upper == lower { continue }
-    all[upper].neighbors.push(lower)
-    all[lower].neighbors.push(upper)
+    found.all[upper].neighbors.push(lower)
+    found.all[lower].neighbors.push(upper)
   }
 
-  var island_of = List<Size>.filled(all.size, 0)
-  for at, piece in of_stretch { island_of[piece] = island_of_stretch[at] }
-
-  Pieces { all, of_stretch, island_of }
+  found
 }
 
 // Returns each stretch's island.

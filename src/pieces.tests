@@ -3,11 +3,10 @@ import ./helpers { runs_of }
 // Draws the dots again, each with the letter of its piece. A gap of one dot is close.
 fn lettered(picture: [Str], protected: [Block] = []) -> List<Text> {
   runs = runs_of(picture)
-  stretches = seams.stretches_of(runs)
-  found = find(runs, stretches, protected, 1)
+  found = find(runs, protected, 1)
   var rows = picture.map(row => copy row.bytes)
-  for at, stretch in stretches.all {
-    rows[stretch.row][stretch.left..stretch.right].fill('a' + u8(found.of_stretch[at]))
+  for at, run in runs {
+    rows[run.row][run.left..run.right].fill('a' + u8(found.of_run[at]))
   }
 
   rows.map(row => "{row.utf8_lossy()}")
@@ -17,8 +16,7 @@ const frame: List<Str> = ["11111", "11111", "1...2", "1...2", "1...2", "11111"]
 
 test "a frame is four bars, each of which knows its neighbors" {
   expect lettered(frame) == ["aaaaa", "aaaaa", "b...c", "b...c", "b...c", "ddddd"]
-  runs = runs_of(frame)
-  expect find(runs, seams.stretches_of(runs), [], 1).all.map(piece => piece.neighbors)
+  expect find(runs_of(frame), [], 1).all.map(piece => piece.neighbors)
     == [[1, 2], [0, 3], [0, 3], [1, 2]]
 }
 
@@ -34,13 +32,13 @@ test "a piece that would end in a protected area goes on to its edge" {
     == ["aaaaa", "aaaaa", "a...b", "a...b", "a...b", "aaaaa"]
 }
 
-test "each piece knows its island, by the number that it has undivided" (grid: [[Bool; 9]; 7]) {
+test "a piece is part of one island, and skips no row" (grid: [[Bool; 9]; 7]) {
   lines = grid.map(marks => marks.map(mark => if mark { "." } else { "1" }).join(""))
   runs = runs_of(lines.map(line => line[..]))
-  stretches = seams.stretches_of(runs)
-  found = find(runs, stretches, [], 1)
-  expect stretches.of_run.map(at => found.island_of[found.of_stretch[at]])
-    == islands.find(runs, 1).of_run
+  found = find(runs, [], 1)
+  island_of = islands.find(runs, 1).of_run
+  expect found.of_run.map(piece => island_of[found.of_run.find(piece) else panic("it has a run")])
+    == island_of
   for piece in found.all {
     for i, span in piece.spans { expect span.row == piece.spans[0].row + i }
   }

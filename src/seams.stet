@@ -53,9 +53,19 @@ pub fn Contact.seam(self, stretches: [Span]) -> Seam {
   Seam { row: lower.row, from: max(upper.left, lower.left), to: min(upper.right, lower.right) }
 }
 
-// `pass_of` has each stretch's pass. The seams are from top to bottom and from left to right.
-pub fn between_passes(stretches: [Span], pass_of: [Size]) -> List<Seam> {
-  contacts_of(stretches)
-    .filter(contact => pass_of[contact.upper] != pass_of[contact.lower])
-    .map(contact => contact.seam(stretches))
+// `pass_of` has each run's pass. The seams are from top to bottom and from left to right.
+pub fn between_passes(runs: [Run], pass_of: [Size]) -> List<Seam> {
+  stretches = stretches_of(runs)
+  pass_of_stretch = undivided(stretches, pass_of) else panic("a stretch is divided between passes")
+  contacts_of(stretches.all)
+    .filter(contact => pass_of_stretch[contact.upper] != pass_of_stretch[contact.lower])
+    .map(contact => contact.seam(stretches.all))
+}
+
+// Returns each stretch's pass, if all of its runs are in that one.
+fn undivided(stretches: Stretches, pass_of: [Size]) -> List<Size>? {
+  var passes = List<Size>.filled(stretches.all.size, 0)
+  for run, stretch in stretches.of_run { passes[stretch] = pass_of[run] }
+
+  if stretches.of_run.map(stretch => passes[stretch]) == pass_of { passes } else { none }
 }

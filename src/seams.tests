@@ -8,11 +8,17 @@ test "a stretch goes on through changes of power, and ends at bare wood" {
 }
 
 test "a seam is as long as the stretches meet, and has no length at a corner" {
-  all = stretches_of(runs_of([".1221...", "111..1.1"])).all
-  expect between_passes(all, [0, 1, 1, 1])
+  runs = runs_of([".1221...", "111..1.1"])
+  expect between_passes(runs, [0, 0, 0, 1, 1, 1])
     == [Seam { row: 1, from: 1, to: 3 }, Seam { row: 1, from: 5, to: 5 }]
-  expect between_passes(all, [0, 0, 0, 1]).is_empty()
+  expect between_passes(runs, [0, 0, 0, 0, 0, 1]).is_empty()
   expect between_passes([], []).is_empty()
+}
+
+test "a stretch that's divided between passes is noticed" {
+  stretches = stretches_of(runs_of(["123.1"]))
+  expect undivided(stretches, [2, 2, 2, 0]) == [2, 0]
+  expect undivided(stretches, [2, 0, 2, 0]) is none
 }
 
 type Mark = blank | also_blank | light | dark
