@@ -1,15 +1,18 @@
 // Turns the wanted runs into a whole job: sweeps in the order that the machine makes them.
 part proofs/job
 
-import ./artwork { Shape }
+import ./artwork { Area, Shape }
 import ./cuts
 import ./fields { millimeters }
 import ./grouping { Group }
 import ./islands { Islands }
 import ./machine { Machine }
 import ./motion { Position, home }
-import ./raster { Grid, Run, Spot }
+import ./pieces
+import ./protection
+import ./raster { Block, Grid, Run, Spot }
 import ./route { Route }
+import ./seams { Seam }
 import ./sweep { Sweep }
 
 // Rows that are engraved together, back and forth.
@@ -17,8 +20,20 @@ pub data Pass { sweeps: List<Sweep> }
 
 pub data Job {
   passes: List<Pass>,
-  one_pass_time: Int,  // µs that it would take with no islands separated
+  one_pass_time: Int,        // µs that it would take with no islands separated
+  routes: List<Route> = [],  // the one that each pass takes
+  pass_of: List<Size> = [],  // the pass that burns each of the wanted runs
+  split: Split? = none,
 }
+
+// What `--split` made of a job.
+pub data Split {
+  seams: List<Seam>,
+  unsplit_time: Int,  // µs that it would take without the option
+}
+
+// The seconds that a seam has to save.
+pub type SeamPrice = Int where 0 <= it <= 86_400
 
 // The artwork can't be burned at full speed without leaving the bed.
 pub data NoRoom { message: Text }
@@ -65,13 +80,7 @@ pub fn plan(machine: Machine, runs: [Run]) -> Job {
   found = islands.find(runs, cuts.sweep_overhead(machine) / machine.dot)
   whole = grouping.as_one(machine, found.all.size, route.spans_over(runs))
   groups = grouping.separate(machine, found.all, whole)
-  shares = runs_by_group(runs, found, groups)
-  job = Job {
-    passes: List.filled_by(groups.size, i => follow(machine, groups[i].route, shares[i])),
-    one_pass_time: whole.route.time_between(machine, home, home),
-  }
-
-  proof one_for_each_share(machine, job.passes, shares, runs)
+  job = engrave(machine, runs, found, groups, whole.route.time_between(machine, home, home))
 
   // The groups were chosen from their routes. This adds up the sweeps that were really made.
   if job.passes.size > 1 and job.time(machine) >= job.one_pass_time {
@@ -81,20 +90,81 @@ pub fn plan(machine: Machine, runs: [Run]) -> Job {
   job
 }
 
-fn runs_by_group(runs: [Run], found: Islands, groups: [Group]) -> List<List<Run>> {
+// Shares islands among passes, where that saves more than `seconds` for each seam. `unsplit` is the
+// job that `plan` gave for these runs.
+pub fn split(
+  machine: Machine,
+  runs: [Run],
+  take unsplit: Job,
+  protected: [Area],
+  seconds: SeamPrice,
+) -> Job {
   proved require raster.is_in_order(runs)
-  claim result.size == groups.size
+
+  price = 1_000_000 * seconds
+  blocks = protected.map(area => raster.block_of(area, machine.dot))
+  unsplit_time = unsplit.time(machine)
+  var job = in_pieces(machine, runs, unsplit, blocks, price)
+  var found = seams.between_passes(runs, job.pass_of)
+
+  // This goes by the real sweeps and seams, whatever the planner expected of them.
+  if unsplit_time - job.time(machine) <= price * found.size {
+    job = unsplit
+    found = seams.between_passes(runs, job.pass_of)
+  }
+
+  if not blocks.all(block => protection.is_spared(block, found)) {
+    panic("a seam runs through a protected area")
+  }
+
+  job.split = Split { seams: found, unsplit_time }
+  job
+}
+
+fn in_pieces(machine: Machine, runs: [Run], unsplit: Job, protected: [Block], price: Size) -> Job {
+  proved require raster.is_in_order(runs)
+
+  found = pieces.find(runs, protected, cuts.sweep_overhead(machine) / machine.dot)
+  var pass_of_piece = List<Size>.filled(found.all.size, 0)
+  for index, piece in found.of_run { pass_of_piece[piece] = unsplit.pass_of[index] }
+
+  groups = grouping.split(machine, found.all, pass_of_piece, unsplit.routes, price)
+  engrave(machine, runs, found, groups, unsplit.one_pass_time)
+}
+
+// Makes a pass for each group.
+fn engrave(
+  machine: Machine,
+  runs: [Run],
+  found: Islands,
+  groups: [Group],
+  one_pass_time: Int,
+) -> Job {
+  proved require raster.is_in_order(runs)
+  claim burns_just(machine, sweeps_of(result.passes), runs)
+  claim result.one_pass_time == one_pass_time
+
+  var group_of_island = List<Size>.filled(found.all.size, 0)
+  for index, group in groups {
+    for member in group.members { group_of_island[member] = index }
+  }
+
+  pass_of = found.of_run.map(island => group_of_island[island])
+  shares = runs_by_pass(runs, pass_of, groups.size)
+  passes = List.filled_by(groups.size, i => follow(machine, groups[i].route, shares[i]))
+  proof one_for_each_share(machine, passes, shares, runs)
+  Job { passes, one_pass_time, routes: groups.map(group => group.route), pass_of }
+}
+
+fn runs_by_pass(runs: [Run], pass_of: [Size], pass_count: Size) -> List<List<Run>> {
+  proved require raster.is_in_order(runs)
+  claim result.size == pass_count
   claim every share in result { raster.is_in_order(share) }
   claim every spot: Spot {
     result.sum(share => raster.times_wanted(share, spot)) == raster.times_wanted(runs, spot)
   }
 
-  var group_of_island = List.filled(found.all.size, 0)
-  for index, group in groups {
-    for member in group.members { group_of_island[member] = index }
-  }
-
-  var shares = List.filled(groups.size, List<Run>())
+  var shares = List.filled(pass_count, List<Run>())
   for index, run in runs {
     invariant every share in shares {
       every early in share {
@@ -108,7 +178,7 @@ fn runs_by_group(runs: [Run], found: Islands, groups: [Group]) -> List<List<Run>
         == raster.times_wanted(runs[..index], spot)
     }
 
-    shares[group_of_island[found.of_run[index]]].push(run)
+    shares[pass_of[index]].push(run)
   }
 
   shares

@@ -1,7 +1,7 @@
 import random
-import ./artwork
+import ./artwork { Artwork }
 import ./raster
-import ./helpers { Drawing, nimble_machine, runs_of, shapes_of, shop_machine }
+import ./helpers { Drawing, Level, nimble_machine, runs_of, shapes_of, shop_machine, wanted_power }
 import ./simulator
 
 fn paths(job: Job) -> List<List<(Int, Int, Int)>> {
@@ -116,17 +116,42 @@ fn burned_by(passes: [Pass]) -> List<Run> {
   simulator.burn(nimble_machine, Job { passes, one_pass_time: 0 })
 }
 
+// The unbroken lines of dots that a pass burns, all at one power.
+fn stretches_in(pass: Pass) -> List<Run> { at_one_power(burned_by([pass])) }
+
+fn at_one_power(runs: [Run]) -> List<Run> {
+  var joined = List<Run>()
+  for run in runs { raster.add_run(edit joined, Run { ..run, power: 1 }) }
+
+  joined
+}
+
+// The seams between the stretches of two passes.
+fn seams_of(first: [Run], second: [Run]) -> List<Seam> {
+  var found = List<Seam>()
+  for a in first {
+    for b in second {
+      seam = Seam { row: max(a.row, b.row), from: max(a.left, b.left), to: min(a.right, b.right) }
+      if (a.row - b.row).abs() == 1 and seam.from <= seam.to { found.push(seam) }
+    }
+  }
+
+  found
+}
+
 // The planner's claims are about the rows that it notes for each group. This uses the real sweeps.
-fn expect_every_separation_to_pay(job: Job) {
+fn expect_every_separation_to_pay(job: Job, seconds: Int = 0) {
   time = job.time(nimble_machine)
+  stretches = job.passes.map(pass => stretches_in(pass))
   for late in 0..job.passes.size {
     for early in 0..late {
+      loss = 1_000_000 * seconds * seams_of(stretches[early], stretches[late]).size
       for joined in plain_passes(burned_by([job.passes[early], job.passes[late]])) {
         for (kept, dropped) in [(early, late), (late, early)] {
           var changed = copy job.passes
           changed[kept] = joined
           changed.remove(dropped)
-          expect time_of(changed) > time
+          expect time_of(changed) > time + loss
         }
       }
     }
@@ -205,4 +230,94 @@ test "no row of marks takes much longer than engraving each in turn" {
   pieces = marks(each(3, 8, 21, 36), each(2, 5, 16), each(1, 2, 3, 6, 15))
   in_turn = time_of(pieces.map(runs => plain_passes(runs)[0]))
   expect planned_time(pieces) <= in_turn * 105 / 100
+}
+
+// Tries the ticket's rules on what the simulator burns in each pass.
+fn expect_good_split(art: Artwork, seconds: SeamPrice) -> Job {
+  runs = raster.rasterize(art.shapes, 1000)
+  unsplit = plan(nimble_machine, runs)
+  job = split(nimble_machine, runs, unsplit, art.protected, seconds)
+  expect simulator.burn(nimble_machine, job) == runs
+
+  sweeps = job.passes.flat_map(pass => pass.sweeps)
+  expect sweeps.sum(each => stretches_in(Pass { sweeps: [each] }).size) == at_one_power(runs).size
+
+  stretches = job.passes.map(pass => stretches_in(pass))
+  var real = List<Seam>()
+  for late, own in stretches {
+    for other in stretches[..late] { real.append(seams_of(own, other)) }
+  }
+
+  real.sort_by(seam => (seam.row, seam.from))
+  expect job.split == Split { seams: real, unsplit_time: time_of(unsplit.passes) }
+  expect job.passes == unsplit.passes
+    or time_of(unsplit.passes) - time_of(job.passes) > 1_000_000 * seconds * real.size
+  expect_every_separation_to_pay(job, seconds)
+  for area in art.protected { expect_to_be_whole(area, stretches) }
+
+  job
+}
+
+fn expect_to_be_whole(area: Area, stretches: [List<Run>]) {
+  rectangle = [Shape { power: 1, outline: :rectangle(area.corner, area.width, area.height) }]
+  var pass_at = Map<(Int, Int), Int>()
+  for pass, own in stretches {
+    for run in own {
+      for x in run.left..run.right {
+        if wanted_power(rectangle, 1000, run.row, x) > 0 { pass_at[(x, run.row)] = pass }
+      }
+    }
+  }
+
+  for (x, y), pass in pass_at {
+    for near in [(x + 1, y), (x - 1, y + 1), (x, y + 1), (x + 1, y + 1)] {
+      if pass_at.get(near) is some(other) { expect other == pass }
+    }
+  }
+}
+
+test "a drawing is split only as the rules allow" (drawing: Drawing, is_free: Bool) {
+  _ = expect_good_split(Artwork { shapes: shapes_of(drawing, 2000, 30_000) }, Int(not is_free))
+}
+
+// Frames, rings and bars that cross each other, with some protected areas.
+fn tangle(seed: u32) -> Artwork {
+  var rng = random.new(seed), text = ""
+  for _ in 0..1 + rng.below(8) {
+    (x, y, power) = (20 + rng.below(80), 15 + rng.below(20), 1 + rng.below(3))
+    (width, height, radius) = (3 + rng.below(90), 3 + rng.below(25), 3 + rng.below(12))
+    text.add(match rng.below(5) {
+      0 =>
+        "rect {power} {x} {y} {width} {height}\nrect 0 {x + 1} {y + 1} {width - 2} {height - 2}\n"
+      1 => "circle {power} {x} {y} {radius}\ncircle 0 {x} {y} {radius - 1}\n"
+      2 => "rect {power} {x} {y} {width} 1\nrect 9 {x + width} {y + 1} 1 {height}\n"
+      3 => "rect {power} {x} {y} 2 {height}\n"
+      else => "whole {x - 20}.5 {y - 5}.5 {width} {height}\n"
+    })
+  }
+
+  artwork.parse(text) catch _ { panic("it's well formed") }
+}
+
+test "so is a tangle of hollow shapes" (seed: u32, price: Level) {
+  set_time_limit(120s)
+  _ = expect_good_split(tangle(seed), [0, 1, 3, 10][price])
+}
+
+test "such tangles often get seams, and protected areas often move them" {
+  var with_seams = 0, moved = 0
+  for seed in 0..60 {
+    art = tangle(u32(seed))
+    job = expect_good_split(art, 1)
+    if job.split is some(made) and made.seams.size > 0 { with_seams += 1 }
+    if expect_good_split(Artwork { shapes: art.shapes }, 1).split != job.split { moved += 1 }
+  }
+
+  expect with_seams >= 20 and moved >= 5
+}
+
+test "a frame with protected corners gets its seams just outside them" {
+  corners = "whole 0 0 30 15\nwhole 0 35 30 15\nwhole 90 0 30 15\nwhole 90 35 30 15\n"
+  job = expect_good_split(artwork.parse("rect 9 10 5 100 40\nrect 0 12 7 96 36\n" + corners), 1)
+  expect job.split is some(made) and made.seams.map(seam => Int(seam.row)) == [15, 35]
 }
