@@ -92,7 +92,7 @@ pub fn plan(machine: Machine, runs: [Run]) -> Job {
 
 // Shares islands among passes, where that saves more than `seconds` for each seam. `unsplit` is the
 // job that `plan` gave for these runs.
-pub fn split(
+pub fn split_up(
   machine: Machine,
   runs: [Run],
   take unsplit: Job,

@@ -236,7 +236,7 @@ test "no row of marks takes much longer than engraving each in turn" {
 fn expect_good_split(art: Artwork, seconds: SeamPrice) -> Job {
   runs = raster.rasterize(art.shapes, 1000)
   unsplit = plan(nimble_machine, runs)
-  job = split(nimble_machine, runs, unsplit, art.protected, seconds)
+  job = split_up(nimble_machine, runs, unsplit, art.protected, seconds)
   expect simulator.burn(nimble_machine, job) == runs
 
   sweeps = job.passes.flat_map(pass => pass.sweeps)

@@ -1,4 +1,4 @@
-// Writes a job's sweeps as text, and its time in words.
+// Writes a job's sweeps and seams as text, and its time in words.
 import ./job { Job }
 import ./machine { Machine }
 
@@ -27,6 +27,13 @@ pub fn write<E>(machine: Machine, job: Job, add: fn([u8]) fails E) {
     }
   }
 
+  if job.split is some(split) {
+    for seam in split.seams {
+      (y, from, to) = (seam.row * machine.dot, seam.from * machine.dot, seam.to * machine.dot)
+      add("# seam {thousandths(y)} {thousandths(from)} {thousandths(to)}\n")
+    }
+  }
+
   add("time {Seconds.units(job.time(machine))}\n")
 }
 
@@ -35,7 +42,13 @@ fn thousandths(count: Int) -> Thousandths { Thousandths.units(count) }
 pub fn summary(machine: Machine, job: Job) -> Text {
   sweeps = job.passes.sum(pass => pass.sweeps.size).with_noun("sweep")
   passes = job.passes.size.with_noun("pass", "passes")
-  estimate = "{sweeps} in {passes}, about {in_words(job.time(machine))}"
+  seams = if job.split is some(split) { " with {split.seams.size.with_noun("seam")}" } else { "" }
+  time = job.time(machine)
+  estimate = "{sweeps} in {passes}{seams}, about {in_words(time)}"
+  if job.split is some(split) and time < split.unsplit_time {
+    return "{estimate} ({in_words(split.unsplit_time)} without --split)"
+  }
+
   if job.passes.size <= 1 { return estimate }
   "{estimate} ({in_words(job.one_pass_time)} in one pass)"
 }

@@ -5,7 +5,7 @@ import io
 import system
 import ./artwork { Shape }
 import ./fields { BadFile }
-import ./job { Job, NoRoom }
+import ./job { Job, NoRoom, SeamPrice }
 import ./listing
 import ./machine { Machine }
 import ./picture
@@ -19,10 +19,15 @@ data Options {
   artwork: cli.File,   // the shapes to burn
   out: cli.File?,      // write the sweeps here, and not to standard output
   picture: cli.File?,  // draw the simulated burn in this SVG file
+  split: SeamPrice?,   // share an island among passes, if each seam saves more than SECONDS
 }
 
 Options is cli.Cli {
-  machine as "MACHINE", artwork as "ARTWORK", out as "-o --out", picture as "-p --picture"
+  machine as "MACHINE",
+  artwork as "ARTWORK",
+  out as "-o --out",
+  picture as "-p --picture",
+  split as "--split SECONDS"
 }
 
 table Trouble | exit_code: u8 {
@@ -78,7 +83,13 @@ fn run(options: Options) {
   engraver = load(options.machine, text => machine.parse(text))
   art = load(options.artwork, text => artwork.parse(text))
   wanted = job.wanted_runs(engraver, art.shapes) catch e { fail no_room(options.artwork, e) }
-  planned = job.plan(engraver, wanted) catch e { fail no_room(options.artwork, e) }
+  unsplit = job.plan(engraver, wanted) catch e { fail no_room(options.artwork, e) }
+  planned = if options.split is some(seconds) {
+    job.split_up(engraver, wanted, unsplit, art.protected, seconds)
+  } else {
+    unsplit
+  }
+
   try_and_write(options, engraver, planned, wanted)
 }
 

@@ -154,3 +154,81 @@ test "so is any kind of shape, past any side" with scenarios {
     )
   )
 }
+
+const small_machine = "bed 100 12\ndot 1\nspeed 10\nacceleration 100\ndelay 1000\n"
+const arch = "rect 60 5 0 90 1\nrect 60 5 1 2 5\nrect 60 93 1 2 5\n"
+
+// It leaves only the top of the right leg for a seam.
+const protected_arch = "whole 0 0 50 12\n{arch}whole 50 1 50 11\n"
+
+fn with_artwork(text: Str, scene: fn()) {
+  scenarios.run(main, autostart: false, files: [("m", small_machine), ("a", text)], scene)
+}
+
+test "a seam is counted, and listed just before the time" with scenarios {
+  with_artwork(protected_arch, () => {
+    result = run_command("m a --split 31")
+    expect result.stderr
+      == "11 sweeps in 2 passes with 1 seam, about 25.4 s (57.4 s without --split)\n"
+    expect result.stdout.ends_with(" 60\n# seam 1.000 93.000 95.000\ntime 25.400000\n")
+    expect result.stdout.count("seam") == 1
+  })
+}
+
+test "seams are listed from the top and from the left, and may be at a corner" with scenarios {
+  with_artwork(
+    "rect 60 7 0 86 1\nrect 60 5 1 2 5\nrect 60 50 1 1 5\nrect 60 93 1 2 5\nrect 9 50 6 44 1\nwhole 50 0 1 12",
+    () => {
+      expect run_command("m a --split 1").stdout.lines().filter(line => line.starts_with("# seam"))
+        == ["# seam 1.000 7.000 7.000", "# seam 1.000 93.000 93.000", "# seam 6.000 93.000 94.000"]
+    },
+  )
+}
+
+test "the job stays as it is if a seam saves just its price, or is protected" with scenarios {
+  (text, option) = each(
+    (protected_arch, "--split 32"),
+    (arch, "--split 86400"),
+    ("{arch}whole -20 -20 200 200  # all of it\n", "--split 0"),
+  )
+
+  with_artwork(text, () => {
+    result = run_command("m a {option}")
+    expect result.stderr == "6 sweeps in 1 pass with 0 seams, about 57.4 s\n"
+    expect result.stdout == run_command("m a").stdout
+      and result.stdout.ends_with("time 57.400000\n")
+  })
+}
+
+test "if the job is no shorter, its brackets are as they were" with scenarios {
+  with_tool(() => {
+    write_file("a", "rect 50 15 0 30 100\nrect 50 555 0 30 100\n")
+    expect run_command("m a --split 0").stderr
+      == "200 sweeps in 2 passes with 0 seams, about 1 min 11 s (3 min 34 s in one pass)\n"
+    write_file("a", "whole 1 1 1 1")
+    expect run_command("m a --split 0").stderr == "0 sweeps in 0 passes with 0 seams, about 0.0 s\n"
+  })
+}
+
+test "without the option, areas have no effect, but their mistakes are reported" with scenarios {
+  with_artwork(arch, () => {
+    plain = run_command("m a")
+    expect plain.stderr == "6 sweeps in 1 pass, about 57.4 s\n"
+    write_file("a", "{protected_arch}whole 500 500 10 10\n")
+    expect run_command("m a") == plain
+    write_file("a", "{arch}whole 5 0 0 6\n")
+    expect run_command("m a") == refusal(
+      1,
+      "a:4: a size has to be from 0.001 to 10000 mm, with at most 3 decimals, not `0`",
+    )
+  })
+}
+
+test "a price that isn't a whole number from 0 to 86400 is refused" with scenarios {
+  with_artwork(arch, () => {
+    result = run_command(
+      "m a --split {each("86401", "-1", "1.5", "ten", "10s", "", "99999999999999999999")}"
+    )
+    expect result.exit_code == 2 and result.stdout == "" and result.stderr.contains("--split")
+  })
+}
