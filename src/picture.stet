@@ -1,11 +1,12 @@
 // Draws the bed as an SVG file, with the simulated burn over a pale trace of where the head swept.
-// It holds only numbers, so there's nothing to escape.
+// Any seams are marked in red. It holds only numbers, so there's nothing to escape.
 import ./artwork { Power }
 import ./fields { millimeters }
 import ./job { Job }
 import ./machine { Machine }
 import ./motion { Position, home }
 import ./raster { Run }
+import ./seams { Seam }
 
 // Viewers leave faint seams between paths, but some refuse one that's megabytes long.
 const items_per_path = 50_000
@@ -21,6 +22,7 @@ pub fn write<E>(machine: Machine, job: Job, burned: [Run], add: fn([u8]) fails E
   write_sweeps(machine, job, add)
   write_burn(machine, burned, add)
   write_travel(machine, job, add)
+  if job.split is some(split) and split.seams.size > 0 { write_seams(machine, split.seams, add) }
   add("</svg>\n")
 }
 
@@ -59,6 +61,19 @@ fn write_travel<E>(machine: Machine, job: Job, add: fn([u8]) fails E) {
   }
 
   if head != home { add(line(head, home)) }
+  add("</g>\n")
+}
+
+// A seam has no thickness, and at a corner no length, so its mark reaches past it on every side.
+fn write_seams<E>(machine: Machine, seams: [Seam], add: fn([u8]) fails E) {
+  margin = max(machine.width, machine.height).ceil_div(200)
+  add("<g fill='red'>\n")
+  for seam in seams {
+    (x, y) = (seam.from * machine.dot - margin, seam.row * machine.dot - margin)
+    width = (seam.to - seam.from) * machine.dot + 2 * margin
+    add("<rect x='{x}' y='{y}' width='{width}' height='{2 * margin}'/>\n")
+  }
+
   add("</g>\n")
 }
 

@@ -103,3 +103,28 @@ test "what's too long for one path goes on in the next" {
   runs = List.filled_by(100_001, row => Run { row, left: 20_000, right: 20_001, power: 7 })
   expect expect_true_picture(Machine { ..shop_machine, dot: 1 }, runs).longest_path == 50_000
 }
+
+fn svg_of(planned: Job, runs: [Run]) -> Text {
+  var svg = List<u8>()
+  write(shop_machine, planned, runs, piece => svg.extend(piece))
+  svg.into_text() else panic("it isn't text")
+}
+
+test "each seam has a red mark on top, a hundredth of the bed across even at a corner" {
+  runs = runs_of([".111", "11..1"], top: 10, left: 45)
+  var planned = job.plan(shop_machine, runs)
+  plain = svg_of(planned, runs)
+  planned.split = job.Split { seams: [], unsplit_time: 0 }
+  expect svg_of(planned, runs) == plain
+
+  found = [Seam { row: 11, from: 46, to: 47 }, Seam { row: 11, from: 49, to: 49 }]
+  planned.split = job.Split { seams: found, unsplit_time: 0 }
+  expect svg_of(planned, runs).strip_prefix(plain.trim_suffix("</svg>\n")) == """
+    <g fill='red'>
+    <rect x='43000' y='8000' width='7000' height='6000'/>
+    <rect x='46000' y='8000' width='6000' height='6000'/>
+    </g>
+    </svg>
+
+    """
+}
