@@ -13,8 +13,8 @@ pub fn find(runs: [Run], protected: [Block], close_gap: Int) -> Islands {
   stretches = seams.stretches_of(runs)
   contacts = seams.contacts_of(stretches.all)
   var sets = Sets(stretches.all.size)
-  join_protected(edit sets, stretches.all, contacts, protected)
-  join_close(edit sets, stretches.all, connected(stretches.all.size, contacts), close_gap)
+  is_held = join_protected(edit sets, stretches.all, contacts, protected)
+  join_close(edit sets, stretches.all, connected(stretches.all.size, contacts), is_held, close_gap)
   join_stacked(edit sets, stretches.all, contacts)
 
   piece_of = sets.numbered()
@@ -37,24 +37,42 @@ fn connected(stretch_count: Size, contacts: [Contact]) -> List<Size> {
   sets.numbered()
 }
 
-fn join_protected(edit sets: Sets, stretches: [Span], contacts: [Contact], protected: [Block]) {
+// Returns whether an area holds each stretch to another.
+fn join_protected(
+  edit sets: Sets,
+  stretches: [Span],
+  contacts: [Contact],
+  protected: [Block],
+) -> List<Bool> {
   is_forbidden = protection.forbidden(protected, contacts.map(contact => contact.seam(stretches)))
+  var is_held = List.filled(stretches.size, false)
   for at, contact in contacts {
-    if is_forbidden[at] { sets.join(contact.upper, contact.lower) }
+    if not is_forbidden[at] { continue }
+    sets.join(contact.upper, contact.lower)
+    is_held[contact.upper] = true
+    is_held[contact.lower] = true
   }
+
+  is_held
 }
 
 // Joins each stretch to the one of its island that comes before it, if that's close on its row.
-fn join_close(edit sets: Sets, stretches: [Span], island_of: [Size], close_gap: Int) {
+// Those that an area holds are left out, or one row could tie two long protected bars together.
+fn join_close(
+  edit sets: Sets,
+  stretches: [Span],
+  island_of: [Size],
+  is_held: [Bool],
+  close_gap: Int,
+) {
   var latest = List<Size>()
   for at, stretch in stretches {
     island = island_of[at]
     if island == latest.size { latest.push(at) }
-    before = stretches[latest[island]]
-    if before.row == stretch.row and stretch.left - before.right <= close_gap {
-      sets.join(latest[island], at)
-    }
-
+    before = latest[island]
+    is_close =
+      stretches[before].row == stretch.row and stretch.left - stretches[before].right <= close_gap
+    if is_close and not is_held[before] and not is_held[at] { sets.join(before, at) }
     latest[island] = at
   }
 }

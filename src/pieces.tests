@@ -32,6 +32,14 @@ test "a piece that would end in a protected area goes on to its edge" {
     == ["aaaaa", "aaaaa", "a...b", "a...b", "a...b", "aaaaa"]
 }
 
+test "two protected bars aren't tied together by a row on which they're close" {
+  sides = [
+    Block { top: 1, bottom: 3, left: 0, right: 1 },
+    Block { top: 1, bottom: 3, left: 4, right: 5 },
+  ]
+  expect lettered(["11111", "1.1.1", "1...1"], sides) == ["aaaaa", "b.c.d", "b...d"]
+}
+
 test "a piece is part of one island, and skips no row" (grid: [[Bool; 9]; 7]) {
   lines = grid.map(marks => marks.map(mark => if mark { "." } else { "1" }).join(""))
   runs = runs_of(lines.map(line => line[..]))
