@@ -20,11 +20,13 @@ pub data Pass { sweeps: List<Sweep> }
 
 pub data Job {
   passes: List<Pass>,
-  one_pass_time: Int,        // µs that it would take with no islands separated
-  routes: List<Route> = [],  // the one that each pass takes
-  pass_of: List<Size> = [],  // the pass that burns each of the wanted runs
+  one_pass_time: Int,  // µs that it would take with no islands separated
+  layout: Layout = Layout {},
   split: Split? = none,
 }
+
+// The route that each pass takes, and the pass that burns each of the wanted runs.
+pub data Layout { routes: List<Route> = [], pass_of: List<Size> = [] }
 
 // What `--split` made of a job.
 pub data Split {
@@ -79,8 +81,9 @@ pub fn plan(machine: Machine, runs: [Run]) -> Job {
   if runs.is_empty() { return Job { passes: [], one_pass_time: 0 } }
   found = islands.find(runs, cuts.sweep_overhead(machine) / machine.dot)
   whole = grouping.as_one(machine, found.all.size, route.spans_over(runs))
-  groups = grouping.separate(machine, found.all, whole)
-  job = engrave(machine, runs, found, groups, whole.route.time_between(machine, home, home))
+  one_pass_time = whole.route.time_between(machine, home, home)
+  layout = lay_out(found, grouping.separate(machine, found.all, whole))
+  job = engrave(machine, runs, layout, one_pass_time)
 
   // The groups were chosen from their routes. This adds up the sweeps that were really made.
   if job.passes.size > 1 and job.time(machine) >= job.one_pass_time {
@@ -105,12 +108,12 @@ pub fn split_up(
   blocks = protected.map(area => raster.block_of(area, machine.dot))
   unsplit_time = unsplit.time(machine)
   var job = in_pieces(machine, runs, unsplit, blocks, price)
-  var found = seams.between_passes(runs, job.pass_of)
+  var found = seams.between_passes(runs, job.layout.pass_of)
 
   // This goes by the real sweeps and seams, whatever the planner expected of them.
   if unsplit_time - job.time(machine) <= price * found.size {
     job = unsplit
-    found = seams.between_passes(runs, job.pass_of)
+    found = seams.between_passes(runs, job.layout.pass_of)
   }
 
   if not blocks.all(block => protection.is_spared(block, found)) {
@@ -126,34 +129,34 @@ fn in_pieces(machine: Machine, runs: [Run], unsplit: Job, protected: [Block], pr
 
   found = pieces.find(runs, protected, cuts.sweep_overhead(machine) / machine.dot)
   var pass_of_piece = List<Size>.filled(found.all.size, 0)
-  for index, piece in found.of_run { pass_of_piece[piece] = unsplit.pass_of[index] }
+  for index, piece in found.of_run { pass_of_piece[piece] = unsplit.layout.pass_of[index] }
 
-  groups = grouping.split(machine, found.all, pass_of_piece, unsplit.routes, price)
-  engrave(machine, runs, found, groups, unsplit.one_pass_time)
+  routes = unsplit.layout.routes
+  layout = lay_out(found, grouping.split(machine, found.all, pass_of_piece, routes, price))
+  engrave(machine, runs, layout, unsplit.one_pass_time)
 }
 
-// Makes a pass for each group.
-fn engrave(
-  machine: Machine,
-  runs: [Run],
-  found: Islands,
-  groups: [Group],
-  one_pass_time: Int,
-) -> Job {
-  proved require raster.is_in_order(runs)
-  claim burns_just(machine, sweeps_of(result.passes), runs)
-  claim result.one_pass_time == one_pass_time
-
+fn lay_out(found: Islands, groups: [Group]) -> Layout {
   var group_of_island = List<Size>.filled(found.all.size, 0)
   for index, group in groups {
     for member in group.members { group_of_island[member] = index }
   }
 
-  pass_of = found.of_run.map(island => group_of_island[island])
-  shares = runs_by_pass(runs, pass_of, groups.size)
-  passes = List.filled_by(groups.size, i => follow(machine, groups[i].route, shares[i]))
+  Layout {
+    routes: groups.map(group => group.route),
+    pass_of: found.of_run.map(island => group_of_island[island]),
+  }
+}
+
+fn engrave(machine: Machine, runs: [Run], take layout: Layout, one_pass_time: Int) -> Job {
+  proved require raster.is_in_order(runs)
+  claim burns_just(machine, sweeps_of(result.passes), runs)
+  claim result.one_pass_time == one_pass_time
+
+  shares = runs_by_pass(runs, layout.pass_of, layout.routes.size)
+  passes = List.filled_by(shares.size, i => follow(machine, layout.routes[i], shares[i]))
   proof one_for_each_share(machine, passes, shares, runs)
-  Job { passes, one_pass_time, routes: groups.map(group => group.route), pass_of }
+  Job { passes, one_pass_time, layout }
 }
 
 fn runs_by_pass(runs: [Run], pass_of: [Size], pass_count: Size) -> List<List<Run>> {
