@@ -7,8 +7,10 @@ machine() {
 }
 
 expect_summary() {
-  "$PROGRAM" machine art --picture /dev/null > /dev/null 2> err || { cat err; exit 1; }
-  grep -q -- "$1" err || { echo "expected '$1', but got: $(cat err)"; exit 1; }
+  expected=$1
+  shift
+  "$PROGRAM" machine art --picture /dev/null "$@" > /dev/null 2> err || { cat err; exit 1; }
+  grep -q -- "$expected" err || { echo "expected '$expected', but got: $(cat err)"; exit 1; }
 }
 
 # A halftone over the whole bed: 873,600 islands.
@@ -17,11 +19,21 @@ awk 'BEGIN {
   for (y = 0; y < 780; y++) for (x = 0; x < 1120; x++) print "circle", 1 + (x + y) % 100, 20 + x / 2, 5 + y / 2, 0.2
 }' > art
 expect_summary '^3,120 sweeps in 1 pass'
+expect_summary '^3,120 sweeps in 1 pass with 0 seams' --split 10
+
+# The same as holes in one island, with as many protected areas, which overlap.
+awk 'BEGIN { print "rect 50 19 4 562 392" } { $2 = 0; print; print "whole", $3, $4 - 300, 200, 200 }' art > holes
+mv holes art
+expect_summary '^3,920 sweeps in 1 pass with 0 seams' --split 0
 
 # A machine that turns so quickly that each of 280 bars is worth a pass.
 machine '600 400' 0.1 20 20000 250
 awk 'BEGIN { for (x = 0; x < 280; x++) print "rect 50", 20 + 2 * x, 0, 0.2, 100 }' > art
 expect_summary '^280,000 sweeps in 280 passes'
+
+# The bars hang from a line.
+echo 'rect 50 20 0 560 1' >> art
+expect_summary ' in 280 passes with 279 seams' --split 1
 
 # The largest bed, with the smallest dots and the slowest head.
 machine '10000 10000' 0.001 1 1 1000000
