@@ -211,6 +211,13 @@ fn quicker_parts(
   strips = cuts.strips(machine, all, group.members)
   if strips.size < 3 { return best }
   for order in [strips, strips.reversed()] {
+    invariant least <= time_through(machine, from, [group.route], to)
+    invariant if best is some(chosen) {
+      chosen.size > 0
+        and time_through(machine, from, routes_of(chosen), to)
+          < time_through(machine, from, [group.route], to)
+    }
+
     parts = in_turn(machine, all, order, from, to)
 
     // Each new seam is counted from both of its sides.
@@ -245,6 +252,8 @@ fn seams_between(first: Group, second: Group) -> Int {
 // What the seams between two groups have to save. If they're free there may be millions, so they
 // aren't counted.
 fn toll(first: Group, second: Group, price: Size) -> Int {
+  claim result >= 0
+
   if price == 0 { 0 } else { price * seams_between(first, second) }
 }
 
@@ -338,6 +347,8 @@ fn quickest_pair(
 }
 
 fn Pair.cost(self, machine: Machine, from: Position, to: Position, price: Size) -> Int {
+  claim result >= time_through(machine, from, [@first.route, @second.route], to)
+
   time_of_both(machine, @first.route, @second.route, from, to) + toll(@first, @second, price)
 }
 

@@ -102,7 +102,9 @@ pub fn split_up(
   protected: [Area],
   seconds: SeamPrice,
 ) -> Job {
-  proved require raster.is_in_order(runs)
+  proved require raster.is_in_order(runs), burns_just(machine, sweeps_of(unsplit.passes), runs)
+  claim burns_just(machine, sweeps_of(result.passes), runs)
+  claim is_worth_its_seams(machine, result, old unsplit.passes, seconds)
 
   price = 1_000_000 * seconds
   blocks = protected.map(area => raster.block_of(area, machine.dot))
@@ -126,6 +128,7 @@ pub fn split_up(
 
 fn in_pieces(machine: Machine, runs: [Run], unsplit: Job, protected: [Block], price: Size) -> Job {
   proved require raster.is_in_order(runs)
+  claim burns_just(machine, sweeps_of(result.passes), runs)
 
   found = pieces.find(runs, protected, cuts.sweep_overhead(machine) / machine.dot)
   var pass_of_piece = List<Size>.filled(found.all.size, 0)
@@ -259,6 +262,16 @@ spec fn is_off_the_bed(machine: Machine, spot: Spot) -> Bool {
 spec fn lacks_room(machine: Machine, run: Run) -> Bool {
   margin = min(run.left * machine.dot, machine.width - run.right * machine.dot)
   margin < motion.run_up(machine) or run.row < 0 or run.row >= machine.height / machine.dot
+}
+
+// The job is exactly the unsplit one, or it's shorter by more than `seconds` for each seam. Either
+// way it has the unsplit one's time, for the summary.
+pub spec fn is_worth_its_seams(machine: Machine, job: Job, unsplit: [Pass], seconds: Int) -> Bool {
+  before = sweep.time_along(machine, home, sweeps_of(unsplit), home)
+  after = sweep.time_along(machine, home, sweeps_of(job.passes), home)
+  job.split is some(split)
+    and split.unsplit_time == before
+    and (job.passes == unsplit or before - after > 1_000_000 * seconds * split.seams.size)
 }
 
 // All the sweeps, in the order that the machine makes them.

@@ -76,6 +76,16 @@ spec fn was_tried(engraver: Machine, planned: Job) -> Bool {
 }
 
 fn run(options: Options) {
+  // Without `--split`, the job is the planner's. With it, that's the job to beat.
+  claim before listing.write(engraver, planned, _) {
+    last job.plan returned unsplit
+      and if options.split is some(seconds) {
+        job.is_worth_its_seams(engraver, planned, unsplit.passes, seconds)
+      } else {
+        planned == unsplit
+      }
+  }
+
   refuse_to_overwrite(options) catch io.Error(e) {
     fail Failure { trouble: :bad_command, message: e.unquoted() }
   }
