@@ -22,6 +22,11 @@ spec fn holds(outline: Outline, dot: Length, spot: Spot) -> Bool {
   }
 }
 
+// Whether a rectangle in the area's place would hold the spot's dot.
+pub spec fn is_in_area(area: Area, dot: Length, spot: Spot) -> Bool {
+  holds(:rectangle(area.corner, area.width, area.height), dot, spot)
+}
+
 spec fn center_of(cell: Int, dot: Length) -> Int { (2 * cell + 1) * dot }
 
 spec fn is_in_circle(center: Point, radius: Length, x: Int, y: Int) -> Bool {

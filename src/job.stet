@@ -59,6 +59,10 @@ pub fn plan(machine: Machine, runs: [Run]) -> Job {
   proved require raster.is_in_order(runs)
   claim fails == any run in runs { lacks_room(machine, run) }
   claim if succeeds { burns_just(machine, sweeps_of(result.passes), runs) }
+  claim if succeeds { result.split is none }
+  claim if succeeds {
+    is_laid_out(machine, result.passes, runs, result.layout.pass_of)
+  }
 
   // A job of several passes is quicker than any one pass over all the rows.
   // - That it beats `one_pass_time` holds because it's checked below.
@@ -103,7 +107,12 @@ pub fn split_up(
   seconds: SeamPrice,
 ) -> Job {
   proved require raster.is_in_order(runs), burns_just(machine, sweeps_of(unsplit.passes), runs)
+  proved require is_laid_out(machine, unsplit.passes, runs, unsplit.layout.pass_of)
   claim burns_just(machine, sweeps_of(result.passes), runs)
+  claim has_its_seams(machine, result, runs)
+
+  // This holds because it's checked below.
+  claim every area in protected { keeps_whole(machine, area, runs, result.layout.pass_of) }
   claim is_worth_its_seams(machine, result, old unsplit.passes, seconds)
 
   price = 1_000_000 * seconds
@@ -122,6 +131,10 @@ pub fn split_up(
     panic("a seam runs through a protected area")
   }
 
+  prove every k, area in protected { keeps_whole(machine, area, runs, job.layout.pass_of) } by {
+    stays_whole(machine, area, blocks[k], found, runs, job.layout.pass_of)
+  }
+
   job.split = Split { seams: found, unsplit_time }
   job
 }
@@ -129,6 +142,7 @@ pub fn split_up(
 fn in_pieces(machine: Machine, runs: [Run], unsplit: Job, protected: [Block], price: Size) -> Job {
   proved require raster.is_in_order(runs)
   claim burns_just(machine, sweeps_of(result.passes), runs)
+  claim is_laid_out(machine, result.passes, runs, result.layout.pass_of)
 
   found = pieces.find(runs, protected, cuts.sweep_overhead(machine) / machine.dot)
   var pass_of_piece = List<Size>.filled(found.all.size, 0)
@@ -152,9 +166,11 @@ fn lay_out(found: Islands, groups: [Group]) -> Layout {
 }
 
 fn engrave(machine: Machine, runs: [Run], take layout: Layout, one_pass_time: Int) -> Job {
+  require layout.pass_of.size == runs.size
   proved require raster.is_in_order(runs)
   claim burns_just(machine, sweeps_of(result.passes), runs)
-  claim result.one_pass_time == one_pass_time
+  claim is_laid_out(machine, result.passes, runs, result.layout.pass_of)
+  claim result.one_pass_time == one_pass_time and result.split is none
 
   shares = runs_by_pass(runs, layout.pass_of, layout.routes.size)
   passes = List.filled_by(shares.size, i => follow(machine, layout.routes[i], shares[i]))
@@ -165,6 +181,7 @@ fn engrave(machine: Machine, runs: [Run], take layout: Layout, one_pass_time: In
 fn runs_by_pass(runs: [Run], pass_of: [Size], pass_count: Size) -> List<List<Run>> {
   proved require raster.is_in_order(runs)
   claim result.size == pass_count
+  claim every i, run in runs { is_in_its_share(result, pass_of, i, run) }
   claim every share in result { raster.is_in_order(share) }
   claim every spot: Spot {
     result.sum(share => raster.times_wanted(share, spot)) == raster.times_wanted(runs, spot)
@@ -177,6 +194,8 @@ fn runs_by_pass(runs: [Run], pass_of: [Size], pass_count: Size) -> List<List<Run
         every late in runs[index..] { raster.comes_before(early, late) }
       }
     }
+
+    invariant every i in 0..index { is_in_its_share(shares, pass_of, i, runs[i]) }
 
     // Each run goes to exactly one share, whatever the groups are.
     invariant every spot: Spot {
@@ -207,6 +226,7 @@ fn why_no_room(machine: Machine, run: Run) -> Text {
 fn follow(machine: Machine, way: Route, runs: [Run]) -> Pass {
   proved require raster.is_in_order(runs)
   claim burns_just(machine, result.sweeps, runs)
+  claim cross_each_row_once(machine, result.sweeps)
   claim route.go_back_and_forth(
     machine,
     result.sweeps,
@@ -219,6 +239,8 @@ fn follow(machine: Machine, way: Route, runs: [Run]) -> Pass {
   var sweeps =
     List.filled_by(rows.size, i => sweep.sweep_row(machine, rows[i], way.direction_of(i)))
   proof one_for_each_row(machine, sweeps, runs)
+  proof rows_go_down(runs)
+  proof on_their_own_rows(machine, sweeps, rows)
   if way.is_upward { sweeps.reverse() }
   Pass { sweeps }
 }
@@ -262,6 +284,49 @@ spec fn is_off_the_bed(machine: Machine, spot: Spot) -> Bool {
 spec fn lacks_room(machine: Machine, run: Run) -> Bool {
   margin = min(run.left * machine.dot, machine.width - run.right * machine.dot)
   margin < motion.run_up(machine) or run.row < 0 or run.row >= machine.height / machine.dot
+}
+
+// Each run is burned in the pass that `pass_of` gives, and no pass sweeps a row twice.
+pub spec fn is_laid_out(machine: Machine, passes: [Pass], runs: [Run], pass_of: [Size]) -> Bool {
+  pass_of.size == runs.size
+    and (every pass in passes { cross_each_row_once(machine, pass.sweeps) })
+    and every i, run in runs {
+      pass_of[i] < passes.size and every spot: Spot {
+        if run.has(spot) { times_burned(machine, passes[pass_of[i]].sweeps, spot) > 0 }
+      }
+    }
+}
+
+spec fn cross_each_row_once(machine: Machine, sweeps: [Sweep]) -> Bool {
+  every j, late in sweeps {
+    every i in 0..j { (late.y - sweeps[i].y).abs() >= machine.dot }
+  }
+}
+
+// No stretch is divided, and the seams that the job lists are those between its passes.
+pub spec fn has_its_seams(machine: Machine, job: Job, runs: [Run]) -> Bool {
+  is_laid_out(machine, job.passes, runs, job.layout.pass_of)
+    and job.split is some(split)
+    and seams.are_seams(split.seams, runs, job.layout.pass_of)
+}
+
+// Two touching dots that are both inside the area are in the same pass.
+pub spec fn keeps_whole(machine: Machine, area: Area, runs: [Run], pass_of: [Size]) -> Bool {
+  every i, first in runs {
+    every j, second in runs {
+      every a: Spot {
+        every b: Spot {
+          if first.has(a)
+              and second.has(b)
+              and seams.are_touching(a, b)
+              and raster.is_in_area(area, machine.dot, a)
+              and raster.is_in_area(area, machine.dot, b) {
+            pass_of.get(i) == pass_of.get(j)
+          }
+        }
+      }
+    }
+  }
 }
 
 // The job is exactly the unsplit one, or it's shorter by more than `seconds` for each seam. Either

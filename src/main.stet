@@ -54,6 +54,18 @@ spec fn engraves(engraver: Machine, sweeps: [Sweep], shapes: [Shape]) -> Bool {
   }
 }
 
+// If it has a list of seams, that has just those between its passes, which divide no stretch and
+// stay out of the protected areas.
+claim before listing.write(engraver, planned, _) {
+  planned.split is none
+    or (last artwork.parse returned art
+      and last raster.rasterize(_, _, _) returned wanted
+      and job.has_its_seams(engraver, planned, wanted)
+      and every area in art.protected {
+        job.keeps_whole(engraver, area, wanted, planned.layout.pass_of)
+      })
+}
+
 // What's listed is a job that the simulator found to burn just the artwork's dots, and what's drawn
 // is that job and that burn.
 claim before listing.write(engraver, planned, _) { was_tried(engraver, planned) }

@@ -60,10 +60,14 @@ fn Tally.count_below(self, limit: Int) -> Int {
 
 // Whether none of the seams runs through the area. They're from top to bottom. This checks a
 // finished job, so it shares nothing with `forbidden`.
-pub fn is_spared(area: Block, seams: [Seam]) -> Bool {
-  first = seams.partition_point(seam => seam.row <= area.top)
-  end = seams.partition_point(seam => seam.row < area.bottom)
+pub fn is_spared(area: Block, found: [Seam]) -> Bool {
+  claim if seams.are_sorted(found) {
+    result == every seam in found { not seams.runs_through(seam, area) }
+  }
+
+  first = found.partition_point(seam => seam.row <= area.top)
+  end = found.partition_point(seam => seam.row < area.bottom)
   area.left >= area.right
     or first >= end
-    or seams[first..end].all(seam => seam.to <= area.left or area.right <= seam.from)
+    or found[first..end].all(seam => seam.to <= area.left or area.right <= seam.from)
 }

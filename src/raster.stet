@@ -215,8 +215,14 @@ fn add_edge(edit edges: List<Edge>, layer: Size, top: Int, bottom: Int, path: Ed
 // The dots in the rows from `top` up to `bottom`, and the columns from `left` up to `right`.
 pub data Block { top: Int, bottom: Int, left: Int, right: Int }
 
+pub spec fn Block.has(self, spot: Spot) -> Bool {
+  @top <= spot.row < @bottom and @left <= spot.column < @right
+}
+
 // The dots that a rectangle in the area's place would hold.
 pub fn block_of(area: Area, dot: Length) -> Block {
+  claim every spot: Spot { result.has(spot) == is_in_area(area, dot, spot) }
+
   Block {
     top: first_cell(area.corner.y, dot),
     bottom: first_cell(area.corner.y + area.height, dot),

@@ -2,7 +2,7 @@
 // unbroken line of dots to burn on one row, whatever their powers.
 part proofs/seams
 
-import ./raster { Cell, Run }
+import ./raster { Block, Cell, Run, Spot }
 import ./route { Span }
 
 // The stretches are from top to bottom and from left to right. `of_run` has each run's stretch.
@@ -73,7 +73,7 @@ pub fn Contact.seam(self, stretches: [Span]) -> Seam {
 
 // `pass_of` has each run's pass. The seams are from top to bottom and from left to right.
 pub fn between_passes(runs: [Run], pass_of: [Size]) -> List<Seam> {
-  claim if raster.is_in_order(runs) { are_seams(result, runs, pass_of) }
+  claim if raster.is_in_order(runs) { are_seams(result, runs, pass_of) and are_sorted(result) }
 
   stretches = stretches_of(runs)
   pass_of_stretch = undivided(stretches, pass_of) else panic("a stretch is divided between passes")
@@ -174,4 +174,16 @@ spec fn is_where(seam: Seam, upper: Span, lower: Span) -> Bool {
   seam.row == lower.row
     and seam.from == max(upper.left, lower.left)
     and seam.to == min(upper.right, lower.right)
+}
+
+pub spec fn runs_through(seam: Seam, area: Block) -> Bool {
+  area.top < seam.row < area.bottom
+    and area.left < area.right
+    and area.left < seam.to
+    and seam.from < area.right
+}
+
+// Whether the two dots are the same, or touch at a side or a corner.
+pub spec fn are_touching(a: Spot, b: Spot) -> Bool {
+  (a.row - b.row).abs() <= 1 and (a.column - b.column).abs() <= 1
 }

@@ -51,3 +51,45 @@ proof fn passes_add_up(machine: Machine, passes: [Pass], spot: Spot) {
 
   if passes.size > 0 { passes_add_up(machine, passes[..passes.size - 1], spot) }
 }
+
+spec fn is_in_its_share(shares: [List<Run>], pass_of: [Size], index: Int, run: Run) -> Bool {
+  0 <= index < pass_of.size and pass_of[index] < shares.size and shares[pass_of[index]].has(run)
+}
+
+proof fn stays_whole(
+  machine: Machine,
+  area: Area,
+  block: Block,
+  found: [Seam],
+  runs: [Run],
+  pass_of: [Size],
+) {
+  require every spot: Spot {
+    block.has(spot) == raster.is_in_area(area, machine.dot, spot)
+  }
+
+  require seams.are_seams(found, runs, pass_of)
+  require every seam in found { not seams.runs_through(seam, block) }
+  claim keeps_whole(machine, area, runs, pass_of)
+}
+
+spec fn go_down(rows: [[Run]]) -> Bool {
+  every j, late in rows {
+    late.size > 0 and every i in 0..j { rows[i].size > 0 and rows[i][0].row < late[0].row }
+  }
+}
+
+proof fn rows_go_down(runs: [Run]) {
+  require raster.is_in_order(runs)
+
+  spec rows = runs.chunks_by(run => run.row)
+  claim go_down(rows)
+
+  if runs.size > 0 { rows_go_down(runs[rows[0].size..]) }
+}
+
+proof fn on_their_own_rows(machine: Machine, sweeps: [Sweep], rows: [[Run]]) {
+  require go_down(rows), sweeps.size == rows.size
+  require every i, each in sweeps { each.y == rows[i][0].row * machine.dot + machine.dot / 2 }
+  claim cross_each_row_once(machine, sweeps), cross_each_row_once(machine, sweeps.reversed())
+}
