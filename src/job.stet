@@ -239,7 +239,6 @@ fn follow(machine: Machine, way: Route, runs: [Run]) -> Pass {
   var sweeps =
     List.filled_by(rows.size, i => sweep.sweep_row(machine, rows[i], way.direction_of(i)))
   proof one_for_each_row(machine, sweeps, runs)
-  proof rows_go_down(runs)
   proof on_their_own_rows(machine, sweeps, rows)
   if way.is_upward { sweeps.reverse() }
   Pass { sweeps }

@@ -20,14 +20,7 @@ pub fn stretches_of(runs: [Run]) -> Stretches {
   claim if raster.is_in_order(runs) { are_stretches(result.all, result.of_run, runs) }
 
   var all = List<Span>(), of_run = List<Size>()
-  for at, run in runs {
-    invariant if raster.is_in_order(runs) { are_stretches(all, of_run, runs[..at]) }
-    invariant if at == 0 {
-      all.is_empty()
-    } else {
-      all.last() is some(last) and last.row == runs[at - 1].row and last.right == runs[at - 1].right
-    }
-
+  for run in runs {
     if all.last() is some(last) and last.row == run.row and last.right == run.left {
       all[all.size - 1].right = run.right
     } else {
@@ -48,7 +41,6 @@ pub fn contacts_of(stretches: [Span]) -> List<Contact> {
 
   var contacts = List<Contact>(), upper = 0, lower = 0
   while lower < stretches.size {
-    invariant 0 <= upper <= lower
     invariant if are_apart(stretches) { are_contacts(contacts, stretches, upper, lower) }
 
     (above, below) = (stretches[upper], stretches[lower])

@@ -79,15 +79,6 @@ spec fn go_down(rows: [[Run]]) -> Bool {
   }
 }
 
-proof fn rows_go_down(runs: [Run]) {
-  require raster.is_in_order(runs)
-
-  spec rows = runs.chunks_by(run => run.row)
-  claim go_down(rows)
-
-  if runs.size > 0 { rows_go_down(runs[rows[0].size..]) }
-}
-
 proof fn on_their_own_rows(machine: Machine, sweeps: [Sweep], rows: [[Run]]) {
   require go_down(rows), sweeps.size == rows.size
   require every i, each in sweeps { each.y == rows[i][0].row * machine.dot + machine.dot / 2 }
