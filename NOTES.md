@@ -28,8 +28,9 @@ None.
 - If it takes as long either way, islands stay together.
 - Each separation has to pay for itself: two passes are joined if sweeping them together, in the place of either, is no slower. With `--split`, they're joined if that loses no more than SECONDS for each seam between them. Other places in the order aren't tried.
 - The search needn't find the best plan, with `--split` or without.
-- With `--split`, the job is shorter than the one without it by more than SECONDS for each seam, or else it's exactly that job.
-- A protected area holds the dots that a rectangle with its numbers would. Two touching dots in the same area are burned in one pass. So a seam may lie along an area's edge, or between two areas.
+- With `--split`, a job may get shorter with no seams, by regrouping whole islands. Its summary then gives the time without the option too.
+- A protected area holds the dots that a rectangle with its numbers would. A seam may lie along an area's edge, or between two areas.
+- The message for an unknown line of artwork names the three shapes, and not `whole`, since output without `--split` mustn't change.
 - The head stops at the end of every sweep and every move. Moves use the engraving speed and acceleration on each axis, both axes at once.
 - The delay is the same for switching on and off, and switches that are still pending don't get in each other's way.
 - A sweep runs along the middle of its row, rounded down to a micrometer. The estimate rounds each move up to a microsecond.

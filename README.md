@@ -1,6 +1,6 @@
 # sweeps
 
-Turns filled shapes into timed on-off runs for a simulated laser engraver. It corrects for beam lag, adds room to reach full speed, and engraves distant islands on their own when that's quicker. It writes the sweeps, a time estimate and a picture of the simulated burn.
+Turns filled shapes into timed on-off runs for a simulated laser engraver. It corrects for beam lag, adds room to reach full speed, and engraves distant islands on their own when that's quicker. If you ask, it also splits hollow shapes between passes. It writes the sweeps, a time estimate and a picture of the simulated burn.
 
     stet build -o tmp/sweeps
     tmp/sweeps examples/shop.machine examples/coasters.art --out tmp/job.txt --picture tmp/burn.svg
@@ -33,6 +33,19 @@ Each line is a shape, with its power from 0 to 100. Positions are in mm from the
 
 A sweep needs a run-up at each end: the speed² / (2 × acceleration) that it takes to reach full speed, or as far as the head goes from rest during the delay, if that's more. It's 15 mm on the machine above. Artwork that's nearer than that to the left or right side is refused.
 
+## Splitting hollow shapes
+A connected shape is normally burned in one pass, so the head crosses a frame's bare middle on every row. `--split SECONDS` lets one island be shared among passes. That leaves seams, which can show on wood, so SECONDS says what each seam has to save. It's a whole number from 0 to 86400. With `--split 10`, a 540 × 360 mm frame on the machine above gives:
+
+    7,120 sweeps in 2 passes with 2 seams, about 29 min 8 s (2 h 0 min 43 s without --split)
+
+A *stretch* is an unbroken line of dots on one row, whatever their powers, and is never divided. A *seam* is two stretches on neighboring rows that touch, even at a corner, and are in different passes. If the planner finds no job that saves more than SECONDS for each seam, you get exactly the job that you would without the option. The sweeps list the seams, and the picture marks them in red.
+
+To keep seams out of a place, put any number of these lines anywhere in the artwork:
+
+    whole 20 10 40 40                 # X Y WIDTH HEIGHT
+
+Two touching dots that are both inside the same area are burned in the same pass. An area burns and covers nothing, may lie off the bed, and has no effect without `--split`.
+
 ## The sweeps
 
     pass 1
@@ -43,9 +56,10 @@ A sweep needs a run-up at each end: the speed² / (2 × acceleration) that it ta
     ...
     time 2202.211431
 
-- A `pass` is a group of islands that are swept together, back and forth.
+- A `pass` is a group of islands, or of their pieces, that are swept together, back and forth.
 - `sweep Y FROM TO` is in mm. The head goes to FROM with the beam off, stops, and then sweeps to TO.
 - `run ON OFF POWER` says when to switch the beam, in µs from the start of that sweep. The times are already early by the delay.
+- `# seam Y FROM TO` comes just before `time`, once for each seam, sorted by Y and then FROM. In mm, Y is the border between the two rows, and the stretches meet from FROM to TO. At a corner, those are equal.
 - `time` is the estimate in seconds, from the top left corner and back.
 
 ## How sure it is
@@ -56,15 +70,18 @@ A sweep needs a run-up at each end: the speed² / (2 × acceleration) that it ta
 - Artwork is refused for lack of room just if a dot is off the bed or within the run-up of a side, and no beam can light at full speed in less than the run-up.
 - The estimate is the sum of the job's sweeps and moves, from the top left corner and back. Each counts as the least whole number of microseconds in which the head can make it.
 - The picture is made from that same job, and from the simulator's burn of it.
+- With `--split`, the job is exactly the one without it, or is shorter by more than SECONDS for each seam.
+- With `--split`, its list of seams has every place where stretches in different passes touch, once each and in order, and nothing else.
 
-It's also proved that the planner keeps several passes only if their times, with the travel between them, add up to less than one pass. No two of them would do as well joined, in the place of either and with the other passes left as they are. Those times are proved for the rows that the planner has noted for each pass. That it notes the right rows for a pass's islands is only tested.
+It's also proved that without `--split`, the planner keeps several passes only if their times, with the travel between them, add up to less than one pass. No two of them would do as well joined, in the place of either and with the other passes left as they are. With `--split`, joining them would lose more than SECONDS for each seam between them. Those times are proved for the rows and seams that the planner has noted for each pass. That it notes the right ones is only tested.
 
 The proofs start from the machine and the shapes as they were read, and stop before the job becomes text. They take the head to move as NOTES.md says. They don't say that the command finishes, or that it never panics.
 
 **Checked on every run,** before anything is written:
-- A job of several passes has to be shorter, by its real sweeps, than the time for one pass. It's proved that no single back-and-forth pass over all the rows beats that time.
+- Before any splitting, a job of several passes has to be shorter, by its real sweeps, than the time for one pass. It's proved that no single back-and-forth pass over all the rows beats that time.
+- With `--split`, the command stops if a stretch is divided between passes, or a seam runs through a protected area. It's proved that in a job that gets past this, each stretch is burned by one sweep, and two touching dots in the same area are burned in the same pass.
 - A simulator with its own arithmetic follows the whole job. The command stops unless every rasterized dot is burned exactly once, at its power, in line and at full speed, with nothing else burned and the head on the bed. It's proved that neither output is made without this check. The simulator itself is only tested.
 
-**Only tested:** reading the files, keeping the outputs apart from them and from each other, finding islands and keeping each one whole, the summary, and the text of the sweeps and of the picture, which the tests read back and compare with the job. So is how good the grouping is. The search doesn't promise the best plan. On the tests' layouts of four islands it's within 2% of it, and on their rows of marks it's within 5% of engraving each in turn. On others it can be several times slower (see NOTES.md).
+**Only tested:** reading the files, keeping the outputs apart from them and from each other, finding islands and keeping each one whole without `--split`, the summary, and the text of the sweeps and of the picture, seams included, which the tests read back and compare with the job. So is how good the grouping is. The search doesn't promise the best plan. On the tests' layouts of four islands it's within 2% of it, and on their rows of marks it's within 5% of engraving each in turn. On others it can be several times slower. With `--split`, test/split.py holds it to a time for some frames, a ring and a ruler.
 
-A full-bed halftone of 870,000 shapes takes about 1 s and 425 MB. A job of more than a thousand passes can take 10 to 15 s to plan.
+A full-bed halftone of 870,000 shapes takes about 1 s and 450 MB, or 2 s with `--split`. A job of more than a thousand passes can take 10 to 15 s to plan, and splitting a comb of a thousand slanted teeth takes about 50 s.
