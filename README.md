@@ -84,4 +84,4 @@ The proofs start from the machine and the shapes as they were read, and stop bef
 
 **Only tested:** reading the files, keeping the outputs apart from them and from each other, finding islands and keeping each one whole without `--split`, the summary, and the text of the sweeps and of the picture, seams included, which the tests read back and compare with the job. So is how good the grouping is. The search doesn't promise the best plan. On the tests' layouts of four islands it's within 2% of it, and on their rows of marks it's within 5% of engraving each in turn. On others it can be several times slower. With `--split`, test/split.py holds it to a time for some frames, a ring and a ruler.
 
-A full-bed halftone of 870,000 shapes takes about 1 s and 450 MB, or 2 s with `--split`. A job of more than a thousand passes can take 10 to 15 s to plan, and splitting a comb of a thousand slanted teeth takes about 50 s.
+A full-bed halftone of 870,000 shapes takes about 1 s and 450 MB, or 2 s and 620 MB with `--split`. A job of more than a thousand passes can take 10 to 15 s to plan, and splitting a comb of a thousand slanted teeth takes about 50 s.
