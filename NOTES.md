@@ -13,6 +13,8 @@ None.
 7. Each stretch is burned by one sweep, and no seam runs through an area that I protected.
 8. Splitting never lengthens my job, and saves more than I asked for each seam.
 9. The seams that I'm told of are exactly those in my job.
+10. The head waits once before every pass, and nowhere else.
+11. The estimate counts each wait exactly once.
 
 ## Other rules
 - A line of either file ends with LF, CR LF or CR.
@@ -25,13 +27,15 @@ None.
 - A sweep leaves the same room at both ends, since any row may be swept in either direction. So with a slow beam, it ends with more room than it needs to brake.
 - Artwork with no dots is a job with no passes, which takes no time.
 - Dots that touch, even at a corner or with different powers, are one island. Only `--split` shares an island among passes.
+- Whether a separation or a seam pays is judged with the waits, so a longer `settle` can give fewer passes and seams, and so another picture.
 - If it takes as long either way, islands stay together.
 - Each separation has to pay for itself: two passes are joined if sweeping them together, in the place of either, is no slower. With `--split`, they're joined if that loses no more than SECONDS for each seam between them. Other places in the order aren't tried.
 - The search needn't find the best plan, with `--split` or without.
 - With `--split`, a job may get shorter with no seams, by regrouping whole islands. Its summary then gives the time without the option too.
 - A protected area holds the dots that a rectangle with its numbers would. A seam may lie along an area's edge, or between two areas.
-- The message for an unknown line of artwork names the three shapes, and not `whole`, since output without `--split` mustn't change.
+- The message for an unknown line of either file names every kind of line that it may have, `settle` and `whole` included.
 - The head stops at the end of every sweep and every move. Moves use the engraving speed and acceleration on each axis, both axes at once.
+- The wait before a pass is always the whole `settle`, however short the trip to it.
 - The delay is the same for switching on and off, and switches that are still pending don't get in each other's way.
 - A sweep runs along the middle of its row, rounded down to a micrometer. The estimate rounds each move up to a microsecond.
 - An output may not be one of the inputs, or the other output, by any name or link. Without `--out`, that includes a file or a pipe that standard output is sent to. Each file is saved whole or not at all, the picture first.
