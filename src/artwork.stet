@@ -48,7 +48,7 @@ fn parse_area(values: [Str]) -> Area {
 
 fn parse_shape(name: Str, values: [Str]) -> Shape {
   kind = Kind.from_name(name)
-    else fail BadLine { message: "expected rect, circle or polygon, not `{name}`" }
+    else fail BadLine { message: "expected rect, circle, polygon or whole, not `{name}`" }
 
   outline: Outline = match (kind, values) {
     (:rect, [_, x, y, width, height]) => {

@@ -25,7 +25,7 @@ test "a comment ends at a carriage return" {
 
 test "a mistake is reported with its line" {
   (line, message) = each(
-    ("star 1 2 3", "expected rect, circle or polygon, not `star`"),
+    ("star 1 2 3", "expected rect, circle, polygon or whole, not `star`"),
     ("rect", "expected `rect POWER X Y WIDTH HEIGHT`"),
     ("circle 50 1 2 3 4", "expected `circle POWER X Y RADIUS`"),
     ("polygon 50 0 0 1 1", "expected `polygon POWER X Y X Y X Y ...`"),
