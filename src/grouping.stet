@@ -33,7 +33,7 @@ pub fn as_one(machine: Machine, island_count: Size, take spans: List<Span>) -> G
   claim result.spans == old spans and route.is_timed_for(machine, result.route, result.spans)
   claim every sweeps: List<Sweep> {
     if route.is_one_pass(machine, sweeps, result.spans) {
-      result.route.exact_time(machine, home, home) <= sweep.time_along(machine, home, sweeps, home)
+      result.route.exact_time(machine, home, home) <= route.pass_time(machine, home, sweeps, home)
     }
   }
 
@@ -414,7 +414,7 @@ fn join_if_no_worse(
     (from, to, room) = room_for_both(machine, groups, kept, dropped)
     allowed = room + loss
     (a, b) = (groups[early].spans[..], groups[late].spans[..])
-    if is_too_far(machine, a, b, allowed) {
+    if is_too_far(machine, a, b, allowed - machine.wait()) {
       proof all_take_longer(machine, merge_of(a, b), from, to, allowed)
       proof cannot_join(machine, groups, kept, dropped, from, to, room, loss)
       continue
@@ -521,7 +521,7 @@ fn merged(a: [Span], b: [Span]) -> List<Span> {
   Merger { a, b }.list()
 }
 
-// Whether one pass over both sets of spans has too far to go to be made in `time`. For most pairs
+// Whether one pass over both sets of spans has too far to go to be swept in `time`. For most pairs
 // a few rows show that, which is what makes it affordable to try them all.
 fn is_too_far(machine: Machine, a: [Span], b: [Span], time: Int) -> Bool {
   claim if result {

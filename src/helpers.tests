@@ -1,7 +1,7 @@
 // Small drawings for tests, and a plain model of which dots they ask for.
 import ./artwork { Outline, Point, Shape }
 import ./islands { Island }
-import ./machine { Machine }
+import ./machine { Machine, Settle }
 import ./pieces
 import ./raster { Run }
 
@@ -17,6 +17,8 @@ pub const shop_machine = Machine {
 
 // It turns so quickly that it pays to skip a gap of a few dots.
 pub const nimble_machine = Machine { ..shop_machine, speed: 50, acceleration: 10_000 }
+
+pub fn nimble_with(settle: Settle) -> Machine { Machine { ..nimble_machine, settle } }
 
 // With few places to choose from, shapes often overlap, touch and pass through a dot's center.
 pub type Place = Int where 0 <= it <= 24

@@ -67,13 +67,13 @@ pub fn plan(machine: Machine, runs: [Run]) -> Job {
   // A job of several passes is quicker than any one pass over all the rows.
   // - That it beats `one_pass_time` holds because it's checked below.
   claim if succeeds and result.passes.size > 1 {
-    sweep.time_along(machine, home, sweeps_of(result.passes), home) < result.one_pass_time
+    time_of_job(machine, result.passes) < result.one_pass_time
   }
 
   claim if succeeds {
     every other: List<Sweep> {
       if route.is_one_pass(machine, other, route.rows_of(runs)) {
-        result.one_pass_time <= sweep.time_along(machine, home, other, home)
+        result.one_pass_time <= route.pass_time(machine, home, other, home)
       }
     }
   }
@@ -244,9 +244,9 @@ fn follow(machine: Machine, way: Route, runs: [Run]) -> Pass {
   Pass { sweeps }
 }
 
-// The estimate in µs: every sweep and every move, from home and back.
+// The estimate in µs: every sweep, move and wait, from home and back.
 pub fn Job.time(self, machine: Machine) -> Int {
-  claim result == sweep.time_along(machine, home, sweeps_of(@passes), home)
+  claim result == time_of_job(machine, @passes)
 
   var head = home, time = 0
   for index, pass in @passes {
@@ -269,7 +269,12 @@ pub fn Job.time(self, machine: Machine) -> Int {
     }
   }
 
-  time + motion.travel_time(machine, head, home)
+  time + motion.travel_time(machine, head, home) + @passes.size * machine.wait()
+}
+
+// The time in µs to make the sweeps from home and back, and to wait once for each pass.
+pub spec fn time_of_job(machine: Machine, passes: [Pass]) -> Int {
+  sweep.time_along(machine, home, sweeps_of(passes), home) + passes.size * 1000 * machine.settle
 }
 
 spec fn is_off_the_bed(machine: Machine, spot: Spot) -> Bool {
@@ -331,8 +336,8 @@ pub spec fn keeps_whole(machine: Machine, area: Area, runs: [Run], pass_of: [Siz
 // The job is exactly the unsplit one, or it's shorter by more than `seconds` for each seam. Either
 // way it has the unsplit one's time, for the summary.
 pub spec fn is_worth_its_seams(machine: Machine, job: Job, unsplit: [Pass], seconds: Int) -> Bool {
-  before = sweep.time_along(machine, home, sweeps_of(unsplit), home)
-  after = sweep.time_along(machine, home, sweeps_of(job.passes), home)
+  before = time_of_job(machine, unsplit)
+  after = time_of_job(machine, job.passes)
   job.split is some(split)
     and split.unsplit_time == before
     and (job.passes == unsplit or before - after > 1_000_000 * seconds * split.seams.size)

@@ -1,7 +1,10 @@
 import random
 import ./artwork { Artwork }
 import ./raster
-import ./helpers { Drawing, Level, nimble_machine, runs_of, shapes_of, shop_machine, wanted_power }
+import ./machine { Settle }
+import ./helpers {
+  Drawing, Level, nimble_machine, nimble_with, runs_of, shapes_of, shop_machine, wanted_power,
+}
 import ./simulator
 
 fn paths(job: Job) -> List<List<(Int, Int, Int)>> {
@@ -17,8 +20,9 @@ test "sweeps go back and forth, and pass over empty rows" {
 }
 
 test "no artwork takes no time" {
-  job = plan(shop_machine, [])
-  expect job.passes.is_empty() and job.time(shop_machine) == 0
+  machine = Machine { ..shop_machine, settle: each(0, 60_000) }
+  job = plan(machine, [])
+  expect job.passes.is_empty() and job.time(machine) == 0
 }
 
 test "artwork that fills the usable bed takes the head to both sides" {
@@ -69,6 +73,31 @@ test "tall islands are separated if the gap costs more than the extra run-ups" {
   expect pulses_by_pass(plan_text("rect 9 20 0 10 200\nrect 9 102 0 10 200")) == [200, 200]
 }
 
+// It takes 0.1 s and 0.5 mm to reach full speed.
+const slow_machine = Machine { ..shop_machine, speed: 10, acceleration: 100 }
+
+// Without waits, these bars take 25.6 s apart and 57.4 s together.
+test "islands are separated only if that saves more than the extra wait" {
+  runs = raster.rasterize(artwork.parse("rect 60 5 0 2 6\nrect 40 93 0 2 6").shapes, 1000)
+  (settle, pass_count, milliseconds) =
+    each((300, 2, 26_200), (31_799, 2, 89_198), (31_800, 1, 89_200), (60_000, 1, 117_400))
+
+  machine = Machine { ..slow_machine, settle }
+  job = plan(machine, runs)
+  expect job.passes.size == pass_count and job.time(machine) == 1000 * milliseconds
+  expect job.one_pass_time == 1000 * (57_400 + settle)
+}
+
+// Without waits, a seam at the top of this arch's right leg saves 32 s.
+test "a seam has to save its price after the extra wait" {
+  art = artwork.parse("rect 60 5 0 90 1\nrect 60 5 1 2 5\nrect 60 93 1 2 5\nwhole 0 0 50 12")
+  runs = raster.rasterize(art.shapes, 1000)
+  (settle, seconds, pass_count) = each((1999, 30, 2), (2000, 30, 1), (31_999, 0, 2), (32_000, 0, 1))
+  machine = Machine { ..slow_machine, settle }
+  expect split_up(machine, runs, plan(machine, runs), art.protected, seconds).passes.size
+    == pass_count
+}
+
 test "distant islands stay together if separating them saves nothing" {
   // They share no rows, or a frame takes the head across them anyway.
   expect plan_text("rect 9 20 0 10 50\nrect 9 500 100 10 50").passes.size == 1
@@ -110,7 +139,10 @@ fn plain_passes(runs: [Run]) -> List<Pass> {
   passes
 }
 
-fn time_of(passes: [Pass]) -> Int { Job { passes, one_pass_time: 0 }.time(nimble_machine) }
+// This counts the waits itself, and leaves only the sweeps and moves to `Job.time`.
+fn time_of(passes: [Pass], settle: Settle = 0) -> Int {
+  Job { passes, one_pass_time: 0 }.time(nimble_machine) + passes.size * settle * 1000
+}
 
 fn burned_by(passes: [Pass]) -> List<Run> {
   simulator.burn(nimble_machine, Job { passes, one_pass_time: 0 })
@@ -140,8 +172,10 @@ fn seams_of(first: [Run], second: [Run]) -> List<Seam> {
 }
 
 // The planner's claims are about the rows that it notes for each group. This uses the real sweeps.
-fn expect_every_separation_to_pay(job: Job, seconds: Int = 0) {
-  time = job.time(nimble_machine)
+fn expect_every_separation_to_pay(job: Job, settle: Settle, seconds: Int = 0) {
+  time = job.time(nimble_with(settle))
+  expect time == time_of(job.passes, settle)
+
   stretches = job.passes.map(pass => stretches_in(pass))
   for late in 0..job.passes.size {
     for early in 0..late {
@@ -151,24 +185,29 @@ fn expect_every_separation_to_pay(job: Job, seconds: Int = 0) {
           var changed = copy job.passes
           changed[kept] = joined
           changed.remove(dropped)
-          expect time_of(changed) > time + loss
+          expect time_of(changed, settle) > time + loss
         }
       }
     }
   }
 }
 
-fn expect_good_plan(runs: [Run]) -> Job {
-  job = plan(nimble_machine, runs)
-  expect simulator.burn(nimble_machine, job) == runs
-  expect plain_passes(runs).map(pass => time_of([pass])).min() == job.one_pass_time
+fn expect_good_plan(runs: [Run], settle: Settle = 0) -> Job {
+  machine = nimble_with(settle)
+  job = plan(machine, runs)
+  expect simulator.burn(machine, job) == runs
+
+  // With no runs there's no pass to wait for.
+  one_pass_times =
+    plain_passes(runs).map(pass => time_of(if runs.is_empty() { [] } else { [pass] }, settle))
+  expect one_pass_times.min() == job.one_pass_time
   if job.passes.size > 1 {
-    expect job.time(nimble_machine) < job.one_pass_time
+    expect job.time(machine) < job.one_pass_time
   } else {
-    expect job.time(nimble_machine) == job.one_pass_time
+    expect job.time(machine) == job.one_pass_time
   }
 
-  expect_every_separation_to_pay(job)
+  expect_every_separation_to_pay(job, settle)
 
   // No island is cut up.
   expect job.passes.sum(pass => islands.find(burned_by([pass]), 0).all.size)
@@ -180,14 +219,31 @@ test "a drawing is burned exactly, and separated only if that's quicker" (drawin
   _ = expect_good_plan(raster.rasterize(shapes_of(drawing, 1000, 20_000), 1000))
 }
 
+test "so it is with any wait" (drawing: Drawing, settle: Settle) {
+  _ = expect_good_plan(raster.rasterize(shapes_of(drawing, 1000, 20_000), 1000), settle)
+}
+
 // Generated drawings seldom have more than a few islands.
-test "so is a scatter of many islands" (seed: u32) {
+fn scatter(seed: u32) -> List<Run> {
   var rng = random.new(seed), text = ""
   for _ in 0..rng.below(30) {
     text.add("rect 9 {1 + rng.below(100)} {rng.below(40)} {1 + rng.below(8)} {1 + rng.below(15)}\n")
   }
 
-  _ = expect_good_plan(raster.rasterize(artwork.parse(text).shapes, 1000))
+  raster.rasterize(artwork.parse(text).shapes, 1000) catch _ { panic("there's no grid") }
+}
+
+test "so is a scatter of many islands" (seed: u32) { _ = expect_good_plan(scatter(seed)) }
+
+test "so is a scatter with waits, which often leave it fewer passes" {
+  var fewer = 0
+  for seed in 0..60 {
+    runs = scatter(u32(seed))
+    count = expect_good_plan(runs, [100, 700, 2500][seed % 3]).passes.size
+    if 1 < count < plan(nimble_machine, runs).passes.size { fewer += 1 }
+  }
+
+  expect fewer >= 10
 }
 
 // Thin bars, so far apart that most of them are worth a pass.
@@ -233,11 +289,12 @@ test "no row of marks takes much longer than engraving each in turn" {
 }
 
 // Tries the ticket's rules on what the simulator burns in each pass.
-fn expect_good_split(art: Artwork, seconds: SeamPrice) -> Job {
+fn expect_good_split(art: Artwork, seconds: SeamPrice, settle: Settle = 0) -> Job {
+  machine = nimble_with(settle)
   runs = raster.rasterize(art.shapes, 1000)
-  unsplit = plan(nimble_machine, runs)
-  job = split_up(nimble_machine, runs, unsplit, art.protected, seconds)
-  expect simulator.burn(nimble_machine, job) == runs
+  unsplit = plan(machine, runs)
+  job = split_up(machine, runs, unsplit, art.protected, seconds)
+  expect simulator.burn(machine, job) == runs
 
   sweeps = job.passes.flat_map(pass => pass.sweeps)
   expect sweeps.sum(each => stretches_in(Pass { sweeps: [each] }).size) == at_one_power(runs).size
@@ -249,10 +306,11 @@ fn expect_good_split(art: Artwork, seconds: SeamPrice) -> Job {
   }
 
   real.sort_by(seam => (seam.row, seam.from))
-  expect job.split == Split { seams: real, unsplit_time: time_of(unsplit.passes) }
+  expect job.split == Split { seams: real, unsplit_time: time_of(unsplit.passes, settle) }
   expect job.passes == unsplit.passes
-    or time_of(unsplit.passes) - time_of(job.passes) > 1_000_000 * seconds * real.size
-  expect_every_separation_to_pay(job, seconds)
+    or time_of(unsplit.passes, settle) - time_of(job.passes, settle)
+      > 1_000_000 * seconds * real.size
+  expect_every_separation_to_pay(job, settle, seconds)
   for area in art.protected { expect_to_be_whole(area, stretches) }
 
   job
@@ -302,6 +360,11 @@ fn tangle(seed: u32) -> Artwork {
 test "so is a tangle of hollow shapes" (seed: u32, price: Level) {
   set_time_limit(120s)
   _ = expect_good_split(tangle(seed), [0, 1, 3, 10][price])
+}
+
+test "so is a tangle with waits" (seed: u32, price: Level, wait: Level) {
+  set_time_limit(120s)
+  _ = expect_good_split(tangle(seed), [0, 1, 3, 10][price], [1, 700, 4000, 20_000][wait])
 }
 
 test "such tangles often get seams, and protected areas often move them" {

@@ -4,10 +4,12 @@ import ./fields { BadFile, BadLine, Length }
 const max_speed = 10_000
 const max_acceleration = 1_000_000
 const max_delay = 1_000_000
+const max_settle = 60_000
 
 pub type Speed = Int where 1 <= it <= max_speed
 pub type Acceleration = Int where 1 <= it <= max_acceleration
 pub type Delay = Int where 0 <= it <= max_delay
+pub type Settle = Int where 0 <= it <= max_settle
 
 pub data Machine {
   width: Length,  // of the bed, in µm
@@ -16,7 +18,11 @@ pub data Machine {
   speed: Speed,                // mm/s
   acceleration: Acceleration,  // mm/s²
   delay: Delay,                // µs from switching the beam on or off until it responds
+  settle: Settle = 0,          // ms that the head stands still before each pass
 }
+
+// The wait before each pass, in µs as the other times of a job are.
+pub fn Machine.wait(self) -> Int { 1000 * @settle }
 
 table Setting  | usage: Str {
   bed          | "bed WIDTH HEIGHT"

@@ -52,7 +52,7 @@ pub data Route {
   top_direction: Direction,  // that of the top row. The rows below it alternate.
   entry: Position,
   exit: Position,
-  time: Int,  // µs from entry to exit
+  time: Int,  // µs from reaching the entry to reaching the exit, so it has the wait
 }
 
 // The spans are from top to bottom, and have to fit on the bed.
@@ -79,10 +79,10 @@ fn downward(machine: Machine, spans: [Span], top_direction: Direction) -> Route 
   claim is_timed_for(machine, result, spans)
 
   (entry, _) = sweep.ends(machine, spans[0].row, spans[0].left, spans[0].right, top_direction)
-  var head = entry, time = 0, direction = top_direction
+  var head = entry, time = machine.wait(), direction = top_direction
   for at, span in spans {
     invariant (direction == top_direction) == (at % 2 == 0)
-      and (at > 0 or (head == entry and time == 0))
+      and (at > 0 or (head == entry and time == machine.wait()))
     invariant every sweeps: List<Sweep> {
       if at > 0 and go_back_and_forth(machine, sweeps, spans, false, top_direction) {
         are_timed(machine, sweeps[..at], entry, time, head)
@@ -187,6 +187,11 @@ spec fn crosses(machine: Machine, each: Sweep, span: Span, is_rightward: Bool) -
     }
 }
 
+// The time in µs to come from one place, wait, make these sweeps as one pass and go on to another.
+pub spec fn pass_time(machine: Machine, from: Position, sweeps: [Sweep], to: Position) -> Int {
+  sweep.time_along(machine, from, sweeps, to) + 1000 * machine.settle
+}
+
 // Any sweeps that take this route over the spans take just the time that it says.
 pub spec fn is_timed_for(machine: Machine, route: Route, spans: [Span]) -> Bool {
   every sweeps: List<Sweep> {
@@ -205,7 +210,7 @@ pub spec fn are_timed(
 ) -> Bool {
   every from: Position {
     every to: Position {
-      sweep.time_along(machine, from, sweeps, to)
+      pass_time(machine, from, sweeps, to)
         == motion.travel_time(machine, from, entry) + time + motion.travel_time(machine, exit, to)
     }
   }

@@ -108,18 +108,18 @@ spec fn takes_longer(
 ) -> Bool {
   every sweeps: List<Sweep> {
     if route.is_one_pass(machine, sweeps, spans) {
-      sweep.time_along(machine, from, sweeps, to) > time
+      route.pass_time(machine, from, sweeps, to) > time
     }
   }
 }
 
 proof fn all_take_longer(machine: Machine, spans: [Span], from: Position, to: Position, time: Int) {
-  require 1000 * machine.dot * route.least_dots(spans) > time * machine.speed
+  require 1000 * machine.dot * route.least_dots(spans) > (time - machine.wait()) * machine.speed
   claim takes_longer(machine, spans, from, to, time)
 
   prove every sweeps: List<Sweep> {
     if route.is_one_pass(machine, sweeps, spans) {
-      sweep.time_along(machine, from, sweeps, to) > time
+      route.pass_time(machine, from, sweeps, to) > time
     }
   } by {
     route.takes_at_least(machine, sweeps, spans, from, to)

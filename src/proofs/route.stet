@@ -14,7 +14,7 @@ proof fn one_more_sweep(
   spec (start, end) = (sweeps[at].start(), sweeps[at].end())
 
   require if at == 0 {
-    head == entry and start == entry and time == 0
+    head == entry and start == entry and time == machine.wait()
   } else {
     are_timed(machine, sweeps[..at], entry, time, head)
   }
