@@ -1,21 +1,24 @@
-// Writes a job's sweeps and seams as text, and its time in words.
+// Writes a job's sweeps, waits and seams as text, and its time in words.
 import ./job { Job }
 import ./machine { Machine }
 
 type Thousandths = Decimal(3)
 type Seconds = Decimal(6)
 
-const legend = """
-  # sweep Y FROM TO   in mm
-  # run ON OFF POWER  in microseconds from the start of the sweep, and in percent
-  # time SECONDS      the estimate for the whole job
-  """
-
 pub fn write<E>(machine: Machine, job: Job, add: fn([u8]) fails E) {
-  add("{legend}\n")
+  has_waits = machine.settle > 0
+  add("# sweep Y FROM TO   in mm\n")
+  add("# run ON OFF POWER  in microseconds from the start of the sweep, and in percent\n")
+  if has_waits {
+    add("# wait SECONDS      stand still at the start of the next sweep\n")
+  }
+
+  add("# time SECONDS      the estimate for the whole job\n")
+
   var lines = ""
   for index, pass in job.passes {
     add("pass {index + 1}\n")
+    if has_waits { add("wait {thousandths(machine.settle)}\n") }
     for each in pass.sweeps {
       lines.clear()
       lines.add("sweep {thousandths(each.y)} {thousandths(each.from)} {thousandths(each.to)}\n")

@@ -1,5 +1,6 @@
-import ./helpers { Drawing, nimble_machine, shapes_of }
+import ./helpers { Drawing, nimble_machine, nimble_with, runs_of, shapes_of }
 import ./job { Pass }
+import ./machine { Settle }
 import ./raster { Run }
 import ./sweep { Pulse, Sweep }
 
@@ -16,6 +17,7 @@ fn expect_to_read_back(machine: Machine, runs: [Run]) {
   write(machine, planned, piece => bytes.extend(piece))
 
   var passes = List<Pass>(), times = List<Int>()
+  var waits = List<(Int, Int)>()  // the number of each one's pass, and its ms
   for line in (bytes.utf8() else panic("it isn't text")).lines() {
     expect times.is_empty()
     match line.words().list() {
@@ -23,6 +25,10 @@ fn expect_to_read_back(machine: Machine, runs: [Run]) {
       ["pass", number] => {
         passes.push(Pass { sweeps: [] })
         expect number.to_int() == passes.size
+      }
+      ["wait", seconds] => {
+        expect passes[passes.size - 1].sweeps.is_empty()
+        waits.push((passes.size, units(seconds, 3)))
       }
       ["sweep", y, from, to] => {
         each = Sweep { y: units(y, 3), from: units(from, 3), to: units(to, 3), pulses: [] }
@@ -44,6 +50,11 @@ fn expect_to_read_back(machine: Machine, runs: [Run]) {
 
   expect passes == planned.passes
   expect times == [planned.time(machine)]
+
+  wait_count = if machine.settle > 0 { passes.size } else { 0 }
+  expect waits == List.filled_by(wait_count, i => (Int(i + 1), Int(machine.settle)))
+  expect times[0]
+    == planned.time(Machine { ..machine, settle: 0 }) + 1000 * waits.sum(wait => wait.1)
 }
 
 test "the text has the whole job, and ends with its time" (drawing: Drawing) {
@@ -59,4 +70,18 @@ test "so does that of a long pass, or a crowded sweep" {
   })
 
   expect_to_read_back(Machine { ..nimble_machine, dot: 1 }, runs)
+}
+
+test "each pass begins with its one wait, which the time counts" (
+  drawing: Drawing,
+  settle: Settle,
+) {
+  expect_to_read_back(nimble_with(settle), raster.rasterize(shapes_of(drawing, 1000, 20_000), 1000))
+}
+
+test "so does each of several passes" {
+  machine = nimble_with(each(1, 50, 1001))
+  runs = runs_of(List.filled(20, "1.........2.........3.........4"[..]), left: 10)
+  expect job.plan(machine, runs).passes.size == 4
+  expect_to_read_back(machine, runs)
 }

@@ -30,15 +30,18 @@ table Setting  | usage: Str {
   speed        | "speed MM_PER_SECOND"
   acceleration | "acceleration MM_PER_SECOND_SQUARED"
   delay        | "delay MICROSECONDS"
+  settle       | "settle MILLISECONDS"
 }
 
-// Every setting has to be given exactly once, since a guess would spoil the wood.
+// No setting may be repeated. All but `settle` have to be given, since a guess would spoil the
+// wood.
 pub fn parse(text: Str) -> Machine {
   var machine = Machine { width: 1, height: 1, dot: 1, speed: 1, acceleration: 1, delay: 0 }
   var given = List<Setting>()
   fields.each_line(text, (name, values) => {
-    setting = Setting.from_name(name)
-      else fail BadLine { message: "expected bed, dot, speed, acceleration or delay, not `{name}`" }
+    setting = Setting.from_name(name) else fail BadLine {
+      message: "expected bed, dot, speed, acceleration, delay or settle, not `{name}`",
+    }
 
     if given.has(setting) { fail BadLine { message: "{name} is given twice" } }
     given.push(setting)
@@ -46,7 +49,7 @@ pub fn parse(text: Str) -> Machine {
   })
 
   for setting in Setting.all {
-    if not given.has(setting) {
+    if setting is not :settle and not given.has(setting) {
       fail BadFile { line_number: none, message: "a line `{setting.usage}` is missing" }
     }
   }
@@ -66,6 +69,7 @@ fn Machine.set(edit self, setting: Setting, values: [Str]) {
       @acceleration = fields.whole_number("acceleration", word, 1, max_acceleration)
     }
     (:delay, [word]) => @delay = fields.whole_number("delay", word, 0, max_delay)
+    (:settle, [word]) => @settle = fields.whole_number("settle", word, 0, max_settle)
     else => fail BadLine { message: "expected `{setting.usage}`" }
   }
 }

@@ -13,7 +13,16 @@ test "reads every setting" {
     speed: 300,
     acceleration: 3000,
     delay: 250,
+    settle: 0,
   }
+}
+
+test "settle may be on any line" {
+  (at, settle) = (each(0..=5), each(0, 1, 60_000))
+  line = "settle {settle}"
+  var lines = sample.lines()
+  lines.insert(at, line)
+  expect parse(lines.join("\n")) == Machine { ..parse(sample), settle }
 }
 
 test "order, comments, blank lines, CR LF and a byte-order mark don't matter" {
@@ -23,11 +32,15 @@ test "order, comments, blank lines, CR LF and a byte-order mark don't matter" {
 
 test "a mistake is reported with its line" {
   (line, message) = each(
-    ("sped 3", "expected bed, dot, speed, acceleration or delay, not `sped`"),
+    ("sped 3", "expected bed, dot, speed, acceleration, delay or settle, not `sped`"),
     ("bed 600", "expected `bed WIDTH HEIGHT`"),
     ("speed 0", "speed has to be a whole number from 1 to 10000, not `0`"),
     ("acceleration 0", "acceleration has to be a whole number from 1 to 1000000, not `0`"),
     ("delay -1", "delay has to be a whole number from 0 to 1000000, not `-1`"),
+    ("settle", "expected `settle MILLISECONDS`"),
+    ("settle 2 s", "expected `settle MILLISECONDS`"),
+    ("settle -1", "settle has to be a whole number from 0 to 60000, not `-1`"),
+    ("settle 1.5", "settle has to be a whole number from 0 to 60000, not `1.5`"),
     ("dot 0", "a size has to be from 0.001 to 10000 mm, with at most 3 decimals, not `0`"),
   )
 

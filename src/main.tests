@@ -67,7 +67,7 @@ test "every kind of shape, and none" with scenarios {
 test "a refused job says why, and writes nothing" with scenarios {
   with_tool(() => {
     expect run_command("a m -o job")
-      == refusal(1, "a:1: expected bed, dot, speed, acceleration or delay, not `rect`")
+      == refusal(1, "a:1: expected bed, dot, speed, acceleration, delay or settle, not `rect`")
     write_file("empty", "")
     expect run_command("empty a -o job")
       == refusal(1, "empty: a line `bed WIDTH HEIGHT` is missing")
@@ -230,5 +230,105 @@ test "a price that isn't a whole number from 0 to 86400 is refused" with scenari
       "m a --split {each("86401", "-1", "1.5", "ten", "10s", "", "99999999999999999999")}"
     )
     expect result.exit_code == 2 and result.stdout == "" and result.stderr.contains("--split")
+  })
+}
+
+const legend_with_wait = """
+  # sweep Y FROM TO   in mm
+  # run ON OFF POWER  in microseconds from the start of the sweep, and in percent
+  # wait SECONDS      stand still at the start of the next sweep
+  # time SECONDS      the estimate for the whole job
+
+  """
+
+const two_bars = "rect 60 5 0 2 6\nrect 40 93 0 2 6\n"
+
+// The six sweeps over one of those bars.
+fn bar_sweeps(left: Str, right: Str, power: Int) -> Text {
+  List
+    .filled_by(6, row => {
+      (from, to) = if row % 2 == 0 { (left, right) } else { (right, left) }
+      "sweep {row}.500 {from} {to}\n  run 99000.000 299000.000 {power}\n"
+    })
+    .join("")
+}
+
+test "the head waits before the first pass, and its runs count from after the wait" with scenarios {
+  with_artwork("rect 60 5 0 2 2\n", () => {
+    write_file("m", "{small_machine}settle 1500\n")
+    sweeps = """
+      pass 1
+      wait 1.500
+      sweep 0.500 4.500 7.500
+        run 99000.000 299000.000 60
+      sweep 1.500 7.500 4.500
+        run 99000.000 299000.000 60
+      time 3.600000
+
+      """
+
+    expect run_command("m a") == CommandResult {
+      stdout: "{legend_with_wait}{sweeps}",
+      stderr: "2 sweeps in 1 pass, about 3.6 s\n",
+    }
+  })
+}
+
+test "it waits before each pass, and both of the summary's times count their waits" with scenarios {
+  with_artwork(two_bars, () => {
+    write_file("m", "settle 300  # it hardly shakes\n{small_machine}")
+    first = "pass 1\nwait 0.300\n" + bar_sweeps("4.500", "7.500", 60)
+    second = "pass 2\nwait 0.300\n" + bar_sweeps("92.500", "95.500", 40)
+    expect run_command("m a") == CommandResult {
+      stdout: "{legend_with_wait}{first}{second}time 26.200000\n",
+      stderr: "12 sweeps in 2 passes, about 26.2 s (57.7 s in one pass)\n",
+    }
+  })
+}
+
+test "settle 0 is the same as no line, and the picture shows no waits" with scenarios {
+  with_artwork(two_bars, () => {
+    plain = run_command("m a -p plain.svg")
+    expect plain.stderr == "12 sweeps in 2 passes, about 25.6 s (57.4 s in one pass)\n"
+    expect plain.stdout.ends_with("time 25.600000\n") and not plain.stdout.contains("wait")
+    write_file("m", "{small_machine}settle 0\n")
+    expect run_command("m a -p zero.svg") == plain
+    write_file("m", "{small_machine}settle 300\n")
+    expect run_command("m a -p waits.svg").exit_code == 0
+    expect read_file("plain.svg") is some(svg)
+      and read_file("zero.svg") == svg
+      and read_file("waits.svg") == svg
+  })
+}
+
+test "a job with no passes has no waits" with scenarios {
+  with_artwork("# nothing yet\n", () => {
+    write_file("m", "{small_machine}settle 60000\n")
+    expect run_command("m a") == CommandResult {
+      stdout: "{legend_with_wait}time 0.000000\n",
+      stderr: "0 sweeps in 0 passes, about 0.0 s\n",
+    }
+  })
+}
+
+test "the times with and without --split count their own waits" with scenarios {
+  with_artwork("rect 70 30 20 540 360\nrect 0 34 24 532 352\n", () => {
+    write_file("m", "bed 600 400\ndot 0.1\nspeed 300\nacceleration 3000\ndelay 250\nsettle 3000\n")
+    expect run_command("m a --split 10 --out job.txt") == CommandResult {
+      stderr: "7,120 sweeps in 2 passes with 2 seams, about 29 min 14 s (2 h 0 min 46 s without --split)\n",
+    }
+  })
+}
+
+test "a mistake in settle is reported with its file and line" with scenarios {
+  (lines, message) = each(
+    ("settle 60001\n", "m:6: settle has to be a whole number from 0 to 60000, not `60001`"),
+    ("settle 0\nsettle 0\n", "m:7: settle is given twice"),
+    ("setle 500\n", "m:6: expected bed, dot, speed, acceleration, delay or settle, not `setle`"),
+  )
+
+  with_artwork("rect 60 5 0 2 2\n", () => {
+    write_file("m", "{small_machine}{lines}")
+    expect run_command("m a") == refusal(1, message)
   })
 }
