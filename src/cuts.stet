@@ -66,9 +66,16 @@ pub fn propose(
 
 // Parts the islands at every gap that runs the whole way down, and is worth leaving out of a row.
 // The strips are from left to right, and each lists its islands in rising order. A bridge doesn't
-// close a gap, and goes in the strip at its left end.
-pub fn strips(machine: Machine, all: [Island], members: [Size]) -> List<List<Size>> {
-  close_gap = sweep_overhead(machine) / machine.dot
+// close a gap, and goes in the strip at its left end. `row_count` is how many rows they're on.
+pub fn strips(
+  machine: Machine,
+  all: [Island],
+  members: [Size],
+  row_count: Size,
+) -> List<List<Size>> {
+  // One more strip is one more wait, so each row has to save its share of that too.
+  wait_per_row = machine.wait() * machine.speed / (1000 * row_count)
+  close_gap = (sweep_overhead(machine) + wait_per_row) / machine.dot
   var order = copy members
   order.sort_by_int(member => all[member].extent.left)
   var found = List<List<Size>>(), right = 0

@@ -33,8 +33,15 @@ test "strips are parted only by gaps of more than 4 dots that no island reaches 
   ]
 
   all = islands.find(runs_of(picture.map(row => row[..])), 4).all
-  expect strips(nimble, all, [0, 1, 2, 3, 4, 5]) == [[0, 3, 4], [1, 2, 5]]
-  expect strips(nimble, all, [0, 1, 2, 3]) == [[3], [0], [1], [2]]
+  expect strips(nimble, all, [0, 1, 2, 3, 4, 5], 2) == [[0, 3, 4], [1, 2, 5]]
+  expect strips(nimble, all, [0, 1, 2, 3], 2) == [[3], [0], [1], [2]]
+}
+
+// The gaps are 9 and 5 dots. In 0.1 s the head could go 10 dots, which is 5 on each of two rows.
+test "with a wait, a gap has to repay that too, over all the rows" {
+  (settle, count) = each((19, 3), (20, 2), (99, 2), (100, 1))
+  all = islands.find(runs_of(["1.........1.....1", "1.........1.....1"]), 4).all
+  expect strips(Machine { ..nimble, settle }, all, [0, 1, 2], 2).size == count
 }
 
 fn cuts_through(picture: [Str], price: Size) -> List<Cut> {
@@ -59,5 +66,5 @@ test "a cut is tried that takes three sides of a frame from what it surrounds" {
 
 test "a ruler's line doesn't keep its ticks in one strip" {
   all = pieces_in(runs_of(["1111111111111111", "1......1.1.....1"]), 4)
-  expect strips(nimble, all, [0, 1, 2, 3]) == [[0, 1], [2], [3]]
+  expect strips(nimble, all, [0, 1, 2, 3], 2) == [[0, 1], [2], [3]]
 }

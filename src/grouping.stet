@@ -208,7 +208,7 @@ fn quicker_parts(
   // Half of a row of short marks may save less than the trip to the other half, though it pays to
   // take the marks one by one. And the cut with the fewest seams takes just one bar off a grille,
   // which would be a slow way to part them all.
-  strips = cuts.strips(machine, all, group.members)
+  strips = cuts.strips(machine, all, group.members, group.spans.size)
   if strips.size < 3 { return best }
   for order in [strips, strips.reversed()] {
     invariant least <= time_through(machine, from, [group.route], to)

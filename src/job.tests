@@ -281,6 +281,13 @@ test "a row of marks is separated, though no one cut would pay" {
   expect planned_time(marks(20, 25, 10)) < 35_000_000
 }
 
+// A pass for every mark would lose more in waits than it saves, and no one cut would pay.
+test "with a wait, a row of clusters is separated a cluster at a time" {
+  row = "1..1..1".pad_end(29, '.').repeat(20)
+  runs = runs_of(List.filled(10, row[..]), top: 5, left: 10)
+  expect expect_good_plan(runs, each(1000, 2000)).passes.size == 20
+}
+
 // The search doesn't promise the best plan, so this uses fixed layouts, to notice if it gets worse.
 test "no row of marks takes much longer than engraving each in turn" {
   pieces = marks(each(3, 8, 21, 36), each(2, 5, 16), each(1, 2, 3, 6, 15))
