@@ -35,6 +35,10 @@ expect_summary '^280,000 sweeps in 280 passes'
 echo 'rect 50 20 0 560 1' >> art
 expect_summary ' in 280 passes with 279 seams' --split 1
 
+# Each of those passes saves more than the longest wait.
+echo 'settle 60000' >> machine
+expect_summary ' in 280 passes with 279 seams' --split 1
+
 # The largest bed, with the smallest dots and the slowest head.
 machine '10000 10000' 0.001 1 1 1000000
 echo 'rect 100 0.5 0 9999 10000' > art

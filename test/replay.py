@@ -31,7 +31,7 @@ def write_artwork(rng):
     return {dot: power for dot, power in wanted.items() if power}
 
 
-def replay(listing, speed, acceleration, delay):
+def replay(listing, speed, acceleration, delay, settle):
     """Returns the power that each dot got."""
     burned, head, seconds, sweep_count = {}, (0, 0), 0, 0
 
@@ -62,8 +62,15 @@ def replay(listing, speed, acceleration, delay):
                 dot = (int(y / DOT), column)
                 assert dot not in burned, "burned twice"
                 burned[dot] = int(values[2])
+        elif word == "wait":
+            seconds += float(values[0])
         elif word == "time":
             estimate = float(values[0])
+
+    # Each pass begins with a wait, and there are no others.
+    waits = re.findall(r"^pass \d+\nwait (.*)\nsweep ", listing, re.MULTILINE)
+    assert waits == (["%.3f" % (settle / 1000)] * listing.count("\npass ") if settle else [])
+    assert listing.count("\nwait ") == len(waits)
 
     # Each move is rounded up to a microsecond.
     assert -1e-7 < estimate - seconds - travel(0, 0) < (2 * sweep_count + 1) * 1e-6
@@ -102,16 +109,19 @@ def check_head_path(listing):
     assert dashes == [start + end for start, end in zip(stops[::2], stops[1::2])]
 
 
+MOTIONS = [(300, 3000, 250, 0), (997, 7001, 0, 0), (70, 9000, 123457, 0), (70, 9000, 250, 2345)]
+
 most_passes = 0
-for seed, motion in enumerate([(300, 3000, 250), (997, 7001, 0), (70, 9000, 123457)]):
+for seed, motion in enumerate(MOTIONS):
     with open("machine", "w") as machine:
         machine.write(f"bed {WIDTH} {HEIGHT}\ndot {DOT}\n")
-        machine.write("speed %d\nacceleration %d\ndelay %d\n" % motion)
+        machine.write("speed %d\nacceleration %d\ndelay %d\nsettle %d\n" % motion)
     wanted = write_artwork(random.Random(seed))
     command = [os.environ["PROGRAM"], "machine", "art", "--picture", "burn.svg"]
     listing = subprocess.check_output(command, text=True)
     assert replay(listing, *motion) == wanted
     check_head_path(listing)
+    assert motion[3] == 0 or listing.count("\nwait ") >= 3, "too few passes to show the waits"
     most_passes = max(most_passes, listing.count("\npass "))
 
     colors = pictured()
