@@ -14,7 +14,7 @@ Without `--out`, the sweeps go to standard output. In the picture, more power is
 The exit code is 1 for a mistake in a file or artwork that doesn't fit, 2 for a wrong command line or a file that can't be read, and 3 if an output couldn't be written. A reader that stops early, as `| head` does, ends it quietly with 141.
 
 ## The machine
-All five settings are needed. In both files, `#` starts a comment.
+These five settings are needed. In both files, `#` starts a comment.
 
     bed 600 400        # width and height, in mm
     dot 0.1            # mm across a dot, and between rows
@@ -23,6 +23,12 @@ All five settings are needed. In both files, `#` starts a comment.
     delay 250          # µs from switching the beam until it responds, a whole number up to 1000000
 
 Lengths have at most three decimals, and go up to 10000 mm.
+
+If the gantry shakes after a trip, add this line. The head then stands still at the start of every pass, the first one too, with the beam off.
+
+    settle 1500        # ms, a whole number up to 60000. Without the line, it's 0
+
+Each pass then costs a wait, so a separation or a seam has to save that much more.
 
 ## The artwork
 Each line is a shape, with its power from 0 to 100. Positions are in mm from the top left corner of the bed. A later shape covers an earlier one, and power 0 leaves bare wood, so it cuts a hole.
@@ -57,10 +63,11 @@ Two touching dots that are both inside the same area are burned in the same pass
     time 2202.211431
 
 - A `pass` is a group of islands, or of their pieces, that are swept together, back and forth.
+- `wait SECONDS` follows each `pass` line, if `settle` is above 0. The head goes to the start of the next sweep, and stands there that long.
 - `sweep Y FROM TO` is in mm. The head goes to FROM with the beam off, stops, and then sweeps to TO.
-- `run ON OFF POWER` says when to switch the beam, in µs from the start of that sweep. The times are already early by the delay.
+- `run ON OFF POWER` says when to switch the beam, in µs from the start of that sweep, after any wait. The times are already early by the delay.
 - `# seam Y FROM TO` comes just before `time`, once for each seam, sorted by Y and then FROM. In mm, Y is the border between the two rows, and the stretches meet from FROM to TO. At a corner, those are equal.
-- `time` is the estimate in seconds, from the top left corner and back.
+- `time` is the estimate in seconds, from the top left corner and back. Like the summary's times, it includes the waits.
 
 ## How sure it is
 **Proved,** for any machine and any shapes, of the job that's handed over to be written:
@@ -68,12 +75,12 @@ Two touching dots that are both inside the same area are burned in the same pass
 - In either direction, after the delay, the beam lights and goes dark within a nanosecond of the side of a dot. The head is at full speed at both moments. A sweep's switches are in order, and none comes before it starts.
 - Every sweep starts and ends on the bed.
 - Artwork is refused for lack of room just if a dot is off the bed or within the run-up of a side, and no beam can light at full speed in less than the run-up.
-- The estimate is the sum of the job's sweeps and moves, from the top left corner and back. Each counts as the least whole number of microseconds in which the head can make it.
+- The estimate is the sum of the job's sweeps and moves, from the top left corner and back, and one wait for each pass. Each sweep or move counts as the least whole number of microseconds in which the head can make it.
 - The picture is made from that same job, and from the simulator's burn of it.
 - With `--split`, the job is exactly the one without it, or is shorter by more than SECONDS for each seam.
 - With `--split`, its list of seams has every place where stretches in different passes touch, once each and in order, and nothing else.
 
-It's also proved that without `--split`, the planner keeps several passes only if their times, with the travel between them, add up to less than one pass. No two of them would do as well joined, in the place of either and with the other passes left as they are. With `--split`, joining them would lose more than SECONDS for each seam between them. Those times are proved for the rows and seams that the planner has noted for each pass. That it notes the right ones is only tested.
+It's also proved that without `--split`, the planner keeps several passes only if their times, with their waits and the travel between them, add up to less than one pass. No two of them would do as well joined, in the place of either and with the other passes left as they are. With `--split`, joining them would lose more than SECONDS for each seam between them. Those times are proved for the rows and seams that the planner has noted for each pass. That it notes the right ones is only tested.
 
 The proofs start from the machine and the shapes as they were read, and stop before the job becomes text. They take the head to move as NOTES.md says. They don't say that the command finishes, or that it never panics.
 
@@ -82,6 +89,6 @@ The proofs start from the machine and the shapes as they were read, and stop bef
 - With `--split`, the command stops if a stretch is divided between passes, or a seam runs through a protected area. It's proved that in a job that gets past this, each stretch is burned by one sweep, and two touching dots in the same area are burned in the same pass.
 - A simulator with its own arithmetic follows the whole job. The command stops unless every rasterized dot is burned exactly once, at its power, in line and at full speed, with nothing else burned and the head on the bed. It's proved that neither output is made without this check. The simulator itself is only tested.
 
-**Only tested:** reading the files, keeping the outputs apart from them and from each other, finding islands and keeping each one whole without `--split`, the summary, and the text of the sweeps and of the picture, seams included, which the tests read back and compare with the job. So is how good the grouping is. The search doesn't promise the best plan. On the tests' layouts of four islands it's within 2% of it, and on their rows of marks it's within 5% of engraving each in turn. On others it can be several times slower. With `--split`, test/split.py holds it to a time for some frames, a ring and a ruler.
+**Only tested:** reading the files, keeping the outputs apart from them and from each other, finding islands and keeping each one whole without `--split`, the summary, and the text of the sweeps and of the picture, seams included, which the tests read back and compare with the job. So is that the text has one `wait` at the start of each pass, and none elsewhere. So is how good the grouping is. The search doesn't promise the best plan. With no wait, on the tests' layouts of four islands it's within 2% of it, and on their rows of marks it's within 5% of engraving each in turn. On others it can be several times slower. With `--split`, test/split.py holds it to a time for some frames, a ring and a ruler.
 
 A full-bed halftone of 870,000 shapes takes about 1 s and 450 MB, or 2 s and 620 MB with `--split`. A job of more than a thousand passes can take 10 to 15 s to plan, and splitting a comb of a thousand slanted teeth takes about 50 s.
