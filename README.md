@@ -71,24 +71,30 @@ Two touching dots that are both inside the same area are burned in the same pass
 
 ## How sure it is
 **Proved,** for any machine and any shapes, of the job that's handed over to be written:
-- Every dot that's drawn is burned exactly once, at its power, and no other dot is burned. src/drawn.stet says which dots a drawing asks for.
+- Every dot that's drawn is burned exactly once, at its power, and no other dot is burned. A shape draws the dots whose centers are inside it, so one that's thinner than a dot may burn nothing. src/drawn.stet has the exact rule.
 - In either direction, after the delay, the beam lights and goes dark within a nanosecond of the side of a dot. The head is at full speed at both moments. A sweep's switches are in order, and none comes before it starts.
 - Every sweep starts and ends on the bed.
-- Artwork is refused for lack of room just if a dot is off the bed or within the run-up of a side, and no beam can light at full speed in less than the run-up.
+- Artwork is refused for lack of room if a dot is off the bed or within the run-up of a side, and only then. No shorter run-up would let the beam light at full speed.
 - The estimate is the sum of the job's sweeps and moves, from the top left corner and back, and one wait for each pass. Each sweep or move counts as the least whole number of microseconds in which the head can make it.
 - The picture is made from that same job, and from the simulator's burn of it.
 - With `--split`, the job is exactly the one without it, or is shorter by more than SECONDS for each seam.
 - With `--split`, its list of seams has every place where stretches in different passes touch, once each and in order, and nothing else.
 
-It's also proved that without `--split`, the planner keeps several passes only if their times, with their waits and the travel between them, add up to less than one pass. No two of them would do as well joined, in the place of either and with the other passes left as they are. With `--split`, joining them would lose more than SECONDS for each seam between them. Those times are proved for the rows and seams that the planner has noted for each pass. That it notes the right ones is only tested.
+**Proved of the planner's outline** of the job, which has each pass's rows, route and seams. That the real job matches this outline is only tested.
+- Without `--split`, there are several passes only if that's quicker than one, counting the waits and the travel.
+- Joining any two passes would make the job longer. With `--split`, it would add more than SECONDS for each seam between them. This covers putting the joined pass where either one was, with the other passes unchanged.
 
-The proofs start from the machine and the shapes as they were read, and stop before the job becomes text. They take the head to move as NOTES.md says. They don't say that the command finishes, or that it never panics.
+All these proofs start from the machine and the shapes as they were read, and stop before the job becomes text. They take the head to move as NOTES.md says. They don't say that the command finishes, or that it never panics.
 
 **Checked on every run,** before anything is written:
 - Before any splitting, a job of several passes has to be shorter, by its real sweeps, than the time for one pass. It's proved that no single back-and-forth pass over all the rows beats that time.
 - With `--split`, the command stops if a stretch is divided between passes, or a seam runs through a protected area. It's proved that in a job that gets past this, each stretch is burned by one sweep, and two touching dots in the same area are burned in the same pass.
 - A simulator with its own arithmetic follows the whole job. The command stops unless every rasterized dot is burned exactly once, at its power, in line and at full speed, with nothing else burned and the head on the bed. It's proved that neither output is made without this check. The simulator itself is only tested.
 
-**Only tested:** reading the files, keeping the outputs apart from them and from each other, finding islands and keeping each one whole without `--split`, the summary, and the text of the sweeps and of the picture, seams included, which the tests read back and compare with the job. So is that the text has one `wait` at the start of each pass, and none elsewhere. So is how good the grouping is. The search doesn't promise the best plan. With no wait, on the tests' layouts of four islands it's within 2% of it, and on their rows of marks it's within 5% of engraving each in turn. On others it can be several times slower. With `--split`, test/split.py holds it to a time for some frames, a ring and a ruler.
+**Only tested:**
+- Reading the two files, and never writing an output over an input or the other output.
+- Finding the islands, and keeping each in one pass without `--split`.
+- Writing the summary, the sweeps and the picture. That includes the seams, and one `wait` line at the start of each pass and nowhere else. The tests read the sweeps and the picture back, and compare them with the job.
+- How quick the job is, since the planner may miss the best plan. With no wait, its job is within 2% of the best on the tests' layouts of four islands. On their rows of marks, it's within 5% of engraving each mark in turn. Other artwork can take several times as long as it needs to. With `--split`, test/split.py sets a time to beat for some frames, a ring and a ruler.
 
 A full-bed halftone of 870,000 shapes takes about 1 s and 450 MB, or 2 s and 620 MB with `--split`. A job of more than a thousand passes can take 10 to 15 s to plan, and splitting a comb of a thousand slanted teeth takes about 50 s.
