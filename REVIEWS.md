@@ -24,3 +24,21 @@ README.md or NOTES.md allows each of these, but they could cost a user wood or t
        for y in range(10, 890, 10):
            print("rect 60", *((x, y - 0.2, 10, 0.4) if random.random() < 0.5 else (x - 0.2, y, 0.4, 10)))
    ```
+
+## 2027-01-09, at 26263f1
+**No bug found.** This second review looked where the one above didn't.
+
+### What I tried
+- The rules that are proved only of the planner's outline, on the printed sweeps. For 4,000 random drawings, without `--split` and with two prices, a separate model joined every two passes (about 900,000 pairs), by each route and in either place. Each join lost more than its seams' price. No stretch was divided, and no island was parted without `--split`.
+- One change at a time, on 2,500 layouts of frames, rings, bars and marks for the shop's machine. A higher price, a longer `settle` or a `whole` line never made a job shorter by more than about 1%. Mirroring saved at most 10%.
+- About 230 large jobs of other kinds: living hinges, sunbursts, trees, string art, bar codes, 50,000 overlapping circles and a polygon of 200,000 corners. None panicked. The slowest to plan was a sunburst of 720 rays on the machine of item 4 above: 26 s, or 43 s with `--split 10`.
+- Stopping the command with INT, TERM and KILL while it saves, and two runs saving the same files at once. Each file was the old one or whole. A stop between the two saves leaves a new picture beside old sweeps, as in item 2 above.
+- `-`, /dev/stdin, /dev/stdout, /dev/stderr and `<(…)` as files, and closed streams. UTF-16, NULs, a no-break space, a byte order mark in mid-file, a polygon cut short and file names that aren't UTF-8.
+- How much of the burn the seams' marks cover, from the picture's numbers. I didn't look at a picture in a viewer.
+
+### For the owner to decide
+The tickets or NOTES.md allow each of these. The numbers go on from those above.
+
+5. **The head can cross the bed within a pass, and then doesn't wait.** Add `settle 1500` to examples/shop.machine, and engrave `rect 60 20 5 20 10` and `rect 60 560 385 20 10`. That's one pass, so the head goes from (5, 14.95) to (545, 385.05) and sweeps at once. This is the trip after which the ticket says that rows come out wavy. A longer `settle` can make it worse, since the planner joins passes to save their waits. With `rect 60 560 100 20 10` and `rect 60 20 200 20 10` as well, `settle 1500` leaves one trip across the bed with no wait, and `settle 5000` leaves all three. Should a long trip always start a new pass?
+6. **The seams' marks can hide the burn.** On a 600 mm bed, each is solid red and at least 6 mm square. Take the shop's machine with `speed 50` and `acceleration 5000`, and a 5 mm grid: `rect 60 N 100 0.3 100.3` and `rect 60 100 N 100.3 0.3` for N = 100, 105, … 200. With `--split 1`, red covers 97% of the burned dots, and with `--split 0` all of them. So the picture shows neither the burn nor just where the seams fall. Should the marks be see-through, or outlines?
+7. **Artwork that's just within the limits can be refused,** because its dots reach past them. On the shop's machine with `dot 0.08`, `rect 60 15 10 20 10` has the 15 mm of run-up that README.md asks for, but is refused as starting at x = 14.96. With `dot 0.15`, `rect 60 100 390 20 10` ends at the bed's edge, but "goes off the bed". Nothing is spoiled, but neither message says that it's the dots that stick out. Should they?
