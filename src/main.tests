@@ -332,3 +332,56 @@ test "a mistake in settle is reported with its file and line" with scenarios {
     expect run_command("m a") == refusal(1, message)
   })
 }
+
+const shop = "bed 600 400\ndot 0.1\nspeed 300\nacceleration 3000\ndelay 250\n"
+const tall_machine = "bed 100 40\ndot 1\nspeed 10\nacceleration 100\ndelay 1000\n"
+
+test "the head waits after it crosses the bed within a pass" with scenarios {
+  with_artwork("rect 60 20 5 20 10\nrect 60 560 385 20 10\n", () => {
+    write_file("m", "{shop}settle 1500\n")
+    result = run_command("m a")
+    expect result.stdout.contains(" 60\nwait 1.500\nsweep 385.050 ")
+    expect result.stderr == "200 sweeps in 1 pass, about 1 min 3 s\n"
+  })
+}
+
+test "rows that are 11 mm apart have a wait between them, and 10 mm don't" with scenarios {
+  with_artwork("rect 60 5 0 2 2\nrect 60 5 12 2 2\nrect 60 5 25 2 2\n", () => {
+    write_file("m", "{tall_machine}settle 1500\n")
+    sweeps = """
+      pass 1
+      wait 1.500
+      sweep 0.500 4.500 7.500
+        run 99000.000 299000.000 60
+      sweep 1.500 7.500 4.500
+        run 99000.000 299000.000 60
+      sweep 12.500 4.500 7.500
+        run 99000.000 299000.000 60
+      sweep 13.500 7.500 4.500
+        run 99000.000 299000.000 60
+      wait 1.500
+      sweep 25.500 4.500 7.500
+        run 99000.000 299000.000 60
+      sweep 26.500 7.500 4.500
+        run 99000.000 299000.000 60
+      time 11.800000
+
+      """
+
+    expect run_command("m a") == CommandResult {
+      stdout: "{legend_with_wait}{sweeps}",
+      stderr: "6 sweeps in 1 pass, about 11.8 s\n",
+    }
+
+    write_file("m", tall_machine)
+    plain = run_command("m a").stdout
+    expect plain.ends_with("time 8.800000\n") and not plain.contains("wait")
+  })
+}
+
+test "a separation is judged with the waits after jumps" with scenarios {
+  with_artwork("rect 60 5 0 2 2\nrect 60 5 30 2 2\nrect 60 90 15 2 2\n", () => {
+    write_file("m", "{tall_machine}settle 60000\n")
+    expect run_command("m a -o job").stderr.contains(", about 3 min 24 s")
+  })
+}
