@@ -4,6 +4,7 @@ import ./islands { Island }
 import ./machine { Machine, Settle }
 import ./pieces
 import ./raster { Run }
+import ./sweep { Sweep }
 
 // It takes 0.1 s and 15 mm to reach full speed. Its dots are 1 mm, to keep the numbers easy.
 pub const shop_machine = Machine {
@@ -101,4 +102,18 @@ pub fn runs_of(rows: [Str], top: Int = 0, left: Int = 0) -> List<Run> {
 // The pieces of a drawing with no protected areas.
 pub fn pieces_in(runs: [Run], close_gap: Int) -> List<Island> {
   pieces.find(runs, [], close_gap).all
+}
+
+// Which of a pass's sweeps the head has to wait for: the first, and each that has more than 10 mm
+// of other rows between it and the one before.
+pub fn waited_for(machine: Machine, sweeps: [Sweep]) -> List<Int> {
+  rows = sweeps.map(each => each.y / machine.dot)
+  var found = List<Int>()
+  for at, row in rows {
+    if at == 0 or (max(row, rows[at - 1]) - min(row, rows[at - 1]) - 1) * machine.dot > 10_000 {
+      found.push(at)
+    }
+  }
+
+  found
 }

@@ -272,9 +272,10 @@ pub fn Job.time(self, machine: Machine) -> Int {
   time + motion.travel_time(machine, head, home) + @passes.size * machine.wait()
 }
 
-// The time in µs to make the sweeps from home and back, and to wait once for each pass.
+// The time in µs to make the sweeps from home and back, with each pass's waits.
 pub spec fn time_of_job(machine: Machine, passes: [Pass]) -> Int {
-  sweep.time_along(machine, home, sweeps_of(passes), home) + passes.size * 1000 * machine.settle
+  sweep.time_along(machine, home, sweeps_of(passes), home)
+    + passes.sum(pass => sweep.time_waiting(machine, pass.sweeps))
 }
 
 spec fn is_off_the_bed(machine: Machine, spot: Spot) -> Bool {

@@ -3,7 +3,8 @@ import ./artwork { Artwork }
 import ./raster
 import ./machine { Settle }
 import ./helpers {
-  Drawing, Level, nimble_machine, nimble_with, runs_of, shapes_of, shop_machine, wanted_power,
+  Drawing, Level, nimble_machine, nimble_with, runs_of, shapes_of, shop_machine, waited_for,
+  wanted_power,
 }
 import ./simulator
 
@@ -98,6 +99,22 @@ test "a seam has to save its price after the extra wait" {
     == pass_count
 }
 
+// Without waits, a seam at the top of the arch's right leg saves 32 s. It leaves that leg in a pass
+// of its own, and the mark below is a jump from either.
+test "the waits after jumps count on both sides of a seam's saving" {
+  art = artwork.parse(
+    "rect 60 5 0 90 1\nrect 60 5 1 2 5\nrect 60 93 1 2 5\nrect 60 5 30 2 2\nwhole 0 0 50 12"
+  )
+
+  runs = raster.rasterize(art.shapes, 1000)
+  machine = Machine { ..slow_machine, settle: 2000 }
+  unsplit = plan(machine, runs)
+  job = split_up(machine, runs, unsplit, art.protected, 1)
+  expect unsplit.time(machine) == unsplit.time(slow_machine) + 2 * 2_000_000
+  expect job.time(machine) == job.time(slow_machine) + 3 * 2_000_000
+  expect job.split?.unsplit_time == unsplit.time(machine)
+}
+
 test "distant islands stay together if separating them saves nothing" {
   // They share no rows, or a frame takes the head across them anyway.
   expect plan_text("rect 9 20 0 10 50\nrect 9 500 100 10 50").passes.size == 1
@@ -141,7 +158,8 @@ fn plain_passes(runs: [Run]) -> List<Pass> {
 
 // This counts the waits itself, and leaves only the sweeps and moves to `Job.time`.
 fn time_of(passes: [Pass], settle: Settle = 0) -> Int {
-  Job { passes, one_pass_time: 0 }.time(nimble_machine) + passes.size * settle * 1000
+  wait_count = passes.sum(pass => waited_for(nimble_machine, pass.sweeps).size)
+  Job { passes, one_pass_time: 0 }.time(nimble_machine) + wait_count * settle * 1000
 }
 
 fn burned_by(passes: [Pass]) -> List<Run> {
@@ -244,6 +262,18 @@ test "so is a scatter with waits, which often leave it fewer passes" {
   }
 
   expect fewer >= 10
+}
+
+test "so is a scatter down the whole bed, whose passes have jumps" (seed: u32, wait: Level) {
+  var rng = random.new(seed), text = ""
+  for _ in 0..rng.below(25) {
+    text.add(
+      "rect 9 {1 + rng.below(100)} {rng.below(200)} {1 + rng.below(8)} {1 + rng.below(15)}\n"
+    )
+  }
+
+  runs = raster.rasterize(artwork.parse(text).shapes, 1000)
+  _ = expect_good_plan(runs, [1, 700, 4000, 60_000][wait])
 }
 
 // Thin bars, so far apart that most of them are worth a pass.

@@ -1,4 +1,4 @@
-import ./helpers { Drawing, nimble_machine, nimble_with, runs_of, shapes_of }
+import ./helpers { Drawing, Level, nimble_machine, nimble_with, runs_of, shapes_of, waited_for }
 import ./job { Pass }
 import ./machine { Settle }
 import ./raster { Run }
@@ -16,8 +16,8 @@ fn expect_to_read_back(machine: Machine, runs: [Run]) {
   var bytes = List<u8>()
   write(machine, planned, piece => bytes.extend(piece))
 
-  var passes = List<Pass>(), times = List<Int>()
-  var waits = List<(Int, Int)>()  // the number of each one's pass, and its ms
+  var passes = List<Pass>(), times = List<Int>(), previous = ""
+  var waits = List<(Int, Int, Int)>()  // each one's pass, the sweep that it precedes, and its ms
   for line in (bytes.utf8() else panic("it isn't text")).lines() {
     expect times.is_empty()
     match line.words().list() {
@@ -27,14 +27,14 @@ fn expect_to_read_back(machine: Machine, runs: [Run]) {
         expect number.to_int() == passes.size
       }
       ["wait", seconds] => {
-        expect passes[passes.size - 1].sweeps.is_empty()
-        waits.push((passes.size, units(seconds, 3)))
+        waits.push((passes.size - 1, passes[passes.size - 1].sweeps.size, units(seconds, 3)))
       }
       ["sweep", y, from, to] => {
         each = Sweep { y: units(y, 3), from: units(from, 3), to: units(to, 3), pulses: [] }
         passes[passes.size - 1].sweeps.push(each)
       }
       ["run", on, off, power] => {
+        expect not previous.starts_with("wait")
         edit sweeps = passes[passes.size - 1].sweeps
         percent = power.to_int() else panic("`{power}` isn't a number")
         sweeps[sweeps.size - 1].pulses.push(Pulse {
@@ -46,15 +46,21 @@ fn expect_to_read_back(machine: Machine, runs: [Run]) {
       ["time", seconds] => times.push(units(seconds, 6))
       else => panic("`{line}` isn't in the format")
     }
+
+    previous = line
   }
 
   expect passes == planned.passes
   expect times == [planned.time(machine)]
 
-  wait_count = if machine.settle > 0 { passes.size } else { 0 }
-  expect waits == List.filled_by(wait_count, i => (Int(i + 1), Int(machine.settle)))
+  var due = List<(Int, Int, Int)>()
+  for index, pass in passes {
+    for at in waited_for(machine, pass.sweeps) { due.push((index, at, machine.settle)) }
+  }
+
+  expect waits == if machine.settle > 0 { due } else { [] }
   expect times[0]
-    == planned.time(Machine { ..machine, settle: 0 }) + 1000 * waits.sum(wait => wait.1)
+    == planned.time(Machine { ..machine, settle: 0 }) + 1000 * waits.sum(wait => wait.2)
 }
 
 test "the text has the whole job, and ends with its time" (drawing: Drawing) {
@@ -72,10 +78,7 @@ test "so does that of a long pass, or a crowded sweep" {
   expect_to_read_back(Machine { ..nimble_machine, dot: 1 }, runs)
 }
 
-test "each pass begins with its one wait, which the time counts" (
-  drawing: Drawing,
-  settle: Settle,
-) {
+test "each pass begins with a wait, which the time counts" (drawing: Drawing, settle: Settle) {
   expect_to_read_back(nimble_with(settle), raster.rasterize(shapes_of(drawing, 1000, 20_000), 1000))
 }
 
@@ -84,4 +87,23 @@ test "so does each of several passes" {
   runs = runs_of(List.filled(20, "1.........2.........3.........4"[..]), left: 10)
   expect job.plan(machine, runs).passes.size == 4
   expect_to_read_back(machine, runs)
+}
+
+type Dot = Int where 1 <= it <= 12_000
+type Steps = List<(Level, Level)> where it.size <= 10
+
+// Most steps are within a row of 10 mm, and some go far to the side.
+test "there's a wait after each jump and no other step, whatever the dot" (
+  dot: Dot,
+  steps: Steps,
+  settle: Settle,
+) {
+  var runs = List<Run>(), row = 0
+  for (down, across) in steps {
+    row += 1 + [0, max(10_000 / dot - 1, 0), 10_000 / dot, 10_000 / dot + 1][down]
+    left = 200 + 100 * across
+    runs.push(Run { row, left, right: left + 1, power: 9 })
+  }
+
+  expect_to_read_back(Machine { ..nimble_with(settle), width: 10_000_000, dot }, runs)
 }

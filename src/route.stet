@@ -187,9 +187,9 @@ spec fn crosses(machine: Machine, each: Sweep, span: Span, is_rightward: Bool) -
     }
 }
 
-// The time in µs to come from one place, wait, make these sweeps as one pass and go on to another.
+// The time in µs to come from one place, make one pass with its waits, and go on to another.
 pub spec fn pass_time(machine: Machine, from: Position, sweeps: [Sweep], to: Position) -> Int {
-  sweep.time_along(machine, from, sweeps, to) + 1000 * machine.settle
+  sweep.time_along(machine, from, sweeps, to) + sweep.time_waiting(machine, sweeps)
 }
 
 // Any sweeps that take this route over the spans take just the time that it says.

@@ -115,6 +115,17 @@ pub spec fn time_along(machine: Machine, from: Position, sweeps: [Sweep], to: Po
     + motion.travel_time(machine, Position { x: last.to, y: last.y }, to)
 }
 
+// The µs that the head stands still in a pass of these sweeps. It waits before the first, and
+// before each whose row is more than 10 mm from the one before it, edge to edge.
+pub spec fn time_waiting(machine: Machine, sweeps: [Sweep]) -> Int {
+  claim result >= 1000 * machine.settle
+
+  if sweeps.size < 2 { return 1000 * machine.settle }
+  (before, last) = (sweeps[sweeps.size - 2], sweeps[sweeps.size - 1])
+  time_waiting(machine, sweeps[..sweeps.size - 1])
+    + if (last.y - before.y).abs() > machine.dot + 10_000 { 1000 * machine.settle } else { 0 }
+}
+
 // The sweep is on the bed, its switches are in order, and each pulse burns whole dots at full
 // speed.
 pub spec fn is_sound(machine: Machine, sweep: Sweep) -> Bool {

@@ -67,10 +67,13 @@ def replay(listing, speed, acceleration, delay, settle):
         elif word == "time":
             estimate = float(values[0])
 
-    # Each pass begins with a wait, and there are no others.
-    waits = re.findall(r"^pass \d+\nwait (.*)\nsweep ", listing, re.MULTILINE)
-    assert waits == (["%.3f" % (settle / 1000)] * listing.count("\npass ") if settle else [])
-    assert listing.count("\nwait ") == len(waits)
+    # There's a wait before each pass and after each jump, and there are no others.
+    for text in listing.split("\npass ")[1:]:
+        sweeps = re.findall(r"^(?:wait (.*)\n)?sweep (\S+)", text, re.MULTILINE)
+        for at, (wait, y) in enumerate(sweeps):
+            is_due = at == 0 or abs(float(y) - float(sweeps[at - 1][1])) - DOT > 10
+            assert wait == ("%.3f" % (settle / 1000) if settle and is_due else "")
+        assert text.count("\nwait ") == sum(wait != "" for wait, _ in sweeps)
 
     # Each move is rounded up to a microsecond.
     assert -1e-7 < estimate - seconds - travel(0, 0) < (2 * sweep_count + 1) * 1e-6
@@ -111,7 +114,7 @@ def check_head_path(listing):
 
 MOTIONS = [(300, 3000, 250, 0), (997, 7001, 0, 0), (70, 9000, 123457, 0), (70, 9000, 250, 2345)]
 
-most_passes = 0
+most_passes = most_jumps = 0
 for seed, motion in enumerate(MOTIONS):
     with open("machine", "w") as machine:
         machine.write(f"bed {WIDTH} {HEIGHT}\ndot {DOT}\n")
@@ -123,6 +126,7 @@ for seed, motion in enumerate(MOTIONS):
     check_head_path(listing)
     assert motion[3] == 0 or listing.count("\nwait ") >= 3, "too few passes to show the waits"
     most_passes = max(most_passes, listing.count("\npass "))
+    most_jumps = max(most_jumps, listing.count("\nwait ") - listing.count("\npass "))
 
     colors = pictured()
     assert colors.keys() == wanted.keys()
@@ -131,3 +135,4 @@ for seed, motion in enumerate(MOTIONS):
     assert shades[0][1] > shades[1][1] > shades[2][1]
 
 assert most_passes >= 3, "no job had enough passes to show the trips between them"
+assert most_jumps >= 1, "no job had a jump to wait after"
