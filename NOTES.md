@@ -13,7 +13,7 @@ None.
 7. Each stretch is burned by one sweep, and no seam runs through an area that I protected.
 8. Splitting never lengthens my job, and saves more than I asked for each seam.
 9. The seams that I'm told of are exactly those in my job.
-10. The head waits once before every pass, and nowhere else.
+10. The head waits once before every pass and after every jump, and nowhere else.
 11. The estimate counts each wait exactly once.
 
 ## Other rules
@@ -35,7 +35,8 @@ None.
 - A protected area holds the dots that a rectangle with its numbers would. A seam may lie along an area's edge, or between two areas.
 - The message for an unknown line of either file names every kind of line that it may have, `settle` and `whole` included.
 - The head stops at the end of every sweep and every move. Moves use the engraving speed and acceleration on each axis, both axes at once.
-- The wait before a pass is always the whole `settle`, however short the trip to it.
+- A wait is always the whole `settle`, however short the trip to a pass.
+- A jump doesn't start a pass, and the picture has no dashed line for it.
 - The delay is the same for switching on and off, and switches that are still pending don't get in each other's way.
 - A sweep runs along the middle of its row, rounded down to a micrometer. The estimate rounds each move up to a microsecond.
 - An output may not be one of the inputs, or the other output, by any name or link. Without `--out`, that includes a file or a pipe that standard output is sent to. Each file is saved whole or not at all, the picture first.

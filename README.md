@@ -24,11 +24,11 @@ These five settings are needed. In both files, `#` starts a comment.
 
 Lengths have at most three decimals, and go up to 10000 mm.
 
-If the gantry shakes after a trip, add this line. The head then stands still at the start of every pass, the first one too, with the beam off.
+If the gantry shakes after a trip, add this line. The head then stands still at the start of every pass, the first one too, with the beam off. It also does after every *jump*: a move within a pass between rows that are more than 10 mm apart, edge to edge. Sideways distance doesn't count.
 
     settle 1500        # ms, a whole number up to 60000. Without the line, it's 0
 
-Each pass then costs a wait, so a separation or a seam has to save that much more.
+Each pass and each jump then costs a wait, and separations and seams are judged with those.
 
 ## The artwork
 Each line is a shape, with its power from 0 to 100. Positions are in mm from the top left corner of the bed. A later shape covers an earlier one, and power 0 leaves bare wood, so it cuts a hole.
@@ -63,7 +63,7 @@ Two touching dots that are both inside the same area are burned in the same pass
     time 2202.211431
 
 - A `pass` is a group of islands, or of their pieces, that are swept together, back and forth.
-- `wait SECONDS` follows each `pass` line, if `settle` is above 0. The head goes to the start of the next sweep, and stands there that long.
+- `wait SECONDS` follows each `pass` line, and comes just before the sweep after each jump, if `settle` is above 0. The head goes to the start of the next sweep, and stands there that long.
 - `sweep Y FROM TO` is in mm. The head goes to FROM with the beam off, stops, and then sweeps to TO.
 - `run ON OFF POWER` says when to switch the beam, in µs from the start of that sweep, after any wait. The times are already early by the delay.
 - `# seam Y FROM TO` comes just before `time`, once for each seam, sorted by Y and then FROM. In mm, Y is the border between the two rows, and the stretches meet from FROM to TO. At a corner, those are equal.
@@ -75,7 +75,7 @@ Two touching dots that are both inside the same area are burned in the same pass
 - In either direction, after the delay, the beam lights and goes dark within a nanosecond of the side of a dot. The head is at full speed at both moments. A sweep's switches are in order, and none comes before it starts.
 - Every sweep starts and ends on the bed.
 - Artwork is refused for lack of room if a dot is off the bed or within the run-up of a side, and only then. No shorter run-up would let the beam light at full speed.
-- The estimate is the sum of the job's sweeps and moves, from the top left corner and back, and one wait for each pass. Each sweep or move counts as the least whole number of microseconds in which the head can make it.
+- The estimate is the sum of the job's sweeps and moves, from the top left corner and back, and one wait for each pass and each jump. Each sweep or move counts as the least whole number of microseconds in which the head can make it.
 - The picture is made from that same job, and from the simulator's burn of it.
 - With `--split`, the job is exactly the one without it, or is shorter by more than SECONDS for each seam.
 - With `--split`, its list of seams has every place where stretches in different passes touch, once each and in order, and nothing else.
@@ -94,7 +94,7 @@ All these proofs start from the machine and the shapes as they were read, and st
 **Only tested:**
 - Reading the two files, and never writing an output over an input or the other output.
 - Finding the islands, and keeping each in one pass without `--split`.
-- Writing the summary, the sweeps and the picture. That includes the seams, and one `wait` line at the start of each pass and nowhere else. The tests read the sweeps and the picture back, and compare them with the job.
+- Writing the summary, the sweeps and the picture. That includes the seams, and one `wait` line at the start of each pass, after each jump and nowhere else. The tests read the sweeps and the picture back, and compare them with the job.
 - How quick the job is, since the planner may miss the best plan. With no wait, its job is within 2% of the best on the tests' layouts of four islands. On their rows of marks, it's within 5% of engraving each mark in turn. Other artwork can take several times as long as it needs to. With `--split`, test/split.py sets a time to beat for some frames, a ring and a ruler.
 
 A full-bed halftone of 870,000 shapes takes about 1 s and 450 MB, or 2 s and 620 MB with `--split`. A job of more than a thousand passes can take 10 to 15 s to plan, and splitting a comb of a thousand slanted teeth takes about 50 s.

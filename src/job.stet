@@ -18,6 +18,11 @@ import ./sweep { Sweep }
 // Rows that are engraved together, back and forth.
 pub data Pass { sweeps: List<Sweep> }
 
+// Whether the head waits at the start of this sweep.
+pub fn Pass.waits_before(self, machine: Machine, at: Size) -> Bool {
+  at == 0 or motion.is_jump(machine, @sweeps[at - 1].end(), @sweeps[at].start())
+}
+
 pub data Job {
   passes: List<Pass>,
   one_pass_time: Int,  // µs that it would take with no islands separated
@@ -269,7 +274,20 @@ pub fn Job.time(self, machine: Machine) -> Int {
     }
   }
 
-  time + motion.travel_time(machine, head, home) + @passes.size * machine.wait()
+  time + motion.travel_time(machine, head, home) + @passes.sum(pass => pass.time_waiting(machine))
+}
+
+fn Pass.time_waiting(self, machine: Machine) -> Int {
+  claim result == sweep.time_waiting(machine, @sweeps)
+
+  var time = machine.wait()
+  for at in 1..@sweeps.size {
+    invariant time == sweep.time_waiting(machine, @sweeps[..min(at, @sweeps.size)])
+
+    if @waits_before(machine, at) { time += machine.wait() }
+  }
+
+  time
 }
 
 // The time in µs to make the sweeps from home and back, with each pass's waits.

@@ -18,9 +18,12 @@ pub fn write<E>(machine: Machine, job: Job, add: fn([u8]) fails E) {
   var lines = ""
   for index, pass in job.passes {
     add("pass {index + 1}\n")
-    if has_waits { add("wait {thousandths(machine.settle)}\n") }
-    for each in pass.sweeps {
+    for at, each in pass.sweeps {
       lines.clear()
+      if has_waits and pass.waits_before(machine, at) {
+        lines.add("wait {thousandths(machine.settle)}\n")
+      }
+
       lines.add("sweep {thousandths(each.y)} {thousandths(each.from)} {thousandths(each.to)}\n")
       for pulse in each.pulses {
         lines.add("  run {thousandths(pulse.on)} {thousandths(pulse.off)} {pulse.power}\n")

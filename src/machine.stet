@@ -18,10 +18,10 @@ pub data Machine {
   speed: Speed,                // mm/s
   acceleration: Acceleration,  // mm/s²
   delay: Delay,                // µs from switching the beam on or off until it responds
-  settle: Settle = 0,          // ms that the head stands still before each pass
+  settle: Settle = 0,          // ms that the head stands still before a pass or after a jump
 }
 
-// The wait before each pass, in µs as the other times of a job are.
+// One wait, in µs as the other times of a job are.
 pub fn Machine.wait(self) -> Int { 1000 * @settle }
 
 table Setting  | usage: Str {

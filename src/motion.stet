@@ -11,6 +11,14 @@ pub data Position { x: Distance, y: Distance }
 // Where a job begins and ends.
 pub const home = Position { x: 0, y: 0 }
 
+// µm between two rows, edge to edge, that the head can cross without shaking the gantry.
+const longest_step = 10_000
+
+// Whether a move between two sweeps of a pass is a jump, which the head has to wait after.
+pub fn is_jump(machine: Machine, from: Position, to: Position) -> Bool {
+  (to.y - from.y).abs() - machine.dot > longest_step
+}
+
 // The room in µm that a sweep needs beyond its dots, at each end. It's enough to reach full speed,
 // and to let a slow beam be switched on after the sweep has started.
 pub fn run_up(machine: Machine) -> Int {

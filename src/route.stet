@@ -52,7 +52,7 @@ pub data Route {
   top_direction: Direction,  // that of the top row. The rows below it alternate.
   entry: Position,
   exit: Position,
-  time: Int,  // µs from reaching the entry to reaching the exit, so it has the wait
+  time: Int,  // µs from reaching the entry to reaching the exit, so it has the waits
 }
 
 // The spans are from top to bottom, and have to fit on the bed.
@@ -85,26 +85,22 @@ fn downward(machine: Machine, spans: [Span], top_direction: Direction) -> Route 
       and (at > 0 or (head == entry and time == machine.wait()))
     invariant every sweeps: List<Sweep> {
       if at > 0 and go_back_and_forth(machine, sweeps, spans, false, top_direction) {
-        are_timed(machine, sweeps[..at], entry, time, head)
+        are_timed(machine, sweeps[..at], entry, time, head) and head.y == sweeps[at - 1].y
       }
     }
 
     (start, end) = sweep.ends(machine, span.row, span.left, span.right, direction)
+    wait = if motion.is_jump(machine, head, start) { machine.wait() } else { 0 }
+    step = motion.travel_time(machine, head, start) + wait + motion.travel_time(machine, start, end)
     prove every sweeps: List<Sweep> {
       if go_back_and_forth(machine, sweeps, spans, false, top_direction) {
-        are_timed(
-          machine,
-          sweeps[..at + 1],
-          entry,
-          time + motion.travel_time(machine, head, start) + motion.travel_time(machine, start, end),
-          end,
-        )
+        are_timed(machine, sweeps[..at + 1], entry, time + step, end)
       }
     } by {
       one_more_sweep(machine, sweeps, at, entry, time, head)
     }
 
-    time += motion.travel_time(machine, head, start) + motion.travel_time(machine, start, end)
+    time += step
     head = end
     direction = direction.opposite()
   }

@@ -16,14 +16,19 @@ proof fn one_more_sweep(
   require if at == 0 {
     head == entry and start == entry and time == machine.wait()
   } else {
-    are_timed(machine, sweeps[..at], entry, time, head)
+    are_timed(machine, sweeps[..at], entry, time, head) and head.y == sweeps[at - 1].y
   }
+
+  spec wait = if motion.is_jump(machine, head, start) { machine.wait() } else { 0 }
 
   claim are_timed(
     machine,
     sweeps[..at + 1],
     entry,
-    time + motion.travel_time(machine, head, start) + motion.travel_time(machine, start, end),
+    time
+      + motion.travel_time(machine, head, start)
+      + wait
+      + motion.travel_time(machine, start, end),
     end,
   )
 }
@@ -45,6 +50,7 @@ proof fn times_backward(machine: Machine, down: Route, up: Route, spans: [Span])
     }
   } by {
     prove are_timed(machine, backward(sweeps), down.entry, down.time, down.exit)
+    same_waits_backward(machine, sweeps)
     prove every from: Position {
       every to: Position {
         sweep.time_along(machine, from, sweeps, to)
@@ -80,6 +86,26 @@ proof fn starts_with_first(machine: Machine, from: Position, sweeps: [Sweep], to
   if sweeps.size > 1 {
     starts_with_first(machine, from, sweeps[..sweeps.size - 1], sweeps[sweeps.size - 1].start())
   }
+}
+
+proof fn same_waits_backward(machine: Machine, sweeps: [Sweep]) {
+  claim sweep.time_waiting(machine, sweeps) == sweep.time_waiting(machine, backward(sweeps))
+
+  if sweeps.size > 1 {
+    spec earlier = sweeps[..sweeps.size - 1]
+    same_waits_backward(machine, earlier)
+    prove backward(sweeps)[1..] == backward(earlier)
+    waits_from_first(machine, backward(sweeps))
+  }
+}
+
+proof fn waits_from_first(machine: Machine, sweeps: [Sweep]) {
+  require sweeps.size > 1
+  claim sweep.time_waiting(machine, sweeps)
+    == sweep.time_waiting(machine, sweeps[1..])
+      + if motion.is_jump(machine, sweeps[0].end(), sweeps[1].start()) { machine.wait() } else { 0 }
+
+  if sweeps.size > 2 { waits_from_first(machine, sweeps[..sweeps.size - 1]) }
 }
 
 // No pass over the spans is quicker than going `least_dots` at full speed.
