@@ -385,3 +385,39 @@ test "a separation is judged with the waits after jumps" with scenarios {
     expect run_command("m a -o job").stderr.contains(", about 3 min 24 s")
   })
 }
+
+const too_thin = "warning: this shape is too thin to hold a dot"
+
+test "a thin line gets a warning, before the summary" with scenarios {
+  with_artwork("rect 50 100.06 200 0.08 50\n", () => {
+    write_file("m", shop)
+    result = run_command("m a")
+    expect result.stderr == "sweeps: a:1: {too_thin}\n0 sweeps in 0 passes, about 0.0 s\n"
+    expect result.exit_code == 0 and result.stdout.ends_with("job\ntime 0.000000\n")
+  })
+}
+
+const covered_and_whole = "rect 30 5 0 1 1  # only covered\nwhole 20 0 0.2 0.2\nrect 60 5 0 2 2\n"
+const thin_shapes = "rect 0 5.6 0 0.8 2\ncircle 90 20 5 0.7\npolygon 90 30 3.6 60 3.6 60 4.4\n"
+
+test "the warning names the first thin shape and counts the others" with scenarios {
+  with_artwork(covered_and_whole, () => {
+    plain = run_command("m a")
+    expect plain.stderr == "2 sweeps in 1 pass, about 2.1 s\n"
+    write_file("a", covered_and_whole + thin_shapes)
+    expect run_command("m a")
+      == CommandResult { ..plain, stderr: "sweeps: a:4: {too_thin} (and 2 more)\n{plain.stderr}" }
+    write_file("a", "# specks\r\n\r{covered_and_whole}" + "circle 90 20 5 0.7\n".repeat(1235))
+    expect run_command("m a --split 1").stderr.lines()[0]
+      == "sweeps: a:6: {too_thin} (and 1,234 more)"
+  })
+}
+
+test "a run that fails has no warning" with scenarios {
+  with_artwork(thin_shapes, () => {
+    expect run_command("m a -o missing/job") == refusal(3, "missing/job: no such file or folder")
+    write_file("a", "{thin_shapes}rect 50 20 11 2 2")
+    expect run_command("m a")
+      == refusal(1, "a: the artwork from x = 20 to 22 at y = 12 goes off the bed")
+  })
+}
