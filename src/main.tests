@@ -4,7 +4,8 @@ import server/scenarios {
 }
 import sim
 import tasks
-import ./helpers { runs_of, shop_machine }
+import ./fields { millimeters }
+import ./helpers { Drawing, runs_of, shapes_of, shop_machine, wanted_power }
 
 const machine_file = "bed 600 400\ndot 1\nspeed 300\nacceleration 3000\ndelay 250\n"
 const artwork_file = "rect 60 45 10 3 3\nrect 0 45 11 3 1\n"
@@ -419,5 +420,48 @@ test "a run that fails has no warning" with scenarios {
     write_file("a", "{thin_shapes}rect 50 20 11 2 2")
     expect run_command("m a")
       == refusal(1, "a: the artwork from x = 20 to 22 at y = 12 goes off the bed")
+  })
+}
+
+fn line_for(shape: Shape) -> Text {
+  words = match shape.outline {
+    :rectangle(corner, width, height) =>
+      "rect {shape.power} {place(corner)} {millimeters(width)} {millimeters(height)}"
+    :circle(center, radius) => "circle {shape.power} {place(center)} {millimeters(radius)}"
+    :polygon(corners) => "polygon {shape.power} {corners.map(corner => place(corner)).join(" ")}"
+  }
+
+  "{words}\n"
+}
+
+fn place(point: artwork.Point) -> Text { "{millimeters(point.x)} {millimeters(point.y)}" }
+
+// Asks about each dot within 9 mm of the top left corner.
+fn holds_a_dot(shape: Shape) -> Bool {
+  for row in 0..9 {
+    for column in 0..9 {
+      if wanted_power([Shape { ..shape, power: 1 }], 1000, row, column) > 0 { return true }
+    }
+  }
+
+  false
+}
+
+// These shapes are from an eighth of a dot to three dots across.
+test "there's a warning exactly when a shape holds no dot" (drawing: Drawing) with scenarios {
+  shapes = shapes_of(drawing, 125, 3000)
+  var thin_lines = List<Int>()
+  for at, shape in shapes {
+    if not holds_a_dot(shape) { thin_lines.push(2 * at + 2) }
+  }
+
+  with_artwork(shapes.map(shape => "whole 1 1 0.1 0.1\n" + line_for(shape)).join(""), () => {
+    result = run_command("m a")
+    lines = result.stderr.lines()
+    expect result.exit_code == 0 and lines.size == 1 + min(thin_lines.size, 1)
+    if thin_lines.first() is some(first) {
+      others = if thin_lines.size > 1 { " (and {thin_lines.size - 1} more)" } else { "" }
+      expect lines[0] == "sweeps: a:{first}: {too_thin}{others}"
+    }
   })
 }
