@@ -15,11 +15,12 @@ None.
 9. The seams that I'm told of are exactly those in my job.
 10. The head waits once before every pass and after every jump, and nowhere else.
 11. The estimate counts each wait exactly once.
+12. My job has a warning exactly when a shape holds no dot.
 
 ## Other rules
 - A line of either file ends with LF, CR LF or CR.
 - Where shapes overlap, a dot gets the power of the last one in the file.
-- A dot belongs to a shape if its center is inside. So a shape that's thinner than a dot may burn nothing, and there's no warning.
+- The grid of dots goes on past the bed. So a shape that's off the bed, and has power 0 or is erased, gets the warning only if it's too thin as well.
 - A center that's exactly on a straight edge goes to the shape on its right or below it. One on a circle's rim is inside.
 - A polygon that crosses itself is filled by the even-odd rule.
 - A shape may hang over the bed, as long as none of the dots that are left to burn do. A dot that's partly off the bed is off it.

@@ -37,6 +37,12 @@ Each line is a shape, with its power from 0 to 100. Positions are in mm from the
     circle 0 115 320 30               # POWER X Y RADIUS
     polygon 95 300 50 340 120 260 120 # POWER X Y X Y X Y ...
 
+A shape burns the dots whose centers are inside it. If a shape of any power holds no dot at all, the job is made without it, and a line before the summary names the first such shape:
+
+    sweeps: art:4: warning: this shape is too thin to hold a dot (and 2 more)
+
+There's no warning for a shape that loses only a thin part, such as the tip of a spike, or most of a slanted hairline. Look at the picture for those.
+
 A sweep needs a run-up at each end: the speed² / (2 × acceleration) that it takes to reach full speed, or as far as the head goes from rest during the delay, if that's more. It's 15 mm on the machine above. Artwork that's nearer than that to the left or right side is refused.
 
 ## Splitting hollow shapes
@@ -72,6 +78,7 @@ Two touching dots that are both inside the same area are burned in the same pass
 ## How sure it is
 **Proved,** for any machine and any shapes, of the job that's handed over to be written:
 - Every dot that's drawn is burned exactly once, at its power, and no other dot is burned. A shape draws the dots whose centers are inside it, so one that's thinner than a dot may burn nothing. src/drawn.stet has the exact rule.
+- A run that succeeds warns exactly when a shape holds no dot, and a run that fails doesn't warn.
 - In either direction, after the delay, the beam lights and goes dark within a nanosecond of the side of a dot. The head is at full speed at both moments. A sweep's switches are in order, and none comes before it starts.
 - Every sweep starts and ends on the bed.
 - Artwork is refused for lack of room if a dot is off the bed or within the run-up of a side, and only then. No shorter run-up would let the beam light at full speed.
@@ -93,6 +100,7 @@ All these proofs start from the machine and the shapes as they were read, and st
 
 **Only tested:**
 - Reading the two files, and never writing an output over an input or the other output.
+- The warning's words, with its line and its count.
 - Finding the islands, and keeping each in one pass without `--split`.
 - Writing the summary, the sweeps and the picture. That includes the seams, and one `wait` line at the start of each pass, after each jump and nowhere else. The tests read the sweeps and the picture back, and compare them with the job.
 - How quick the job is, since the planner may miss the best plan. With no wait, its job is within 2% of the best on the tests' layouts of four islands. On their rows of marks, it's within 5% of engraving each mark in turn. Other artwork can take several times as long as it needs to. With `--split`, test/split.py sets a time to beat for some frames, a ring and a ruler.

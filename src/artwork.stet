@@ -20,7 +20,11 @@ pub data Shape { power: Power, outline: Outline }
 pub data Area { corner: Point, width: Length, height: Length }
 
 // The shapes are in the order of the file, in which later ones cover earlier ones.
-pub data Artwork { shapes: List<Shape> = [], protected: List<Area> = [] }
+pub data Artwork {
+  shapes: List<Shape> = [],
+  line_numbers: List<Int> = [],  // one for each shape
+  protected: List<Area> = [],
+}
 
 table Kind | usage: Str {
   rect     | "rect POWER X Y WIDTH HEIGHT"
@@ -30,11 +34,12 @@ table Kind | usage: Str {
 
 pub fn parse(text: Str) -> Artwork {
   var art = Artwork {}
-  fields.each_line(text, (name, values) => {
+  fields.each_line(text, (line_number, name, values) => {
     if name == "whole" {
       art.protected.push(parse_area(values))
     } else {
       art.shapes.push(parse_shape(name, values))
+      art.line_numbers.push(line_number)
     }
   })
 

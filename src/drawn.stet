@@ -11,6 +11,11 @@ pub spec fn is_drawn(shapes: [Shape], dot: Length, spot: Spot) -> Bool {
   }
 }
 
+// Whether the shape holds no dot at all, on the bed or off it.
+pub spec fn is_too_thin(shape: Shape, dot: Length) -> Bool {
+  every spot: Spot { not holds(shape.outline, dot, spot) }
+}
+
 // Whether the center of the spot's dot is inside. All lengths are doubled.
 spec fn holds(outline: Outline, dot: Length, spot: Spot) -> Bool {
   (x, y) = (center_of(spot.column, dot), center_of(spot.row, dot))

@@ -15,15 +15,16 @@ pub data BadFile { line_number: Int?, message: Text }
 
 type Millimeters = Decimal(3)
 
-// Calls `handle` with the first word of each line and the words after it. `#` starts a comment.
-pub fn each_line(text: Str, handle: fn(Str, [Str]) fails BadLine) {
+// Calls `handle` with each line's number, its first word and the words after that. `#` starts a
+// comment.
+pub fn each_line(text: Str, handle: fn(Int, Str, [Str]) fails BadLine) {
   // `lines` doesn't end a line at a bare CR, though editors do.
   plain = text.replace("\r\n", "\n").replace("\r", "\n")
   for index, line in plain.lines() {
     (content, _) = line.cut('#')
     words = content.words().list()
     if words.is_empty() { continue }
-    handle(words[0], words[1..]) catch e {
+    handle(index + 1, words[0], words[1..]) catch e {
       fail BadFile { line_number: index + 1, message: e.message }
     }
   }

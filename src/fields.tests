@@ -13,7 +13,7 @@ table Content | text: Str       | has_words: Bool {
 }
 
 fn problem(text: Str) -> BadFile? {
-  each_line(text, (name, _) => {
+  each_line(text, (_, name, _) => {
     if name == "bad" { fail BadLine { message: "it's bad" } }
   }) catch e {
     return e
@@ -25,7 +25,8 @@ fn problem(text: Str) -> BadFile? {
 test "every line is read once, with its number, however it ends" (lines: List<(Content, Ending)>) {
   text = lines.map(((content, ending)) => content.text + ending.text).join("")
   var count = 0
-  each_line(text, (name, values) => {
+  each_line(text, (number, name, values) => {
+    expect lines[number - 1].0.has_words
     expect name == "line" and values == ["a", "b"]
     count += 1
   })

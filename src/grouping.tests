@@ -12,7 +12,7 @@ fn scatter(seed: u64, count: Int) -> List<Island> {
     text.add("{1 + rng.below(60)} {1 + rng.below(120)}\n")
   }
 
-  islands.find(raster.rasterize(artwork.parse(text).shapes, 1000), 70).all
+  islands.find(raster.rasterize(artwork.parse(text).shapes, 1000).runs, 70).all
 }
 
 fn whole(all: [Island]) -> Group {
@@ -124,7 +124,7 @@ test "on small layouts, the plan is within 2% of the best there is" {
 
 // Starts from one pass, where a seam has to save this many seconds.
 fn split_up(text: Str, seconds: Int) -> List<Group> {
-  all = pieces_in(raster.rasterize(artwork.parse(text).shapes, 1000), 70)
+  all = pieces_in(raster.rasterize(artwork.parse(text).shapes, 1000).runs, 70)
   split(shop_machine, all, List.filled(all.size, Size(0)), [whole(all).route], seconds * 1_000_000)
 }
 

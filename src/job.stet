@@ -10,7 +10,7 @@ import ./machine { Machine }
 import ./motion { Position, home }
 import ./pieces
 import ./protection
-import ./raster { Block, Grid, Run, Spot }
+import ./raster { Block, Dots, Grid, Run, Spot }
 import ./route { Route }
 import ./seams { Seam }
 import ./sweep { Sweep }
@@ -45,8 +45,8 @@ pub type SeamPrice = Int where 0 <= it <= 86_400
 // The artwork can't be burned at full speed without leaving the bed.
 pub data NoRoom { message: Text }
 
-// The runs that the shapes ask for on this machine.
-pub fn wanted_runs(machine: Machine, shapes: [Shape]) -> List<Run> {
+// The dots that the shapes ask for on this machine.
+pub fn wanted_dots(machine: Machine, shapes: [Shape]) -> Dots {
   claim if fails {
     any spot: Spot {
       raster.is_drawn(shapes, machine.dot, spot) and is_off_the_bed(machine, spot)

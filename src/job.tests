@@ -61,7 +61,7 @@ test "artwork with no room is refused" {
 }
 
 fn plan_text(text: Str) -> Job {
-  plan(shop_machine, raster.rasterize(artwork.parse(text).shapes, 1000))
+  plan(shop_machine, raster.rasterize(artwork.parse(text).shapes, 1000).runs)
 }
 
 fn pulses_by_pass(job: Job) -> List<Int> {
@@ -79,7 +79,7 @@ const slow_machine = Machine { ..shop_machine, speed: 10, acceleration: 100 }
 
 // Without waits, these bars take 25.6 s apart and 57.4 s together.
 test "islands are separated only if that saves more than the extra wait" {
-  runs = raster.rasterize(artwork.parse("rect 60 5 0 2 6\nrect 40 93 0 2 6").shapes, 1000)
+  runs = raster.rasterize(artwork.parse("rect 60 5 0 2 6\nrect 40 93 0 2 6").shapes, 1000).runs
   (settle, pass_count, milliseconds) =
     each((300, 2, 26_200), (31_799, 2, 89_198), (31_800, 1, 89_200), (60_000, 1, 117_400))
 
@@ -92,7 +92,7 @@ test "islands are separated only if that saves more than the extra wait" {
 // Without waits, a seam at the top of this arch's right leg saves 32 s.
 test "a seam has to save its price after the extra wait" {
   art = artwork.parse("rect 60 5 0 90 1\nrect 60 5 1 2 5\nrect 60 93 1 2 5\nwhole 0 0 50 12")
-  runs = raster.rasterize(art.shapes, 1000)
+  runs = raster.rasterize(art.shapes, 1000).runs
   (settle, seconds, pass_count) = each((1999, 30, 2), (2000, 30, 1), (31_999, 0, 2), (32_000, 0, 1))
   machine = Machine { ..slow_machine, settle }
   expect split_up(machine, runs, plan(machine, runs), art.protected, seconds).passes.size
@@ -106,7 +106,7 @@ test "the waits after jumps count on both sides of a seam's saving" {
     "rect 60 5 0 90 1\nrect 60 5 1 2 5\nrect 60 93 1 2 5\nrect 60 5 30 2 2\nwhole 0 0 50 12"
   )
 
-  runs = raster.rasterize(art.shapes, 1000)
+  runs = raster.rasterize(art.shapes, 1000).runs
   machine = Machine { ..slow_machine, settle: 2000 }
   unsplit = plan(machine, runs)
   job = split_up(machine, runs, unsplit, art.protected, 1)
@@ -234,11 +234,11 @@ fn expect_good_plan(runs: [Run], settle: Settle = 0) -> Job {
 }
 
 test "a drawing is burned exactly, and separated only if that's quicker" (drawing: Drawing) {
-  _ = expect_good_plan(raster.rasterize(shapes_of(drawing, 1000, 20_000), 1000))
+  _ = expect_good_plan(raster.rasterize(shapes_of(drawing, 1000, 20_000), 1000).runs)
 }
 
 test "so it is with any wait" (drawing: Drawing, settle: Settle) {
-  _ = expect_good_plan(raster.rasterize(shapes_of(drawing, 1000, 20_000), 1000), settle)
+  _ = expect_good_plan(raster.rasterize(shapes_of(drawing, 1000, 20_000), 1000).runs, settle)
 }
 
 // Generated drawings seldom have more than a few islands.
@@ -248,7 +248,7 @@ fn scatter(seed: u32) -> List<Run> {
     text.add("rect 9 {1 + rng.below(100)} {rng.below(40)} {1 + rng.below(8)} {1 + rng.below(15)}\n")
   }
 
-  raster.rasterize(artwork.parse(text).shapes, 1000) catch _ { panic("there's no grid") }
+  raster.rasterize(artwork.parse(text).shapes, 1000).runs catch _ { panic("there's no grid") }
 }
 
 test "so is a scatter of many islands" (seed: u32) { _ = expect_good_plan(scatter(seed)) }
@@ -272,7 +272,7 @@ test "so is a scatter down the whole bed, whose passes have jumps" (seed: u32, w
     )
   }
 
-  runs = raster.rasterize(artwork.parse(text).shapes, 1000)
+  runs = raster.rasterize(artwork.parse(text).shapes, 1000).runs
   _ = expect_good_plan(runs, [1, 700, 4000, 60_000][wait])
 }
 
@@ -283,7 +283,7 @@ fn wide_scatter(seed: u32) -> List<Run> {
     text.add("rect 9 {1 + rng.below(590)} {rng.below(20)} {1 + rng.below(3)} {1 + rng.below(30)}\n")
   }
 
-  raster.rasterize(artwork.parse(text).shapes, 1000) catch _ { panic("there's no grid") }
+  raster.rasterize(artwork.parse(text).shapes, 1000).runs catch _ { panic("there's no grid") }
 }
 
 test "in a job of many passes, those far apart in the order pay for their separation too" {
@@ -328,7 +328,7 @@ test "no row of marks takes much longer than engraving each in turn" {
 // Tries the ticket's rules on what the simulator burns in each pass.
 fn expect_good_split(art: Artwork, seconds: SeamPrice, settle: Settle = 0) -> Job {
   machine = nimble_with(settle)
-  runs = raster.rasterize(art.shapes, 1000)
+  runs = raster.rasterize(art.shapes, 1000).runs
   unsplit = plan(machine, runs)
   job = split_up(machine, runs, unsplit, art.protected, seconds)
   expect simulator.burn(machine, job) == runs

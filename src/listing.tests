@@ -64,7 +64,7 @@ fn expect_to_read_back(machine: Machine, runs: [Run]) {
 }
 
 test "the text has the whole job, and ends with its time" (drawing: Drawing) {
-  expect_to_read_back(nimble_machine, raster.rasterize(shapes_of(drawing, 1000, 20_000), 1000))
+  expect_to_read_back(nimble_machine, raster.rasterize(shapes_of(drawing, 1000, 20_000), 1000).runs)
 }
 
 test "so does that of a long pass, or a crowded sweep" {
@@ -79,7 +79,10 @@ test "so does that of a long pass, or a crowded sweep" {
 }
 
 test "each pass begins with a wait, which the time counts" (drawing: Drawing, settle: Settle) {
-  expect_to_read_back(nimble_with(settle), raster.rasterize(shapes_of(drawing, 1000, 20_000), 1000))
+  expect_to_read_back(
+    nimble_with(settle),
+    raster.rasterize(shapes_of(drawing, 1000, 20_000), 1000).runs,
+  )
 }
 
 test "so does each of several passes" {

@@ -38,7 +38,7 @@ table Setting  | usage: Str {
 pub fn parse(text: Str) -> Machine {
   var machine = Machine { width: 1, height: 1, dot: 1, speed: 1, acceleration: 1, delay: 0 }
   var given = List<Setting>()
-  fields.each_line(text, (name, values) => {
+  fields.each_line(text, (_, name, values) => {
     setting = Setting.from_name(name) else fail BadLine {
       message: "expected bed, dot, speed, acceleration, delay or settle, not `{name}`",
     }

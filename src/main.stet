@@ -60,9 +60,9 @@ claim before listing.write(engraver, planned, _) {
   planned.split is none
     or (last artwork.parse returned art
       and last raster.rasterize(_, _, _) returned wanted
-      and job.has_its_seams(engraver, planned, wanted)
+      and job.has_its_seams(engraver, planned, wanted.runs)
       and every area in art.protected {
-        job.keeps_whole(engraver, area, wanted, planned.layout.pass_of)
+        job.keeps_whole(engraver, area, wanted.runs, planned.layout.pass_of)
       })
 }
 
@@ -84,7 +84,7 @@ spec fn was_tried(engraver: Machine, planned: Job) -> Bool {
     and drawn == art.shapes
     and dot == engraver.dot
     and last simulator.burn(engraver, planned) returned burned
-    and burned == wanted
+    and burned == wanted.runs
 }
 
 fn run(options: Options) {
@@ -98,21 +98,43 @@ fn run(options: Options) {
       }
   }
 
+  // A run that succeeds has a warning exactly when a shape holds no dot. One that fails has none.
+  claim if succeeds {
+    last machine.parse returned engraver
+      and last artwork.parse returned art
+      and (warn_of_thin called)
+        == any shape in art.shapes { raster.is_too_thin(shape, engraver.dot) }
+  } else {
+    warn_of_thin never called
+  }
+
   refuse_to_overwrite(options) catch io.Error(e) {
     fail Failure { trouble: :bad_command, message: e.unquoted() }
   }
 
   engraver = load(options.machine, text => machine.parse(text))
   art = load(options.artwork, text => artwork.parse(text))
-  wanted = job.wanted_runs(engraver, art.shapes) catch e { fail no_room(options.artwork, e) }
-  unsplit = job.plan(engraver, wanted) catch e { fail no_room(options.artwork, e) }
+  wanted = job.wanted_dots(engraver, art.shapes) catch e { fail no_room(options.artwork, e) }
+  unsplit = job.plan(engraver, wanted.runs) catch e { fail no_room(options.artwork, e) }
   planned = if options.split is some(seconds) {
-    job.split_up(engraver, wanted, unsplit, art.protected, seconds)
+    job.split_up(engraver, wanted.runs, unsplit, art.protected, seconds)
   } else {
     unsplit
   }
 
-  try_and_write(options, engraver, planned, wanted)
+  try_and_write(options, engraver, planned, wanted.runs)
+  if wanted.holds_dot.find(false) is some(first) {
+    others = wanted.holds_dot[first + 1..].count(holds => not holds)
+    warn_of_thin(options.artwork, art.line_numbers[first], others)
+  }
+
+  io.print_error(listing.summary(engraver, planned))
+}
+
+fn warn_of_thin(file: cli.File, line_number: Int, others: Int) {
+  more = if others > 0 { " (and {others.with_commas()} more)" } else { "" }
+  message = "{file.text()}:{line_number}: warning: this shape is too thin to hold a dot{more}"
+  Log.line("sweeps: {system.unquoted_line(message)}")
 }
 
 fn no_room(file: cli.File, reason: NoRoom) -> Failure {
@@ -129,7 +151,6 @@ fn try_and_write(options: Options, engraver: Machine, planned: Job, wanted: [Run
   }
 
   save(options.out?.path(), add => listing.write(engraver, planned, add))
-  io.print_error(listing.summary(engraver, planned))
 }
 
 // Neither output may be an input, or the other output.

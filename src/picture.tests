@@ -89,7 +89,10 @@ fn expect_true_picture(machine: Machine, runs: [Run]) -> Seen {
 }
 
 test "shows every sweep, burn and trip of a job" (drawing: Drawing) {
-  _ = expect_true_picture(nimble_machine, raster.rasterize(shapes_of(drawing, 1000, 20_000), 1000))
+  _ = expect_true_picture(
+    nimble_machine,
+    raster.rasterize(shapes_of(drawing, 1000, 20_000), 1000).runs,
+  )
 }
 
 test "each of several passes has its trace, and a trip from the pass before it" {

@@ -35,6 +35,9 @@ pub spec fn comes_before(early: Run, late: Run) -> Bool {
   early.row < late.row or (early.row == late.row and early.right <= late.left)
 }
 
+// The runs to burn, and whether each shape holds a dot, even one that a later shape covers.
+pub data Dots { runs: List<Run>, holds_dot: List<Bool> }
+
 // The whole dots that a bed has room for.
 pub data Grid { columns: Int, rows: Int }
 
@@ -59,15 +62,20 @@ type EdgePath =
 // The columns of one row that the shape at position `layer` covers.
 data Cover { left: Int, right: Int, layer: Size }
 
-// Returns the runs from top to bottom and from left to right. None is empty or has power 0, and two
+// The runs are from top to bottom and from left to right. None is empty or has power 0, and two
 // that touch have different powers. Given a grid, it fails at the first row with a dot outside it,
 // since a shape can have far more dots off the bed than would fit in memory.
-pub fn rasterize(shapes: [Shape], dot: Length, bed: Grid? = none) -> List<Run> {
-  claim if succeeds { is_in_order(result) }
+pub fn rasterize(shapes: [Shape], dot: Length, bed: Grid? = none) -> Dots {
+  claim if succeeds { is_in_order(result.runs) }
   claim if succeeds {
     every spot: Spot {
-      times_wanted(result, spot) == Int(is_drawn(shapes, dot, spot))
+      times_wanted(result.runs, spot) == Int(is_drawn(shapes, dot, spot))
     }
+  }
+
+  claim if succeeds {
+    result.holds_dot.size == shapes.size
+      and every layer, shape in shapes { result.holds_dot[layer] != is_too_thin(shape, dot) }
   }
 
   claim if fails { bed is some(grid) and draws_outside(shapes, dot, grid) }
@@ -75,6 +83,7 @@ pub fn rasterize(shapes: [Shape], dot: Length, bed: Grid? = none) -> List<Run> {
   edges = edges_from_top(shapes, dot)
   var runs = List<Run>(), active = List<Edge>(), next = 0, row = 0
   var covers = List<Cover>(), crossings = List<Int>(), open = Heap<Cover>()
+  var holds_dot = List.filled(shapes.size, false)
   while next < edges.size or not active.is_empty() {
     invariant is_in_order(runs) and open.is_empty()
     invariant if next == 0 {
@@ -89,9 +98,12 @@ pub fn rasterize(shapes: [Shape], dot: Length, bed: Grid? = none) -> List<Run> {
       times_wanted(runs, spot) == Int(next > 0 and spot.row < row and is_drawn(shapes, dot, spot))
     }
 
+    invariant are_marked(holds_dot, shapes, dot, if next > 0 { row } else { none })
+
     spec reached = row
 
     if active.is_empty() { row = edges[next].top }
+    proof skip_blank_rows(holds_dot, edges, next, shapes, reached, row, dot)
     prove every spot: Spot {
       if spot.row < row and (next == 0 or spot.row >= reached) { not is_drawn(shapes, dot, spot) }
     } by {
@@ -116,6 +128,9 @@ pub fn rasterize(shapes: [Shape], dot: Length, bed: Grid? = none) -> List<Run> {
       shows_what_is_drawn(covers, active, edges, next, shapes, dot, spot)
     }
 
+    spec marked = holds_dot
+    mark_holders(covers, edit holds_dot)
+    proof mark_row(marked, holds_dot, covers, active, edges, next, shapes, row, dot)
     row_start = runs.size
     paint(covers, shapes, row, edit open, edit runs)
     if bed is some(grid)
@@ -135,7 +150,18 @@ pub fn rasterize(shapes: [Shape], dot: Length, bed: Grid? = none) -> List<Run> {
     blank_row(edges, next, shapes, row, dot, spot)
   }
 
-  runs
+  proof all_marked(holds_dot, edges, shapes, row, dot)
+  Dots { runs, holds_dot }
+}
+
+fn mark_holders(covers: [Cover], edit holds_dot: List<Bool>) {
+  claim adds_marks(old holds_dot, holds_dot, covers)
+
+  for at, cover in covers {
+    invariant adds_marks(old holds_dot, holds_dot, covers[..at])
+
+    holds_dot[cover.layer] = true
+  }
 }
 
 fn edges_from_top(shapes: [Shape], dot: Length) -> List<Edge> {

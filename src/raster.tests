@@ -1,7 +1,7 @@
 import ./artwork
 import ./helpers { Drawing, runs_of, shapes_of, wanted_power }
 
-fn draw(text: Str) -> List<Run> { rasterize(artwork.parse(text).shapes, 1000) }
+fn draw(text: Str) -> List<Run> { rasterize(artwork.parse(text).shapes, 1000).runs }
 
 test "a later shape covers an earlier one, and power 0 erases" {
   expect draw("rect 1 0 0 6 3\nrect 2 4 1 4 1\nrect 0 1 1 2 1")
@@ -50,5 +50,11 @@ fn expect_model(shapes: [Shape], dot: Length, reach: Int) {
     }
   }
 
-  expect rasterize(shapes, dot) == expected
+  expect rasterize(shapes, dot).runs == expected
+}
+
+test "a shape holds a dot even if it's covered, has no power or is off the bed" {
+  text = "rect 9 1 1 1 1\nrect 0 0 0 3 3\ncircle 0 -50 -50 1\nrect 9 -9.4 0 0.8 5\n"
+  dots = rasterize(artwork.parse(text).shapes, 1000, Grid { columns: 5, rows: 5 })
+  expect dots == Dots { runs: [], holds_dot: [true, true, true, false] }
 }

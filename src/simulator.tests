@@ -91,7 +91,7 @@ test "on any machine, a job burns what was wanted, or there's no room for it" (
     dot: any_machine.dot % 5000 + 1,
   }
 
-  runs = raster.rasterize(shapes_of(drawing, machine.dot, 5_000_000), machine.dot)
+  runs = raster.rasterize(shapes_of(drawing, machine.dot, 5_000_000), machine.dot).runs
   planned = job.plan(machine, runs) catch NoRoom(_) {
     // The drawing is within 180 mm of the middle of the bed.
     (v, a) = (F64(machine.speed), F64(machine.acceleration))

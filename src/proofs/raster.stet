@@ -157,12 +157,23 @@ proof fn depart(active: [Edge], begun: [Edge], row: Int, dot: Length) {
   claim are_active(active.filter(edge => edge.bottom > row + 1), begun, row + 1, dot)
 }
 
-// Nothing is drawn below the edges that have ended and above those that are still to begin.
+// No shape holds a dot below the edges that have ended and above those that are still to begin.
 proof fn blank_row(edges: [Edge], next: Int, shapes: [Shape], row: Int, dot: Length, spot: Spot) {
   require outlines(edges, shapes, dot), 0 <= next <= edges.size
   require next == 0 or (spot.row >= row and are_active([], edges[..next], row, dot))
   require every edge in edges[next..] { edge.top > spot.row }
   claim not is_drawn(shapes, dot, spot)
+  claim every shape in shapes { not holds(shape.outline, dot, spot) }
+
+  prove every layer in 0..shapes.size { edges_passed(edges, layer, dot, spot) == 0 }
+}
+
+// The spot has one cover from each shape that holds it, and no others.
+spec fn covers_its_holders(covers: [Cover], shapes: [Shape], dot: Length, spot: Spot) -> Bool {
+  every layer: Size {
+    covers_over(covers, layer, spot)
+      == Int(layer < shapes.size and holds(shapes[layer].outline, dot, spot))
+  }
 }
 
 proof fn shows_what_is_drawn(
@@ -178,13 +189,10 @@ proof fn shows_what_is_drawn(
   require are_active(active, edges[..next], spot.row, dot),
     fill_between(covers, active, spot.row, dot)
   require every edge in edges[next..] { edge.top > spot.row }
+  claim covers_its_holders(covers, shapes, dot, spot)
   claim shows(covers, shapes, spot) == is_drawn(shapes, dot, spot)
 
-  prove every layer: Size {
-    covers_over(covers, layer, spot)
-      == Int(layer < shapes.size and holds(shapes[layer].outline, dot, spot))
-  }
-
+  prove covers_its_holders(covers, shapes, dot, spot)
   prove every cover in covers {
     if cover.has(spot.column) { covers_over(covers, cover.layer, spot) > 0 }
   }
@@ -207,4 +215,98 @@ proof fn has_dot_outside(runs: [Run], run: Run, shapes: [Shape], dot: Length, gr
 
   prove times_wanted(runs, end) > 0
   prove is_drawn(shapes, dot, end)
+}
+
+// A shape that's marked holds a dot, and one that isn't holds none above `row`.
+spec fn are_marked(marks: [Bool], shapes: [Shape], dot: Length, row: Int?) -> Bool {
+  opaque
+
+  marks.size == shapes.size and every layer, shape in shapes {
+    if marks[layer] {
+      not is_too_thin(shape, dot)
+    } else {
+      every spot: Spot {
+        if row is some(end) and spot.row < end { not holds(shape.outline, dot, spot) }
+      }
+    }
+  }
+}
+
+spec fn adds_marks(before: [Bool], after: [Bool], covers: [Cover]) -> Bool {
+  after.size == before.size and every layer, mark in before {
+    after[layer] == (mark or any cover in covers { cover.layer == layer })
+  }
+}
+
+proof fn skip_blank_rows(
+  marks: [Bool],
+  edges: [Edge],
+  next: Int,
+  shapes: [Shape],
+  reached: Int,
+  row: Int,
+  dot: Length,
+) {
+  require outlines(edges, shapes, dot), 0 <= next <= edges.size
+  require are_marked(marks, shapes, dot, if next > 0 { reached } else { none })
+  require next == 0 or row == reached or are_active([], edges[..next], reached, dot)
+  require every edge in edges[next..] { edge.top >= row }
+  claim are_marked(marks, shapes, dot, row)
+
+  prove every spot: Spot {
+    if spot.row < row and (next == 0 or spot.row >= reached) {
+      every shape in shapes { not holds(shape.outline, dot, spot) }
+    }
+  } by {
+    blank_row(edges, next, shapes, reached, dot, spot)
+  }
+}
+
+proof fn mark_row(
+  before: [Bool],
+  after: [Bool],
+  covers: [Cover],
+  active: [Edge],
+  edges: [Edge],
+  next: Int,
+  shapes: [Shape],
+  row: Int,
+  dot: Length,
+) {
+  require outlines(edges, shapes, dot), 0 <= next <= edges.size
+  require are_active(active, edges[..next], row, dot), fill_between(covers, active, row, dot)
+  require every edge in edges[next..] { edge.top > row }
+  require every cover in covers { cover.left < cover.right }
+  require are_marked(before, shapes, dot, row), adds_marks(before, after, covers)
+  claim are_marked(after, shapes, dot, row + 1)
+
+  prove every spot: Spot {
+    if spot.row == row { covers_its_holders(covers, shapes, dot, spot) }
+  } by {
+    shows_what_is_drawn(covers, active, edges, next, shapes, dot, spot)
+  }
+
+  prove every cover in covers {
+    if cover.layer < shapes.size { not is_too_thin(shapes[cover.layer], dot) }
+  } by {
+    spec end = Spot { row, column: cover.left, power: 0 }
+    prove covers_over(covers, cover.layer, end) > 0
+    prove holds(shapes[cover.layer].outline, dot, end)
+  }
+}
+
+proof fn all_marked(marks: [Bool], edges: [Edge], shapes: [Shape], row: Int, dot: Length) {
+  require outlines(edges, shapes, dot)
+  require are_marked(marks, shapes, dot, if edges.size > 0 { row } else { none })
+  require edges.is_empty() or are_active([], edges, row, dot)
+  claim marks.size == shapes.size
+  claim every layer, shape in shapes { marks[layer] != is_too_thin(shape, dot) }
+
+  prove every spot: Spot {
+    if edges.is_empty() or spot.row >= row {
+      every shape in shapes { not holds(shape.outline, dot, spot) }
+    }
+  } by {
+    blank_row(edges, edges.size, shapes, row, dot, spot)
+  }
 }
