@@ -465,3 +465,20 @@ test "there's a warning exactly when a shape holds no dot" (drawing: Drawing) wi
     }
   })
 }
+
+const other_artwork = "rect 90 100 50 8 4\n"
+
+fn all_files() -> Map<Text, List<u8>> { scenarios.main_host().edit_disk(disk => copy disk.files) }
+
+test "if the sweeps can't be saved, the picture stays as it was" with scenarios {
+  with_tool(() => {
+    if each(true, false) { expect run_command("m a -o job -p burn.svg").exit_code == 0 }
+    write_file("a", other_artwork)
+    write_file("folder/note", "")
+    before = all_files()
+    expect run_command("m a -o missing/job -p burn.svg")
+      == refusal(3, "missing/job: no such file or folder")
+    expect run_command("m a -o folder -p burn.svg") == refusal(3, "folder: it's a folder")
+    expect all_files() == before
+  })
+}
