@@ -1,8 +1,10 @@
 // These tests run the real main on a simulated computer.
 import server/scenarios {
-  CommandResult, check_all_or_nothing, read_file, run_command, start_command, write_file,
+  CommandResult, check_all_or_nothing, read_file, remove_file, run_command, start_command,
+  write_file,
 }
 import sim
+import system { FakeDisk }
 import tasks
 import ./fields { millimeters }
 import ./helpers { Drawing, runs_of, shapes_of, shop_machine, wanted_power }
@@ -480,5 +482,39 @@ test "if the sweeps can't be saved, the picture stays as it was" with scenarios 
       == refusal(3, "missing/job: no such file or folder")
     expect run_command("m a -o folder -p burn.svg") == refusal(3, "folder: it's a folder")
     expect all_files() == before
+  })
+}
+
+// Saves both outputs over any that were there, on a disk that `spoil` has set to fail. Returns
+// whether that worked, after checking that it saved all or changed nothing.
+fn saves_both_or_neither(spoil: nonblocking fn(edit FakeDisk)) -> Bool {
+  command = "m a -o job -p burn.svg"
+  write_file("a", other_artwork)
+  expect run_command(command).exit_code == 0
+  after = all_files()
+  for name in ["job", "burn.svg"] {
+    if each(true, false) { write_file(name, "the old {name}") } else { remove_file(name) }
+  }
+
+  before = all_files()
+  scenarios.main_host().edit_disk(spoil)
+  code = run_command(command).exit_code
+  expect (code == 0 and all_files() == after) or (code == 3 and all_files() == before)
+  code == 0
+}
+
+test "whichever change to the disk fails, both outputs are saved or neither is" with scenarios {
+  with_tool(() => {
+    count = each(0..=20)
+    is_saved = saves_both_or_neither(disk => { disk.failing_changes = [count] })
+    expect is_saved or count < 20
+  })
+}
+
+test "so it is wherever the disk fills up" with scenarios {
+  with_tool(() => {
+    room = 100 * each(0..=12)
+    is_saved = saves_both_or_neither(disk => { disk.free_bytes = room })
+    expect (is_saved or room < 1200) and (not is_saved or room > 0)
   })
 }
