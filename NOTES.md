@@ -16,6 +16,7 @@ None.
 10. The head waits once before every pass and after every jump, and nowhere else.
 11. The estimate counts each wait exactly once.
 12. My job has a warning exactly when a shape holds no dot.
+13. An output that can't be written never leaves me a picture and sweeps of different jobs.
 
 ## Other rules
 - A line of either file ends with LF, CR LF or CR.
@@ -40,5 +41,6 @@ None.
 - A jump doesn't start a pass, and the picture has no dashed line for it.
 - The delay is the same for switching on and off, and switches that are still pending don't get in each other's way.
 - A sweep runs along the middle of its row, rounded down to a micrometer. The estimate rounds each move up to a microsecond.
-- An output may not be one of the inputs, or the other output, by any name or link. Without `--out`, that includes a file or a pipe that standard output is sent to. Each file is saved whole or not at all, the picture first.
+- An output may not be one of the inputs, or the other output, by any name or link. Without `--out`, that includes a file or a pipe that standard output is sent to. Each file is saved whole or not at all.
+- With both options, neither file is replaced until both outputs are written out, and then the picture goes first. If just one is a stream, the file gets its name after the stream is written. So a reader that stops early leaves that file as it was.
 - The limits on lengths, speed, acceleration and delay are far past any gantry engraver's. They keep the arithmetic exact.

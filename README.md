@@ -13,6 +13,11 @@ Without `--out`, the sweeps go to standard output. In the picture, more power is
 
 The exit code is 1 for a mistake in a file or artwork that doesn't fit, 2 for a wrong command line or a file that can't be read, and 3 if an output couldn't be written. A reader that stops early, as `| head` does, ends it quietly with 141.
 
+With both `--out` and `--picture`, if either can't be written, both files stay as they were, or stay absent. Without `--out`, the picture is saved before the sweeps are printed, and stays even if they're lost. These things can't be promised:
+- A kill or a power cut between the two saves can leave a new picture beside old sweeps, and two runs that save the same files at once can leave one of each. A kill may also leave a hidden, unfinished file, which the next save removes.
+- What has gone to a pipe, a terminal or a device can't be taken back.
+- If a save fails at its very last step, a file that was already replaced is put back from a copy. If that fails too, the new file is removed where possible, and the message says which file is lost.
+
 ## The machine
 These five settings are needed. In both files, `#` starts a comment.
 
@@ -100,6 +105,7 @@ All these proofs start from the machine and the shapes as they were read, and st
 
 **Only tested:**
 - Reading the two files, and never writing an output over an input or the other output.
+- Saving both outputs or neither, on a disk that fails at each step or fills up.
 - The warning's words, with its line and its count.
 - Finding the islands, and keeping each in one pass without `--split`.
 - Writing the summary, the sweeps and the picture. That includes the seams, and one `wait` line at the start of each pass, after each jump and nowhere else. The tests read the sweeps and the picture back, and compare them with the job.

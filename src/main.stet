@@ -1,5 +1,8 @@
 // The command: reads the two files, plans the job, tries it on the simulator and writes it out.
+part saving
+
 import cli
+import file_changes
 import file_details
 import io
 import system
@@ -34,6 +37,7 @@ table Trouble | exit_code: u8 {
   bad_input   | 1
   bad_command | 2
   output_lost | 3
+  no_reader   | 141
 }
 
 data Failure { trouble: Trouble, message: Text }
@@ -147,6 +151,15 @@ fn try_and_write(options: Options, engraver: Machine, planned: Job, wanted: [Run
   if burned != wanted { panic("the plan doesn't burn the artwork") }
 
   if options.picture is some(file) {
+    if options.out is some(out) {
+      return save_both(
+        file.path(),
+        add => picture.write(engraver, planned, burned, add),
+        out.path(),
+        add => listing.write(engraver, planned, add),
+      )
+    }
+
     save(file.path(), add => picture.write(engraver, planned, burned, add))
   }
 
@@ -202,15 +215,10 @@ fn load<T: Owned>(file: cli.File, parse: fn(Str) -> T fails BadFile) -> T {
   }
 }
 
-fn save(path: Path?, fill: fn(fn([u8]) fails io.Error) fails io.Error) {
-  io.save_or_print(path, fill) catch e {
-    fail Failure { trouble: :output_lost, message: e.unquoted() }
-  }
-}
-
 fn main() -> u8 {
   options = cli.read<Options>("sweeps") catch e { return cli.report(e) }
   run(options) catch failure {
+    if failure.trouble is :no_reader { return failure.trouble.exit_code }
     return io.report(failure.trouble.exit_code, "sweeps: {system.unquoted_line(failure.message)}")
   }
 

@@ -470,7 +470,12 @@ test "there's a warning exactly when a shape holds no dot" (drawing: Drawing) wi
 
 const other_artwork = "rect 90 100 50 8 4\n"
 
-fn all_files() -> Map<Text, List<u8>> { scenarios.main_host().edit_disk(disk => copy disk.files) }
+// The fake disk also keeps files that were open when they lost their names, under a NUL.
+fn all_files() -> Map<Text, List<u8>> {
+  var files = scenarios.main_host().edit_disk(disk => copy disk.files)
+  files.retain((name, _) => name.get(0) != 0)
+  files
+}
 
 test "if the sweeps can't be saved, the picture stays as it was" with scenarios {
   with_tool(() => {
@@ -516,5 +521,26 @@ test "so it is wherever the disk fills up" with scenarios {
     room = 100 * each(0..=12)
     is_saved = saves_both_or_neither(disk => { disk.free_bytes = room })
     expect (is_saved or room < 1200) and (not is_saved or room > 0)
+  })
+}
+
+test "a file that can't be put back is removed, and the message says so" with scenarios {
+  with_tool(() => {
+    var removed = 0
+    for i in 0..20 * 8 {
+      for name in ["job", "burn.svg"] { write_file(name, "old") }
+
+      scenarios.main_host().edit_disk(disk => { disk.failing_changes = [i / 8, i % 8] })
+      result = run_command("m a -o job -p burn.svg")
+      scenarios.main_host().edit_disk(disk => { disk.failing_changes = [] })
+      if result.exit_code == 0 { continue }
+      for name in ["job", "burn.svg"] {
+        is_lost = result.stderr.contains(", and {name} couldn't be put back")
+        expect read_file(name) == "old" or (is_lost and read_file(name) is none)
+        if read_file(name) is none { removed += 1 }
+      }
+    }
+
+    expect removed > 0
   })
 }

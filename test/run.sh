@@ -33,6 +33,15 @@ expect_text burn.svg 'M45 10H48v1H45z'
 expect_exit 0 bash -c '"$PROGRAM" machine <(cat art) -o piped -p >(cat > /dev/null)'
 diff job piped
 
+# One output may be piped while the other is saved, however long it is.
+echo 'rect 60 45 0 3 400' > long
+sed 's/^dot 1$/dot 0.05/' machine > fine
+expect_exit 0 "$PROGRAM" fine long -o long.job -p long.svg
+"$PROGRAM" fine long -o /dev/stdout -p second.svg 2> err | cmp - long.job
+"$PROGRAM" fine long -o second.job -p /dev/stdout 2> err | cmp - long.svg
+cmp second.job long.job
+cmp second.svg long.svg
+
 # The two outputs can't share a file, through standard output or through a link.
 expect_exit 2 "$PROGRAM" machine art -p out
 expect_text err 'standard output would overwrite out'

@@ -10,9 +10,12 @@ import tempfile
 from pathlib import Path
 
 PROGRAM = os.environ["PROGRAM"]
+MACHINE = "bed 600 400\ndot 0.1\nspeed 300\nacceleration 3000\ndelay 250\n"
+DOT, BAR = "rect 60 45 10 0.1 0.1\n", "rect 60 45 10 3 300\n"
 FILES = ["old-{}", "new-{}", "link-to-old-{}", "link-to-new-{}"]
 STREAMS = ["/dev/null", "/dev/stdout", "link-to-stdout", "/dev/fd/{fd}"]
-UNWRITABLE = ["missing/{}", "folder", "folder/", "old-{}/below", "/dev/full", "link-to-missing-{}"]
+UNRESOLVABLE = ["old-{}/below", "link-to-missing-{}"]
+UNWRITABLE = ["missing/{}", "folder", "folder/", "/dev/full", *UNRESOLVABLE]
 
 
 def files(top):
@@ -21,11 +24,11 @@ def files(top):
     return {path.name: (path.read_text(), path.stat().st_ino) for path in found}
 
 
-def run(sweeps, picture, art="rect 60 45 10 3 1\n", prepare=None):
+def run(sweeps, picture, art=DOT, prepare=None):
     """Returns the exit code, the files before and after, and what went to the streams."""
     top = Path(tempfile.mkdtemp(dir="."))
     (top / "folder").mkdir()
-    (top / "machine").write_text("bed 600 400\ndot 0.1\nspeed 300\nacceleration 3000\ndelay 250\n")
+    (top / "machine").write_text(MACHINE)
     (top / "art").write_text(art)
     (top / "link-to-stdout").symlink_to("/dev/stdout")
     for name in ["job", "burn"]:
@@ -42,7 +45,7 @@ def run(sweeps, picture, art="rect 60 45 10 3 1\n", prepare=None):
             [PROGRAM, "machine", "art", *options],
             cwd=top, stdout=stream, stderr=subprocess.PIPE, pass_fds=[fd], preexec_fn=prepare,
         )
-        assert done.stderr.count(b"\n") <= 1, (options, done.stderr)
+        assert done.returncode != 0 or done.stderr.count(b"\n") == 1, (options, done.stderr)
         return done.returncode, before, files(top), Path(stream.name).read_text()
 
 
@@ -52,17 +55,19 @@ def expect_no_change(expected_code, *case, **options):
 
 
 for good, bad in itertools.product(FILES + STREAMS, UNWRITABLE):
-    expect_no_change(3, good, bad)
-    expect_no_change(3, bad, good)
+    # If neither exists, both names are resolved at the start, to be sure that they differ.
+    code = 2 if "new-" in good and bad in UNRESOLVABLE else 3
+    expect_no_change(code, good, bad)
+    expect_no_change(code, bad, good)
 
+whole = run("new-{}", "new-{}", BAR)[2]
 for case in itertools.product(FILES + STREAMS, repeat=2):
     if all(name in STREAMS for name in case):
         continue
-    code, before, after, streamed = run(*case)
-    written = [streamed] * bool(streamed) + [now[0] for name, now in after.items() if now != before.get(name)]
-    ends = [end for name, end in zip(case, ["time", "</svg>"]) if name != "/dev/null"]
-    assert code == 0, case
-    assert sorted(text.splitlines()[-1].split()[0] for text in written) == sorted(ends), case
+    code, before, after, streamed = run(*case, BAR)
+    written = [now[0] for name, now in after.items() if now != before.get(name)]
+    due = [whole[file][0] for name, file in zip(case, ["new-job", "new-burn"]) if name != "/dev/null"]
+    assert (code, sorted(written + [streamed] * bool(streamed))) == (0, sorted(due)), case
 
 
 def no_room_past(size):
@@ -74,7 +79,7 @@ def no_room_past(size):
 
 # Only the last byte of the longer output doesn't fit. That's the picture of a dot, and the sweeps
 # of a bar.
-for art in ["rect 60 45 10 0.1 0.1\n", "rect 60 45 10 3 300\n"]:
+for art in [DOT, BAR]:
     whole = run("new-{}", "new-{}", art)[2]
     longest = max(len(text) for text, _ in whole.values())
     for case in itertools.product(FILES, repeat=2):
@@ -87,6 +92,22 @@ def with_no_reader():
     os.dup2(writer, 1)
 
 
-for name, art in itertools.product(FILES, ["rect 60 45 10 3 1\n", "rect 60 45 10 3 300\n"]):
-    expect_no_change(141, "/dev/stdout", name, art, prepare=with_no_reader)
-    expect_no_change(141, name, "/dev/stdout", art, prepare=with_no_reader)
+for name, art in itertools.product(FILES, [DOT, BAR]):
+    for stream in ["/dev/stdout", "/dev/./stdout", "/dev/fd/1", "link-to-stdout"]:
+        expect_no_change(141, stream, name, art, prepare=with_no_reader)
+        expect_no_change(141, name, stream, art, prepare=with_no_reader)
+
+# One run waits for a slow reader while another saves the same picture. When the first then fails,
+# it mustn't undo the second's work.
+top = Path(tempfile.mkdtemp(dir="."))
+(top / "machine").write_text(MACHINE)
+(top / "art").write_text(BAR)
+(top / "other").write_text(DOT)
+(top / "burn").write_text("the old burn")
+os.mkfifo(top / "pipe")
+slow = subprocess.Popen([PROGRAM, "machine", "art", "-o", "pipe", "-p", "burn"], cwd=top, stderr=subprocess.DEVNULL)
+with open(top / "pipe") as pipe:
+    pipe.read(1)
+    subprocess.run([PROGRAM, "machine", "other", "-o", "job", "-p", "burn"], cwd=top, check=True, capture_output=True)
+    saved = {name: file for name, file in files(top).items() if not name.startswith(".")}
+assert (slow.wait(), files(top)) == (3, saved)
