@@ -1,7 +1,7 @@
 import random
 import ./artwork { Artwork }
 import ./raster
-import ./machine { Settle }
+import ./machine { Acceleration, Settle, Speed }
 import ./helpers {
   Drawing, Level, nimble_machine, nimble_with, runs_of, shapes_of, shop_machine, waited_for,
   wanted_power,
@@ -420,4 +420,26 @@ test "a frame with protected corners gets its seams just outside them" {
   corners = "whole 0 0 30 15\nwhole 0 35 30 15\nwhole 90 0 30 15\nwhole 90 35 30 15\n"
   job = expect_good_split(artwork.parse("rect 9 10 5 100 40\nrect 0 12 7 96 36\n" + corners), 1)
   expect job.split is some(made) and made.seams.map(seam => Int(seam.row)) == [15, 35]
+}
+
+// Its dots are 0.1 mm.
+fn fine_machine(speed: Speed, acceleration: Acceleration) -> Machine {
+  Machine { ..shop_machine, dot: 100, speed, acceleration }
+}
+
+// Rectangles of this size, as in "1 2", for as far as they fit before x = 580.
+fn row_of(size: Str, left: Int, y: Int, pitch: Int) -> Text {
+  width = size.words().get(0)?.to_int() else panic("it's well formed")
+  List
+    .filled_by((580 - width - left) / pitch + 1, i => "rect 60 {left + pitch * i} {y} {size}\n")
+    .join("")
+}
+
+fn time_for(machine: Machine, text: Str) -> Int {
+  plan(machine, raster.rasterize(artwork.parse(text).shapes, machine.dot).runs).time(machine)
+}
+
+test "a dashed line doesn't slow the marks below it" {
+  machine = fine_machine(100, 5000)
+  expect time_for(machine, row_of("1 2", 20, 20, 28) + row_of("38 0.2", 20, 10, 40)) <= 46_600_000
 }
