@@ -443,3 +443,40 @@ test "a dashed line doesn't slow the marks below it" {
   machine = fine_machine(100, 5000)
   expect time_for(machine, row_of("1 2", 20, 20, 28) + row_of("38 0.2", 20, 10, 40)) <= 46_600_000
 }
+
+fn expect_no_slower_than_in_turn(machine: Machine, jobs: [Text]) {
+  expect time_for(machine, jobs.join("")) <= jobs.sum(text => time_for(machine, text))
+}
+
+// The rows are in any order down the bed.
+test "rows of marks and dashes take no longer than their jobs in turn" (seed: u32) {
+  set_time_limit(120s)
+  var rng = random.new(seed), jobs = List<Text>(), y = rng.below(30)
+  (speed, acceleration) = [(100, 5000), (50, 1000), (300, 3000)][rng.below(3)]
+  machine = Machine { ..fine_machine(speed, acceleration), settle: [0, 0, 300][rng.below(3)] }
+  for _ in 0..2 + rng.below(2) {
+    is_dashes = rng.below(2) == 0
+    width = 1 + rng.below(if is_dashes { 60 } else { 4 })
+    height = if is_dashes { "0.{1 + rng.below(4)}" } else { "{1 + rng.below(3)}" }
+    pitch = width + 2 + rng.below(if is_dashes { 12 } else { 60 })
+    jobs.push(row_of("{width} {height}", 20 + rng.below(40), y, pitch))
+    y += 4 + rng.below([1, 10, 150][rng.below(3)])
+  }
+
+  expect_no_slower_than_in_turn(machine, jobs)
+}
+
+test "so do a block of marks and a dashed line" {
+  block = List.filled_by(5, i => row_of("1 2", 20, 20 + 4 * i, 28)).join("")
+  dashes = row_of("38 0.2", 20, each(10, 50), 40)
+  expect_no_slower_than_in_turn(fine_machine(100, 5000), [block, dashes])
+}
+
+test "so do marks and dashes with a tall bar beside them, or a stipple below" {
+  stipple = List.filled_by(20, i => row_of("1 0.2", 20, 100 + i, 2)).join("")
+  expect_no_slower_than_in_turn(fine_machine(100, 5000), [
+    row_of("1 2", 20, 20, 28),
+    row_of("38 0.2", 20, 10, 40),
+    each("rect 60 590 0 1 40\n", stipple),
+  ])
+}
