@@ -2,9 +2,10 @@
 // pass, and cuts a pass in two, or else into strips, for as long as that shortens the job. Later
 // cuts can leave an earlier one with nothing to show for it, so it then joins any two passes that
 // do as well together. With `--split`, it goes on in the same way with the islands' pieces, and
-// each seam counts as `price` µs.
+// each seam counts as `price` µs. Either plan may then be bettered by starting again from bands.
 part proofs/grouping
 
+import ./bands
 import ./cuts
 import ./islands { Island }
 import ./machine { Machine }
@@ -15,6 +16,10 @@ import ./sweep { Sweep }
 // Passes this near in the order are joined first. They're fewer to try, and an early join with a
 // far one can spoil a better one.
 const near_reach = 32
+
+// Trying to join more passes than this takes long enough to notice. So a plan by bands that has
+// more is only taken up if it saves a tenth of the job.
+const many_passes = 300
 
 // The islands of one pass, as positions in the list of all islands, in rising order.
 pub data Group {
@@ -49,6 +54,47 @@ pub fn separate(machine: Machine, all: [Island], take whole: Group) -> List<Grou
   }
 
   regroup(machine, all, [whole], 0)
+}
+
+// Returns a quicker plan than `groups`, if going on from a plan by bands finds one.
+pub fn by_bands(machine: Machine, all: [Island], groups: [Group], price: Size) -> List<Group>? {
+  claim if result is some(better) {
+    total_time(machine, routes_of(better)) < total_time(machine, routes_of(groups))
+      and every early in 0..better.size {
+        every late in early + 1..better.size {
+          separation_pays(machine, better, early, late, price)
+        }
+      }
+  }
+
+  to_beat = cost_of_job(machine, groups, price)
+  var best: List<Group>? = none, least = to_beat
+  for parting in bands.propose(machine, all, groups.map(group => group.members)) {
+    banded = parting.flat_map(band => plan_alone(machine, all, band, price))
+    cost = cost_of_job(machine, banded, price)
+    if cost < least and (banded.size <= many_passes or cost < to_beat - to_beat / 10) {
+      (best, least) = (banded, cost)
+    }
+  }
+
+  // A join may give up time to be rid of a seam.
+  better = regroup(machine, all, try best, price)
+  is_quicker = time_of_all(machine, better, home, home) < time_of_all(machine, groups, home, home)
+  if is_quicker { better } else { none }
+}
+
+// Plans a band as if it were the whole job. Such plans in turn only leave out the trips home
+// between them, so they're no slower than that many jobs.
+fn plan_alone(machine: Machine, all: [Island], band: [Size], price: Size) -> List<Group> {
+  spans = spans_of(all, band)
+  quickest = route.quickest(machine, route.all_routes(machine, spans), home, home)
+  whole = group_of(all, copy band, spans, quickest)
+  if band.size <= bands.most_islands { regroup(machine, all, [whole], price) } else { [whole] }
+}
+
+// Each seam is counted from both of its sides.
+fn cost_of_job(machine: Machine, groups: [Group], price: Size) -> Int {
+  time_of_all(machine, groups, home, home) + price * (groups.sum(group => group.across.size) / 2)
 }
 
 // Goes on from passes that take these routes. `pass_of` has the one that each piece is in.

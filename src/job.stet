@@ -27,6 +27,7 @@ pub data Job {
   passes: List<Pass>,
   one_pass_time: Int,  // µs that it would take with no islands separated
   layout: Layout = Layout {},
+  before_bands: Layout? = none,  // the first plan, if one by bands took its place
   split: Split? = none,
 }
 
@@ -91,8 +92,13 @@ pub fn plan(machine: Machine, runs: [Run]) -> Job {
   found = islands.find(runs, cuts.sweep_overhead(machine) / machine.dot)
   whole = grouping.as_one(machine, found.all.size, route.spans_over(runs))
   one_pass_time = whole.route.time_between(machine, home, home)
-  layout = lay_out(found, grouping.separate(machine, found.all, whole))
-  job = engrave(machine, runs, layout, one_pass_time)
+  first = grouping.separate(machine, found.all, whole)
+  var layout = lay_out(found, first), before_bands: Layout? = none
+  if grouping.by_bands(machine, found.all, first, 0) is some(better) {
+    before_bands = replace(edit layout, lay_out(found, better))
+  }
+
+  job = Job { ..engrave(machine, runs, layout, one_pass_time), before_bands }
 
   // The groups were chosen from their routes. This adds up the sweeps that were really made.
   if job.passes.size > 1 and job.time(machine) >= job.one_pass_time {
@@ -150,11 +156,19 @@ fn in_pieces(machine: Machine, runs: [Run], unsplit: Job, protected: [Block], pr
   claim is_laid_out(machine, result.passes, runs, result.layout.pass_of)
 
   found = pieces.find(runs, protected, cuts.sweep_overhead(machine) / machine.dot)
-  var pass_of_piece = List<Size>.filled(found.all.size, 0)
-  for index, piece in found.of_run { pass_of_piece[piece] = unsplit.layout.pass_of[index] }
 
-  routes = unsplit.layout.routes
-  layout = lay_out(found, grouping.split(machine, found.all, pass_of_piece, routes, price))
+  // Bands come last here too, since splitting a plan by bands can end in a longer job.
+  start = unsplit.before_bands else unsplit.layout
+  var pass_of_piece = List<Size>.filled(found.all.size, 0)
+  for index, piece in found.of_run { pass_of_piece[piece] = start.pass_of[index] }
+
+  var groups = grouping.split(machine, found.all, pass_of_piece, start.routes, price)
+  if unsplit.before_bands is not none
+      and grouping.by_bands(machine, found.all, groups, price) is some(better) {
+    groups = better
+  }
+
+  layout = lay_out(found, groups)
   engrave(machine, runs, layout, unsplit.one_pass_time)
 }
 

@@ -480,3 +480,19 @@ test "so do marks and dashes with a tall bar beside them, or a stipple below" {
     each("rect 60 590 0 1 40\n", stipple),
   ])
 }
+
+test "with --split, the marks and dashes above a frame are as quick, and so is the frame" {
+  machine = fine_machine(100, 5000)
+  jobs: List<Text> = [
+    row_of("1 2", 20, 20, 28),
+    row_of("38 0.2", 20, 10, 40),
+    "rect 70 30 40 540 30\nrect 0 31 41 538 28\n",
+  ]
+
+  times = (jobs + [jobs.join("")]).map(text => {
+    runs = raster.rasterize(artwork.parse(text).shapes, machine.dot).runs
+    split_up(machine, runs, plan(machine, runs), [], 10).time(machine)
+  })
+
+  expect times[3] <= times[..3].sum()
+}
