@@ -544,3 +544,18 @@ test "a file that can't be put back is removed, and the message says so" with sc
     expect removed > 0
   })
 }
+
+test "the marks of a grid's many seams are see-through" with scenarios {
+  bars = List.filled_by(21, i => {
+    "rect 60 {100 + 5 * i} 100 0.3 100.3\nrect 60 100 {100 + 5 * i} 100.3 0.3\n"
+  })
+
+  with_artwork(bars.join(""), () => {
+    write_file("m", "bed 600 400\ndot 0.1\nspeed 50\nacceleration 5000\ndelay 250\n")
+    seam_count = run_command("m a --split 1 -p burn.svg").stdout.count("# seam")
+    svg = read_file("burn.svg") else panic("there's no picture")
+    solid = svg.cut_text("<g fill='red'>").1 else panic("nothing is solid red")
+    expect seam_count > 100 and solid.count("height='100'") == seam_count
+    expect solid.count("<rect") == seam_count
+  })
+}
