@@ -1,4 +1,5 @@
-import ./helpers { Drawing, nimble_machine, runs_of, shapes_of, shop_machine }
+import ./fields { Length }
+import ./helpers { Drawing, Place, nimble_machine, runs_of, shapes_of, shop_machine }
 
 test "a small burn" {
   runs = runs_of(["119", "...", "11."], top: 10, left: 45)
@@ -107,9 +108,9 @@ test "what's too long for one path goes on in the next" {
   expect expect_true_picture(Machine { ..shop_machine, dot: 1 }, runs).longest_path == 50_000
 }
 
-fn svg_of(planned: Job, runs: [Run]) -> Text {
+fn svg_of(planned: Job, runs: [Run], machine: Machine = shop_machine) -> Text {
   var svg = List<u8>()
-  write(shop_machine, planned, runs, piece => svg.extend(piece))
+  write(machine, planned, runs, piece => svg.extend(piece))
   svg.into_text() else panic("it isn't text")
 }
 
@@ -130,4 +131,63 @@ test "each seam has a red mark on top, a hundredth of the bed across even at a c
     </svg>
 
     """
+}
+
+// Its left, top, right and bottom, in µm.
+type Patch = (F64, F64, F64, F64)
+
+// The rectangles of one red group, which a viewer blends with what's below as a whole.
+data Layer { opacity: F64, patches: List<Patch> }
+
+fn number(tag: Str, name: Str) -> F64? { try attribute(tag, name)?.to_float() }
+
+fn red_layers(svg: Str) -> List<Layer> {
+  var layers = List<Layer>(), is_red = false
+  for tag in svg.lines() {
+    if tag.starts_with("<g ") or tag == "</g>" {
+      is_red = attribute(tag, "fill") == "red"
+      if is_red {
+        layers.push(Layer { opacity: number(tag, "opacity") else 1.0, patches: [] })
+      }
+    } else if is_red {
+      [x, y, width, height] = ["x", "y", "width", "height"].filter_map(name => number(tag, name))
+        else panic("`{tag}` isn't a rectangle")
+      layers[layers.size - 1].patches.push((x, y, x + width, y + height))
+    } else {
+      expect not tag.contains("red")
+    }
+  }
+
+  layers
+}
+
+type Seams = List<(Place, Place, Place)> where 1 <= it.size <= 12
+
+test "only the seams' own lines are solid, and all else shows through three quarters" (
+  places: Seams,
+  dot: Length,
+) {
+  machine = Machine { ..shop_machine, dot }
+  found = places.map(((row, from, length)) => Seam { row, from, to: from + length })
+  planned = Job { passes: [], one_pass_time: 0, split: job.Split { seams: found, unsplit_time: 0 } }
+  layers = red_layers(svg_of(planned, [], machine))
+
+  var solid = List<Patch>(), faint = List<Patch>(), showing = 1.0
+  for layer in layers {
+    if layer.opacity == 1.0 {
+      solid.extend(layer.patches)
+    } else {
+      faint.extend(layer.patches)
+      showing *= 1.0 - layer.opacity
+    }
+  }
+
+  expect solid == found.map(seam => around(seam, dot, F64(dot) / 2.0))
+  expect faint == found.map(seam => around(seam, dot, 3000.0))
+  expect 0.75 <= showing < 1.0
+}
+
+fn around(seam: Seam, dot: Int, margin: F64) -> Patch {
+  (y, from, to) = (F64(seam.row * dot), F64(seam.from * dot), F64(seam.to * dot))
+  (from - margin, y - margin, to + margin, y + margin)
 }
