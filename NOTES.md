@@ -34,6 +34,7 @@ None.
 - Each separation has to pay for itself: two passes are joined if sweeping them together, in the place of either, is no slower. With `--split`, they're joined if that loses no more than SECONDS for each seam between them. Other places in the order aren't tried.
 - The search needn't find the best plan, with `--split` or without.
 - With `--split`, a job may get shorter with no seams, by regrouping whole islands. Its summary then gives the time without the option too.
+- In the picture, a seam's line reaches half a dot past each end. Its mark reaches a 200th of the bed's longer side past it all round, and is a quarter opaque, even where marks overlap.
 - A protected area holds the dots that a rectangle with its numbers would. A seam may lie along an area's edge, or between two areas.
 - The message for an unknown line of either file names every kind of line that it may have, `settle` and `whole` included.
 - The head stops at the end of every sweep and every move. Moves use the engraving speed and acceleration on each axis, both axes at once.

@@ -55,7 +55,7 @@ A connected shape is normally burned in one pass, so the head crosses a frame's 
 
     7,120 sweeps in 2 passes with 2 seams, about 29 min 8 s (2 h 0 min 43 s without --split)
 
-A *stretch* is an unbroken line of dots on one row, whatever their powers, and is never divided. A *seam* is two stretches on neighboring rows that touch, even at a corner, and are in different passes. If the planner finds no job that saves more than SECONDS for each seam, you get exactly the job that you would without the option. The sweeps list the seams, and the picture marks them in red.
+A *stretch* is an unbroken line of dots on one row, whatever their powers, and is never divided. A *seam* is two stretches on neighboring rows that touch, even at a corner, and are in different passes. If the planner finds no job that saves more than SECONDS for each seam, you get exactly the job that you would without the option. The sweeps list the seams, and the picture draws each as a solid red line, one dot thick, in a larger mark that you can see through.
 
 To keep seams out of a place, put any number of these lines anywhere in the artwork:
 

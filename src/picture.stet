@@ -64,17 +64,25 @@ fn write_travel<E>(machine: Machine, job: Job, add: fn([u8]) fails E) {
   add("</g>\n")
 }
 
-// A seam has no thickness, and at a corner no length, so its mark reaches past it on every side.
+// Each seam is a solid line, one dot thick, in a faint mark that's large enough to find. The
+// opacity is the whole group's, so marks get no darker where they overlap.
 fn write_seams<E>(machine: Machine, seams: [Seam], add: fn([u8]) fails E) {
   margin = max(machine.width, machine.height).ceil_div(200)
-  add("<g fill='red'>\n")
-  for seam in seams {
-    (x, y) = (seam.from * machine.dot - margin, seam.row * machine.dot - margin)
-    width = (seam.to - seam.from) * machine.dot + 2 * margin
-    add("<rect x='{x}' y='{y}' width='{width}' height='{2 * margin}'/>\n")
-  }
+  add("<g fill='red' opacity='0.25'>\n")
+  for seam in seams { add(box_around(machine, seam, 2 * margin)) }
+
+  add("</g>\n<g fill='red'>\n")
+  for seam in seams { add(box_around(machine, seam, machine.dot)) }
 
   add("</g>\n")
+}
+
+// A seam has no thickness, and at a corner no length, so this reaches past it on every side.
+fn box_around(machine: Machine, seam: Seam, thickness: Int) -> Text {
+  margin = F64(thickness) / 2.0
+  (x, y) = (F64(seam.from * machine.dot) - margin, F64(seam.row * machine.dot) - margin)
+  width = (seam.to - seam.from) * machine.dot + thickness
+  "<rect x='{x}' y='{y}' width='{width}' height='{thickness}'/>\n"
 }
 
 fn line(from: Position, to: Position) -> Text { "<path d='M{from.x} {from.y}L{to.x} {to.y}'/>\n" }

@@ -114,7 +114,7 @@ fn svg_of(planned: Job, runs: [Run], machine: Machine = shop_machine) -> Text {
   svg.into_text() else panic("it isn't text")
 }
 
-test "each seam has a red mark on top, a hundredth of the bed across even at a corner" {
+test "each seam has a red line on top, in a mark a hundredth of the bed across even at a corner" {
   runs = runs_of([".111", "11..1"], top: 10, left: 45)
   var planned = job.plan(shop_machine, runs)
   plain = svg_of(planned, runs)
@@ -124,9 +124,13 @@ test "each seam has a red mark on top, a hundredth of the bed across even at a c
   found = [Seam { row: 11, from: 46, to: 47 }, Seam { row: 11, from: 49, to: 49 }]
   planned.split = job.Split { seams: found, unsplit_time: 0 }
   expect svg_of(planned, runs).strip_prefix(plain.trim_suffix("</svg>\n")) == """
-    <g fill='red'>
+    <g fill='red' opacity='0.25'>
     <rect x='43000' y='8000' width='7000' height='6000'/>
     <rect x='46000' y='8000' width='6000' height='6000'/>
+    </g>
+    <g fill='red'>
+    <rect x='45500' y='10500' width='2000' height='1000'/>
+    <rect x='48500' y='10500' width='1000' height='1000'/>
     </g>
     </svg>
 

@@ -75,11 +75,13 @@ def check(motion, art, price, most_seconds):
     assert re.search(rf" with {len(seams)} seams, .* without --split\)", summary), summary
     assert plain_time - time > price * len(seams)
 
-    marks = xml.parse("burn.svg").findall("{*}g[@fill='red']/{*}rect")
-    assert [[int(mark.get(side)) for side in ("x", "y", "width", "height")] for mark in marks] == [
-        [100 * left - 3000, 100 * row - 3000, 100 * (right - left) + 6000, 6000]
-        for row, left, right in seams
-    ]
+    layers = xml.parse("burn.svg").findall("{*}g[@fill='red']")
+    assert [layer.get("opacity") for layer in layers] == ["0.25", None]
+    for marks, margin in zip(layers, [3000, 50]):
+        assert [[int(mark.get(side)) for side in ("x", "y", "width", "height")] for mark in marks] == [
+            [100 * left - margin, 100 * row - margin, 100 * (right - left) + 2 * margin, 2 * margin]
+            for row, left, right in seams
+        ]
     return seams
 
 
