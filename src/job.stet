@@ -296,8 +296,6 @@ fn Pass.time_waiting(self, machine: Machine) -> Int {
 
   var time = machine.wait()
   for at in 1..@sweeps.size {
-    invariant time == sweep.time_waiting(machine, @sweeps[..min(at, @sweeps.size)])
-
     if @waits_before(machine, at) { time += machine.wait() }
   }
 

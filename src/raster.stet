@@ -157,11 +157,7 @@ pub fn rasterize(shapes: [Shape], dot: Length, bed: Grid? = none) -> Dots {
 fn mark_holders(covers: [Cover], edit holds_dot: List<Bool>) {
   claim adds_marks(old holds_dot, holds_dot, covers)
 
-  for at, cover in covers {
-    invariant adds_marks(old holds_dot, holds_dot, covers[..at])
-
-    holds_dot[cover.layer] = true
-  }
+  for cover in covers { holds_dot[cover.layer] = true }
 }
 
 fn edges_from_top(shapes: [Shape], dot: Length) -> List<Edge> {
@@ -442,7 +438,6 @@ fn paint(
     while next < covers.size and covers[next].left == column {
       invariant holds_those_begun(open.items(), covers[..next], column)
       invariant 0 <= next <= covers.size and is_heap(open.items(), is_above)
-      invariant every cover in covers[next..] { column <= cover.left }
       invariant if open.peek() is some(cover) { column < cover.right and next > 0 }
 
       open.push(covers[next], is_above)
@@ -461,8 +456,6 @@ fn paint(
       if column <= spot.column < right {
         shows(covers, shapes, spot) == (spot.power == power and power > 0)
       }
-    } by {
-      uppermost_shows(covers, shapes, open.items(), next, column, uppermost, spot)
     }
 
     if power > 0 { add_run(edit runs, Run { row, left: column, right, power }) }

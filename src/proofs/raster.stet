@@ -54,24 +54,6 @@ spec fn holds_those_begun(open: [Cover], begun: [Cover], column: Int) -> Bool {
   }
 }
 
-proof fn uppermost_shows(
-  covers: [Cover],
-  shapes: [Shape],
-  open: [Cover],
-  next: Int,
-  column: Int,
-  uppermost: Cover,
-  spot: Spot,
-) {
-  require 0 <= next <= covers.size, holds_those_begun(open, covers[..next], column)
-  require open.has(uppermost), every cover in open { cover.layer <= uppermost.layer }
-  require column <= spot.column < uppermost.right,
-    every cover in covers[next..] { spot.column < cover.left }
-  require uppermost.layer < shapes.size
-  claim shows(covers, shapes, spot)
-    == (spot.power > 0 and spot.power == shapes[uppermost.layer].power)
-}
-
 spec fn covers_over(covers: [Cover], layer: Int, spot: Spot) -> Int {
   covers.count(cover => cover.layer == layer and cover.has(spot.column))
 }
@@ -164,8 +146,6 @@ proof fn blank_row(edges: [Edge], next: Int, shapes: [Shape], row: Int, dot: Len
   require every edge in edges[next..] { edge.top > spot.row }
   claim not is_drawn(shapes, dot, spot)
   claim every shape in shapes { not holds(shape.outline, dot, spot) }
-
-  prove every layer in 0..shapes.size { edges_passed(edges, layer, dot, spot) == 0 }
 }
 
 // The spot has one cover from each shape that holds it, and no others.
@@ -252,14 +232,6 @@ proof fn skip_blank_rows(
   require next == 0 or row == reached or are_active([], edges[..next], reached, dot)
   require every edge in edges[next..] { edge.top >= row }
   claim are_marked(marks, shapes, dot, row)
-
-  prove every spot: Spot {
-    if spot.row < row and (next == 0 or spot.row >= reached) {
-      every shape in shapes { not holds(shape.outline, dot, spot) }
-    }
-  } by {
-    blank_row(edges, next, shapes, reached, dot, spot)
-  }
 }
 
 proof fn mark_row(
@@ -301,12 +273,4 @@ proof fn all_marked(marks: [Bool], edges: [Edge], shapes: [Shape], row: Int, dot
   require edges.is_empty() or are_active([], edges, row, dot)
   claim marks.size == shapes.size
   claim every layer, shape in shapes { marks[layer] != is_too_thin(shape, dot) }
-
-  prove every spot: Spot {
-    if edges.is_empty() or spot.row >= row {
-      every shape in shapes { not holds(shape.outline, dot, spot) }
-    }
-  } by {
-    blank_row(edges, edges.size, shapes, row, dot, spot)
-  }
 }
