@@ -21,7 +21,13 @@ awk 'BEGIN {
 expect_summary '^3,120 sweeps in 1 pass'
 expect_summary '^3,120 sweeps in 1 pass with 0 seams' --split 10
 
-# The same as holes in one island, with as many protected areas, which overlap.
+# As many specks, which all fall between the dots.
+mv art halftone
+awk '{ $5 = 0.01; print }' halftone > art
+expect_summary '^sweeps: art:1: warning: .* (and 873,599 more)$'
+mv halftone art
+
+# The halftone as holes in one island, with as many protected areas, which overlap.
 awk 'BEGIN { print "rect 50 19 4 562 392" } { $2 = 0; print; print "whole", $3, $4 - 300, 200, 200 }' art > holes
 mv holes art
 expect_summary '^3,920 sweeps in 1 pass with 0 seams' --split 0
@@ -38,6 +44,14 @@ expect_summary ' in 280 passes with 279 seams' --split 1
 # Each of those passes saves more than the longest wait.
 echo 'settle 60000' >> machine
 expect_summary ' in 280 passes with 279 seams' --split 1
+
+# Marks below a dashed line, on the largest bed. Alone, they take 10 min 21 s and 3 min 20 s.
+machine '10000 10000' 0.1 100 5000 250
+awk 'BEGIN {
+  for (x = 20; x < 9950; x += 28) print "rect 60", x, 20, 1, 2
+  for (x = 20; x < 9950; x += 40) print "rect 60", x, 10, 38, 0.2
+}' > art
+expect_summary ', about 13 min 40 s'
 
 # The largest bed, with the smallest dots and the slowest head.
 machine '10000 10000' 0.001 1 1 1000000
