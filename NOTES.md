@@ -16,7 +16,7 @@ None.
 10. The head waits once before every pass and after every jump, and nowhere else.
 11. The estimate counts each wait exactly once.
 12. My job has a warning exactly when a shape holds no dot.
-13. An output that can't be written never leaves me a picture and sweeps of different jobs.
+13. With both `--out` and `--picture`, an output that can't be written never leaves me a picture and sweeps of different jobs.
 
 ## Other rules
 - A line of either file ends with LF, CR LF or CR.

@@ -111,4 +111,4 @@ All these proofs start from the machine and the shapes as they were read, and st
 - Writing the summary, the sweeps and the picture. That includes the seams, and one `wait` line at the start of each pass, after each jump and nowhere else. The tests read the sweeps and the picture back, and compare them with the job.
 - How quick the job is, since the planner may miss the best plan. With no wait, its job is within 2% of the best on the tests' layouts of four islands. On their rows of marks, it's within 5% of engraving each mark in turn. Two or three rows of marks and dashes take no longer than their own jobs in turn. The planner may skip that comparison for artwork with over a thousand islands, or a plan of over 300 passes. Other artwork can take several times as long as it needs to. With `--split`, test/split.py sets a time to beat for some frames, a ring and a ruler.
 
-A full-bed halftone of 870,000 shapes takes about 1 s and 450 MB, or 2 s and 620 MB with `--split`. A job of more than a thousand passes can take 10 to 15 s to plan, and splitting a comb of a thousand slanted teeth takes about 50 s.
+A full-bed halftone of 870,000 shapes takes about 1 s and 470 MB, or 2 s and 630 MB with `--split`. A job of more than a thousand passes can take 10 to 15 s to plan, and splitting a comb of a thousand slanted teeth takes about 50 s.

@@ -119,6 +119,7 @@ fn run(options: Options) {
   engraver = load(options.machine, text => machine.parse(text))
   art = load(options.artwork, text => artwork.parse(text))
   wanted = job.wanted_dots(engraver, art.shapes) catch e { fail no_room(options.artwork, e) }
+  first_thin_line = wanted.holds_dot.find(false).map(at => art.line_numbers[at])
   unsplit = job.plan(engraver, wanted.runs) catch e { fail no_room(options.artwork, e) }
   planned = if options.split is some(seconds) {
     job.split_up(engraver, wanted.runs, unsplit, art.protected, seconds)
@@ -127,9 +128,8 @@ fn run(options: Options) {
   }
 
   try_and_write(options, engraver, planned, wanted.runs)
-  if wanted.holds_dot.find(false) is some(first) {
-    others = wanted.holds_dot[first + 1..].count(holds => not holds)
-    warn_of_thin(options.artwork, art.line_numbers[first], others)
+  if first_thin_line is some(line_number) {
+    warn_of_thin(options.artwork, line_number, wanted.holds_dot.count(holds => not holds) - 1)
   }
 
   io.print_error(listing.summary(engraver, planned))
