@@ -559,3 +559,112 @@ test "the marks of a grid's many seams are see-through" with scenarios {
     expect solid.count("<rect") == seam_count
   })
 }
+
+// The listing of a job with one pass and no waits.
+fn one_pass(sweeps: Str, seconds: Str) -> Text {
+  "{expected_sweeps.cut_text("pass 1").0}pass 1\n{sweeps}\ntime {seconds}\n"
+}
+
+test "a later shape covers or erases an earlier one, however the lines end" with scenarios {
+  with_artwork(
+    "circle 40 7.5 2.5 2\r\nrect 90 7 1 3 1  # covers\rrect 0 7 2 1 1\nrect 40 6 5 3 1\n",
+    () => {
+      sweeps = """
+        sweep 0.500 6.500 8.500
+          run 99000.000 199000.000 40
+        sweep 1.500 10.500 5.500
+          run 99000.000 399000.000 90
+          run 399000.000 499000.000 40
+        sweep 2.500 4.500 10.500
+          run 99000.000 299000.000 40
+          run 399000.000 599000.000 40
+        sweep 3.500 9.500 5.500
+          run 99000.000 399000.000 40
+        sweep 4.500 6.500 8.500
+          run 99000.000 199000.000 40
+        sweep 5.500 9.500 5.500
+          run 99000.000 399000.000 40
+        """
+
+      expect run_command("m a") == CommandResult {
+        stdout: one_pass(sweeps, "5.400000"),
+        stderr: "6 sweeps in 1 pass, about 5.4 s\n",
+      }
+    },
+  )
+}
+
+test "a polygon that crosses itself is filled by the even-odd rule" with scenarios {
+  with_artwork("polygon 70 5 0 11 0 11 4 7 4 7 1 9 1 9 2 5 2\n", () => {
+    sweeps = """
+      sweep 0.500 4.500 11.500
+        run 99000.000 699000.000 70
+      sweep 1.500 11.500 4.500
+        run 99000.000 299000.000 70
+        run 499000.000 699000.000 70
+      sweep 2.500 6.500 11.500
+        run 99000.000 499000.000 70
+      sweep 3.500 11.500 6.500
+        run 99000.000 499000.000 70
+      """
+
+    expect run_command("m a") == CommandResult {
+      stdout: one_pass(sweeps, "4.800000"),
+      stderr: "4 sweeps in 1 pass, about 4.8 s\n",
+    }
+  })
+}
+
+test "a slow beam is switched on as its sweep starts, with the same room at both ends"
+    with scenarios {
+  with_artwork("rect 55 45 0 2 2\n", () => {
+    write_file("m", "bed 100 12\ndot 1\nspeed 300\nacceleration 3000\ndelay 200000\n")
+    sweeps = """
+      sweep 0.500 0.000 92.000
+        run 0.000 6666.666 55
+      sweep 1.500 92.000 0.000
+        run 0.000 6666.666 55
+      """
+
+    expect run_command("m a") == CommandResult {
+      stdout: one_pass(sweeps, "0.920391"),
+      stderr: "2 sweeps in 1 pass, about 0.9 s\n",
+    }
+  })
+}
+
+test "artwork is refused if one dot is within the run-up, or below the bed" with scenarios {
+  (engraver, shape, message) = each(
+    (
+      shop,
+      "rect 60 14.9 10 20 10\n",
+      "from x = 14.9 to 34.9 at y = 10 is too near the side of the bed: a sweep needs 15 mm of run-up at each end. Move it in, or lower the speed",
+    ),
+    (small_machine, "rect 60 5 11 2 2\n", "from x = 5 to 7 at y = 12 goes off the bed"),
+  )
+
+  with_artwork(shape, () => {
+    write_file("m", engraver)
+    expect run_command("m a") == refusal(1, "a: the artwork {message}")
+  })
+}
+
+test "the picture can't replace the artwork, even if the sweeps could be saved" with scenarios {
+  with_tool(() => {
+    expect run_command("m a -o job -p ./a") == refusal(2, "./a would overwrite a")
+    expect read_file("a") == artwork_file and read_file("job") is none
+  })
+}
+
+test "marks below a dashed line are planned by bands, with a split frame or without"
+    with scenarios {
+  marks = List.filled_by(20, i => "rect 60 {20 + 28 * i} 20 1 2\n").join("")
+  dashes = List.filled_by(14, i => "rect 60 {20 + 40 * i} 10 38 0.2\n").join("")
+  with_artwork(marks + dashes, () => {
+    write_file("m", "bed 600 400\ndot 0.1\nspeed 100\nacceleration 5000\ndelay 250\n")
+    expect run_command("m a -o job").stderr.ends_with(", about 46.1 s (1 min 59 s in one pass)\n")
+    write_file("a", "{marks}{dashes}rect 70 30 40 540 30\nrect 0 31 41 538 28\n")
+    expect run_command("m a --split 10 -o job").stderr
+      .ends_with(" with 2 seams, about 3 min 9 s (28 min 1 s without --split)\n")
+  })
+}
