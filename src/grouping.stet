@@ -9,6 +9,7 @@ import ./bands
 import ./cuts
 import ./islands { Island }
 import ./machine { Machine }
+import ./merging
 import ./motion { Position, home }
 import ./route { Route, Span }
 import ./sweep { Sweep }
@@ -86,7 +87,7 @@ pub fn by_bands(machine: Machine, all: [Island], groups: [Group], price: Size) -
 // Plans a band as if it were the whole job. Such plans in turn only leave out the trips home
 // between them, so they're no slower than that many jobs.
 fn plan_alone(machine: Machine, all: [Island], band: [Size], price: Size) -> List<Group> {
-  spans = spans_of(all, band)
+  spans = merging.spans_of(all, band)
   quickest = route.quickest(machine, route.all_routes(machine, spans), home, home)
   whole = group_of(all, copy band, spans, quickest)
   if band.size <= bands.most_islands { regroup(machine, all, [whole], price) } else { [whole] }
@@ -113,7 +114,7 @@ pub fn split(
   for piece, pass in pass_of { members[pass].push(piece) }
 
   start = List.filled_by(routes.size, i => {
-    group_of(pieces, members[i], spans_of(pieces, members[i]), routes[i])
+    group_of(pieces, members[i], merging.spans_of(pieces, members[i]), routes[i])
   })
 
   regroup(machine, pieces, start, price)
@@ -177,7 +178,7 @@ spec fn join_is_slower(
       if route.is_one_pass(
         machine,
         sweeps,
-        merge_of(groups[min(kept, dropped)].spans, groups[max(kept, dropped)].spans),
+        merging.merge_of(groups[min(kept, dropped)].spans, groups[max(kept, dropped)].spans),
       ) and route.are_timed(machine, sweeps, joined.entry, joined.time, joined.exit) {
         total_time(machine, routes_of(groups).with_item_at(kept, joined).without(dropped))
           > total_time(machine, routes_of(groups)) + loss
@@ -313,7 +314,7 @@ fn in_turn(
 ) -> List<Group> {
   claim result.size == strips.size
 
-  spans = strips.map(members => spans_of(all, members))
+  spans = strips.map(members => merging.spans_of(all, members))
   routes = spans.map(own => route.all_routes(machine, own))
   var groups = List<Group>()
   for i, members in strips {
@@ -369,8 +370,8 @@ fn quickest_pair(
   from: Position,
   to: Position,
 ) -> Pair {
-  left_spans = spans_of(all, cut.left)
-  right_spans = spans_of(all, cut.right)
+  left_spans = merging.spans_of(all, cut.left)
+  right_spans = merging.spans_of(all, cut.right)
   left_routes = route.all_routes(machine, left_spans)
   right_routes = route.all_routes(machine, right_spans)
   var choices = List<(Int, Bool, Route, Route)>()
@@ -460,13 +461,13 @@ fn join_if_no_worse(
     (from, to, room) = room_for_both(machine, groups, kept, dropped)
     allowed = room + loss
     (a, b) = (groups[early].spans[..], groups[late].spans[..])
-    if is_too_far(machine, a, b, allowed - machine.wait()) {
-      proof all_take_longer(machine, merge_of(a, b), from, to, allowed)
+    if merging.is_too_far(machine, a, b, allowed - machine.wait()) {
+      proof all_take_longer(machine, merging.merge_of(a, b), from, to, allowed)
       proof cannot_join(machine, groups, kept, dropped, from, to, room, loss)
       continue
     }
 
-    spans = merged(a, b)
+    spans = merging.merged(a, b)
     best = route.quickest(machine, route.all_routes(machine, spans), from, to)
     if best.time_between(machine, from, to) <= allowed {
       prove time_through(machine, from, [best], to) == best.exact_time(machine, from, to)
@@ -520,123 +521,4 @@ fn surroundings(groups: [Group], at: Size) -> (Position, Position) {
 fn detour(machine: Machine, groups: [Group], at: Size) -> Int {
   (from, to) = surroundings(groups, at)
   groups[at].route.time_between(machine, from, to) - motion.travel_time(machine, from, to)
-}
-
-// The spans of two passes as those of one, a row at a time.
-data Merger { a: [Span], b: [Span] }
-
-Merger is Iterator {
-  fn next(edit self) -> Span? {
-    claim (old self).remaining() == if result is some(span) { [span] + @remaining() } else { [] }
-    claim result is not none or @remaining().is_empty()
-
-    is_in_a = @a.size > 0 and (@b.is_empty() or @a[0].row <= @b[0].row)
-    is_in_b = @b.size > 0 and (@a.is_empty() or @b[0].row <= @a[0].row)
-    span = if is_in_a and is_in_b {
-      @a[0].with(@b[0])
-    } else if is_in_a {
-      @a[0]
-    } else {
-      try @b.first()
-    }
-
-    if is_in_a { @a = @a[1..] }
-    if is_in_b { @b = @b[1..] }
-    span
-  }
-}
-
-spec fn Merger.remaining(self) -> [Span] { merge_of(@a, @b) }
-
-spec fn merge_of(a: [Span], b: [Span]) -> [Span] {
-  decreases a.size + b.size
-
-  if a.is_empty() or b.is_empty() { return a + b }
-  if a[0].row < b[0].row { return [a[0]] + merge_of(a[1..], b) }
-  if b[0].row < a[0].row { return [b[0]] + merge_of(a, b[1..]) }
-  [Span { row: a[0].row, left: min(a[0].left, b[0].left), right: max(a[0].right, b[0].right) }]
-    + merge_of(a[1..], b[1..])
-}
-
-fn merged(a: [Span], b: [Span]) -> List<Span> {
-  claim result == merge_of(a, b)
-  claim if go_down(a) and go_down(b) { go_down(result) and just_enclose(result, a, b) } by {
-    merge_encloses(a, b)
-  }
-
-  Merger { a, b }.list()
-}
-
-// Whether one pass over both sets of spans has too far to go to be swept in `time`. For most pairs
-// a few rows show that, which is what makes it affordable to try them all.
-fn is_too_far(machine: Machine, a: [Span], b: [Span], time: Int) -> Bool {
-  claim if result {
-    1000 * machine.dot * route.least_dots(merge_of(a, b)) > time * machine.speed
-  }
-
-  most_dots = time * machine.speed / (1000 * machine.dot)
-  var dots = 0, above: Span? = none
-  spec var seen: [Span] = []
-  for span in Merger { a, b } {
-    invariant seen + _rest.remaining() == merge_of(a, b)
-    invariant dots == route.least_dots(seen) and above == seen.last()
-
-    dots += span.least_dots_after(above)
-    spec seen = seen + [span]
-    if dots > most_dots {
-      proof route.more_rows_go_farther(merge_of(a, b), seen.size)
-      return true
-    }
-
-    above = span
-  }
-
-  false
-}
-
-spec fn go_down(spans: [Span]) -> Bool {
-  every j, span in spans {
-    every i in 0..j { spans[i].row < span.row }
-  }
-}
-
-// Each span of `a` and `b` is within one of `spans`, and those reach no farther than they must.
-spec fn just_enclose(spans: [Span], a: [Span], b: [Span]) -> Bool {
-  (every own in a { is_within(own, spans) })
-    and (every own in b { is_within(own, spans) })
-    and every span in spans {
-      a.has(span) or b.has(span) or any one in a {
-        any other in b {
-          one.row == other.row
-            and span == Span {
-              row: one.row,
-              left: min(one.left, other.left),
-              right: max(one.right, other.right),
-            }
-        }
-      }
-    }
-}
-
-spec fn is_within(own: Span, spans: [Span]) -> Bool {
-  any span in spans {
-    span.row == own.row and span.left <= own.left and own.right <= span.right
-  }
-}
-
-// The sweeps of one pass over these islands, from top to bottom.
-fn spans_of(all: [Island], members: [Size]) -> List<Span> {
-  var spans = List<Span>()
-  for member in members {
-    // Islands come in order of their top rows and skip no rows, so the rows that this one shares
-    // with those before it are the last ones in `spans`.
-    own = all[member].spans
-    rows_from_top = if spans.last() is some(last) { max(last.row + 1 - own[0].row, 0) } else { 0 }
-    top = spans.size - rows_from_top
-    shared_rows = min(rows_from_top, own.size)
-    for i, span in own[..shared_rows] { spans[top + i] = spans[top + i].with(span) }
-    spans.extend(own[shared_rows..])
-  }
-
-  spans
 }

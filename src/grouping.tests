@@ -16,7 +16,7 @@ fn scatter(seed: u64, count: Int) -> List<Island> {
 }
 
 fn whole(all: [Island]) -> Group {
-  as_one(shop_machine, all.size, spans_of(all, List.filled_by(all.size, i => Size(i))))
+  as_one(shop_machine, all.size, merging.spans_of(all, List.filled_by(all.size, i => Size(i))))
 }
 
 fn planned(all: [Island]) -> List<Route> {
@@ -43,7 +43,7 @@ fn expect_every_separation_to_pay(seed: u64) {
     for dropped, other in groups {
       if kept == dropped { continue }
       members = (group.members + other.members).sorted()
-      for joined in route.all_routes(shop_machine, spans_of(all, members)) {
+      for joined in route.all_routes(shop_machine, merging.spans_of(all, members)) {
         var changed = copy routes
         changed[kept] = joined
         changed.remove(dropped)
@@ -85,13 +85,6 @@ test "two passes that belong together are joined, however far apart in the order
   expect groups.size == 37 and groups.any(group => group.members == [before, before + apart])
 }
 
-// Each of the 200 rows is 101 mm across, which takes 2.02 s at full speed.
-test "a join is ruled out early if the head would have too far to go" {
-  (a, b) = (bar(0, 10).spans, bar(1, 110).spans)
-  expect is_too_far(nimble_machine, a, b, 403_999_999)
-  expect not is_too_far(nimble_machine, a, b, 404_000_000)
-}
-
 // Tries every grouping of the islands in the set `left`, in every order and by every route.
 // `routes[set - 1]` are those of one pass over a set.
 fn least_time(routes: [[Route; 4]], left: Int, head: Position) -> Int {
@@ -115,7 +108,7 @@ test "on small layouts, the plan is within 2% of the best there is" {
   full_set = (1 << all.size) - 1
   routes = List.filled_by(full_set, i => {
     members = everyone.filter(member => ((i + 1) >> member) & 1 == 1)
-    route.all_routes(shop_machine, spans_of(all, members))
+    route.all_routes(shop_machine, merging.spans_of(all, members))
   })
 
   least = least_time(routes, full_set, home)

@@ -88,16 +88,6 @@ proof fn joins(machine: Machine, routes: [Route], kept: Int, dropped: Int, joine
   }
 }
 
-proof fn merge_encloses(a: [Span], b: [Span]) {
-  require go_down(a) and go_down(b)
-  claim go_down(merge_of(a, b)) and just_enclose(merge_of(a, b), a, b)
-  decreases a.size + b.size
-
-  if a.size > 0 and b.size > 0 {
-    merge_encloses(a[Int(a[0].row <= b[0].row)..], b[Int(b[0].row <= a[0].row)..])
-  }
-}
-
 // Every single pass over the spans takes longer than `time` to get from one place to the other.
 spec fn takes_longer(
   machine: Machine,
@@ -139,7 +129,7 @@ proof fn cannot_join(
   require 0 <= kept < groups.size, 0 <= dropped < groups.size
   require takes_longer(
     machine,
-    merge_of(groups[min(kept, dropped)].spans, groups[max(kept, dropped)].spans),
+    merging.merge_of(groups[min(kept, dropped)].spans, groups[max(kept, dropped)].spans),
     from,
     to,
     room + loss,
