@@ -13,6 +13,7 @@ import ./merging
 import ./motion { Position, home }
 import ./route { Route, Span }
 import ./sweep { Sweep }
+import ./timing { time_of_both, time_through, total_time }
 
 // Passes this near in the order are joined first. They're fewer to try, and an early join with a
 // far one can spoil a better one.
@@ -189,18 +190,6 @@ spec fn join_is_slower(
 
 spec fn routes_of(groups: [Group]) -> [Route] { groups.map(group => group.route) }
 
-spec fn total_time(machine: Machine, routes: [Route]) -> Int {
-  time_through(machine, home, routes, home)
-}
-
-// The time to come from one place, follow each route in turn and go on to another.
-spec fn time_through(machine: Machine, from: Position, routes: [Route], to: Position) -> Int {
-  first = routes.first() else return motion.travel_time(machine, from, to)
-  motion.travel_time(machine, from, first.entry)
-    + first.time
-    + time_through(machine, first.exit, routes[1..], to)
-}
-
 fn cut_up(machine: Machine, all: [Island], take pending: List<Group>, price: Size) -> List<Group> {
   claim is_no_worse(machine, result, old pending)
 
@@ -215,8 +204,8 @@ fn cut_up(machine: Machine, all: [Island], take pending: List<Group>, price: Siz
     to = pending.last()?.route.entry else home
     if quicker_parts(machine, all, group, from, to, price) is some(parts) {
       spec (earlier, later) = (routes_of(done), routes_of(pending.reversed()))
-      proof splits(machine, earlier, [group.route], later)
-      proof splits(machine, earlier, routes_of(parts), later)
+      proof timing.splits(machine, earlier, [group.route], later)
+      proof timing.splits(machine, earlier, routes_of(parts), later)
       prove routes_of(done + (pending + [group]).reversed()) == earlier + [group.route] + later
       prove routes_of(done + (pending + parts.reversed()).reversed())
         == earlier + routes_of(parts) + later
@@ -399,16 +388,6 @@ fn Pair.cost(self, machine: Machine, from: Position, to: Position, price: Size) 
   time_of_both(machine, @first.route, @second.route, from, to) + toll(@first, @second, price)
 }
 
-fn time_of_both(
-  machine: Machine,
-  first: Route,
-  second: Route,
-  from: Position,
-  to: Position,
-) -> Int {
-  first.time_between(machine, from, second.entry) + second.time_between(machine, second.entry, to)
-}
-
 // Goes through the job once, trying groups that are at most `reach` apart in the order. Returns
 // whether it joined any.
 fn join_some(machine: Machine, edit groups: List<Group>, reach: Size, price: Size) -> Bool {
@@ -499,7 +478,7 @@ fn room_for_both(
         - total_time(machine, routes_of(groups))
       == time_through(machine, result.0, [joined], result.1) - result.2
   } by {
-    joins(machine, routes_of(groups), kept, dropped, joined)
+    timing.joins(machine, routes_of(groups), kept, dropped, joined)
   }
 
   (early, late) = (min(kept, dropped), max(kept, dropped))
