@@ -3,21 +3,16 @@
 // cuts can leave an earlier one with nothing to show for it, so it then joins any two passes that
 // do as well together. With `--split`, it goes on in the same way with the islands' pieces, and
 // each seam counts as `price` µs. Either plan may then be bettered by starting again from bands.
-part proofs/grouping
-
 import ./bands
 import ./cuts
 import ./islands { Island }
+import ./joining
 import ./machine { Machine }
 import ./merging
 import ./motion { Position, home }
 import ./route { Route, Span }
 import ./sweep { Sweep }
 import ./timing { time_of_both, time_through, total_time }
-
-// Passes this near in the order are joined first. They're fewer to try, and an early join with a
-// far one can spoil a better one.
-const near_reach = 32
 
 // Trying to join more passes than this takes long enough to notice. So a plan by bands that has
 // more is only taken up if it saves a tenth of the job.
@@ -51,9 +46,7 @@ pub fn as_one(machine: Machine, island_count: Size, take spans: List<Span>) -> G
 // Returns the passes in the order to engrave them.
 pub fn separate(machine: Machine, all: [Island], take whole: Group) -> List<Group> {
   claim result.size > 0 and is_no_loss(machine, result, old whole.route)
-  claim every early in 0..result.size {
-    every late in early + 1..result.size { separation_pays(machine, result, early, late, 0) }
-  }
+  claim joining.all_pay(machine, result, 0)
 
   regroup(machine, all, [whole], 0)
 }
@@ -62,11 +55,7 @@ pub fn separate(machine: Machine, all: [Island], take whole: Group) -> List<Grou
 pub fn by_bands(machine: Machine, all: [Island], groups: [Group], price: Size) -> List<Group>? {
   claim if result is some(better) {
     total_time(machine, routes_of(better)) < total_time(machine, routes_of(groups))
-      and every early in 0..better.size {
-        every late in early + 1..better.size {
-          separation_pays(machine, better, early, late, price)
-        }
-      }
+      and joining.all_pay(machine, better, price)
   }
 
   to_beat = cost_of_job(machine, groups, price)
@@ -107,9 +96,7 @@ pub fn split(
   routes: [Route],
   price: Size,
 ) -> List<Group> {
-  claim every early in 0..result.size {
-    every late in early + 1..result.size { separation_pays(machine, result, early, late, price) }
-  }
+  claim joining.all_pay(machine, result, price)
 
   var members = List.filled(routes.size, List<Size>())
   for piece, pass in pass_of { members[pass].push(piece) }
@@ -123,14 +110,10 @@ pub fn split(
 
 fn regroup(machine: Machine, all: [Island], take start: List<Group>, price: Size) -> List<Group> {
   claim if price == 0 { is_no_worse(machine, result, old start) }
-  claim every early in 0..result.size {
-    every late in early + 1..result.size { separation_pays(machine, result, early, late, price) }
-  }
+  claim joining.all_pay(machine, result, price)
 
   var groups = cut_up(machine, all, start, price)
-  while join_some(machine, edit groups, near_reach, price) {}
-  while join_some(machine, edit groups, groups.size, price) {}
-
+  joining.join_up(machine, edit groups, price)
   groups
 }
 
@@ -147,48 +130,7 @@ spec fn is_no_loss(machine: Machine, groups: [Group], one_pass: Route) -> Bool {
   if groups.size > 1 { saving > 0 } else { saving >= 0 }
 }
 
-// Sweeping these two groups together, by any route and in the place of either, would lose more
-// than the price of the seams between them.
-spec fn separation_pays(
-  machine: Machine,
-  groups: [Group],
-  early: Int,
-  late: Int,
-  price: Int,
-) -> Bool {
-  opaque
-
-  if not (0 <= early < late < groups.size) { return false }
-  loss = price * seams_between(groups[early], groups[late])
-  join_is_slower(machine, groups, early, late, loss)
-    and join_is_slower(machine, groups, late, early, loss)
-}
-
-// `joined` is the route that some real sweeps over both groups' rows take.
-spec fn join_is_slower(
-  machine: Machine,
-  groups: [Group],
-  kept: Int,
-  dropped: Int,
-  loss: Int,
-) -> Bool {
-  opaque
-
-  0 <= kept < groups.size and 0 <= dropped < groups.size and every sweeps: List<Sweep> {
-    every joined: Route {
-      if route.is_one_pass(
-        machine,
-        sweeps,
-        merging.merge_of(groups[min(kept, dropped)].spans, groups[max(kept, dropped)].spans),
-      ) and route.are_timed(machine, sweeps, joined.entry, joined.time, joined.exit) {
-        total_time(machine, routes_of(groups).with_item_at(kept, joined).without(dropped))
-          > total_time(machine, routes_of(groups)) + loss
-      }
-    }
-  }
-}
-
-spec fn routes_of(groups: [Group]) -> [Route] { groups.map(group => group.route) }
+pub spec fn routes_of(groups: [Group]) -> [Route] { groups.map(group => group.route) }
 
 fn cut_up(machine: Machine, all: [Island], take pending: List<Group>, price: Size) -> List<Group> {
   claim is_no_worse(machine, result, old pending)
@@ -236,7 +178,7 @@ fn quicker_parts(
 
   var best: List<Group>? = none, least = group.route.time_between(machine, from, to)
   if quicker_pair(machine, all, group, from, to, price) is some(pair) {
-    if seams_between(pair.first, pair.second) == 0 { return [pair.first, pair.second] }
+    if pair.first.seams_with(pair.second) == 0 { return [pair.first, pair.second] }
     least = pair.cost(machine, from, to, price)
     best = [pair.first, pair.second]
   }
@@ -257,7 +199,7 @@ fn quicker_parts(
     parts = in_turn(machine, all, order, from, to)
 
     // Each new seam is counted from both of its sides.
-    seam_count = parts.sum(part => seams_between(part, group)) / 2
+    seam_count = parts.sum(part => part.seams_with(group)) / 2
     cost = time_of_all(machine, parts, from, to) + price * seam_count
     if cost < least { (best, least) = (parts, cost) }
   }
@@ -281,16 +223,22 @@ fn group_of(all: [Island], take members: List<Size>, take spans: List<Span>, way
   Group { across: outside(members, neighbors), members, spans, route: way }
 }
 
-fn seams_between(first: Group, second: Group) -> Int {
-  first.across.count(piece => is_among(second.members, piece))
+// The two groups as one pass, which has these spans and takes this route.
+pub fn Group.with(self, other: Group, take spans: List<Span>, way: Route) -> Group {
+  members = (@members + other.members).sorted()
+  Group { across: outside(members, @across + other.across), members, spans, route: way }
+}
+
+pub fn Group.seams_with(self, other: Group) -> Int {
+  @across.count(piece => is_among(other.members, piece))
 }
 
 // What the seams between two groups have to save. If they're free there may be millions, so they
 // aren't counted.
-fn toll(first: Group, second: Group, price: Size) -> Int {
+pub fn Group.toll(self, other: Group, price: Size) -> Int {
   claim result >= 0
 
-  if price == 0 { 0 } else { price * seams_between(first, second) }
+  if price == 0 { 0 } else { price * @seams_with(other) }
 }
 
 // A group for each strip, whose route suits where the head comes from and where it goes next.
@@ -385,119 +333,5 @@ fn quickest_pair(
 fn Pair.cost(self, machine: Machine, from: Position, to: Position, price: Size) -> Int {
   claim result >= time_through(machine, from, [@first.route, @second.route], to)
 
-  time_of_both(machine, @first.route, @second.route, from, to) + toll(@first, @second, price)
-}
-
-// Goes through the job once, trying groups that are at most `reach` apart in the order. Returns
-// whether it joined any.
-fn join_some(machine: Machine, edit groups: List<Group>, reach: Size, price: Size) -> Bool {
-  claim result == (groups.size < old groups.size)
-  claim is_joined_from(machine, groups, old groups, price)
-  claim if not result {
-    every early in 0..groups.size { pays_up_to(machine, groups, early, early + reach + 1, price) }
-  }
-
-  count = groups.size
-  var early = 0
-  while early < groups.size {
-    invariant early >= 0 and is_joined_from(machine, groups, old groups, price)
-
-    var late = early + 1
-    while late < groups.size and late - early <= reach {
-      invariant if groups.size == count {
-        pays_up_to(machine, groups, early, late, price)
-          and every done in 0..early { pays_up_to(machine, groups, done, done + reach + 1, price) }
-      }
-
-      if not join_if_no_worse(machine, edit groups, early, late, price) { late += 1 }
-    }
-
-    early += 1
-  }
-
-  groups.size < count
-}
-
-// The joined group takes the place of one of the two, and the head passes the other's by.
-fn join_if_no_worse(
-  machine: Machine,
-  edit groups: List<Group>,
-  early: Size,
-  late: Size,
-  price: Size,
-) -> Bool {
-  proved require early < late < groups.size
-  claim result == (groups.size < old groups.size)
-  claim is_joined_from(machine, groups, old groups, price)
-  claim result or separation_pays(machine, groups, early, late, price)
-
-  loss = toll(groups[early], groups[late], price)
-  for tried, (kept, dropped) in [(early, late), (late, early)] {
-    invariant groups == old groups
-    invariant tried < 1 or join_is_slower(machine, groups, early, late, loss)
-    invariant tried < 2 or join_is_slower(machine, groups, late, early, loss)
-
-    (from, to, room) = room_for_both(machine, groups, kept, dropped)
-    allowed = room + loss
-    (a, b) = (groups[early].spans[..], groups[late].spans[..])
-    if merging.is_too_far(machine, a, b, allowed - machine.wait()) {
-      proof all_take_longer(machine, merging.merge_of(a, b), from, to, allowed)
-      proof cannot_join(machine, groups, kept, dropped, from, to, room, loss)
-      continue
-    }
-
-    spans = merging.merged(a, b)
-    best = route.quickest(machine, route.all_routes(machine, spans), from, to)
-    if best.time_between(machine, from, to) <= allowed {
-      prove time_through(machine, from, [best], to) == best.exact_time(machine, from, to)
-      members = (groups[early].members + groups[late].members).sorted()
-      across = outside(members, groups[early].across + groups[late].across)
-      groups[kept] = Group { members, spans, route: best, across }
-      groups.remove(dropped)
-      prove routes_of(groups) == routes_of(old groups).with_item_at(kept, best).without(dropped)
-      return true
-    }
-
-    proof cannot_join(machine, groups, kept, dropped, from, to, room, loss)
-  }
-
-  false
-}
-
-// Returns where a joined group would be entered from and left for, and the time that it could take
-// between those without making the job longer.
-fn room_for_both(
-  machine: Machine,
-  groups: [Group],
-  kept: Size,
-  dropped: Size,
-) -> (Position, Position, Int) {
-  proved require kept != dropped, kept < groups.size, dropped < groups.size
-  claim every joined: Route {
-    total_time(machine, routes_of(groups).with_item_at(kept, joined).without(dropped))
-        - total_time(machine, routes_of(groups))
-      == time_through(machine, result.0, [joined], result.1) - result.2
-  } by {
-    timing.joins(machine, routes_of(groups), kept, dropped, joined)
-  }
-
-  (early, late) = (min(kept, dropped), max(kept, dropped))
-  if late == early + 1 {
-    (from, to) = (surroundings(groups, early).0, surroundings(groups, late).1)
-    return (from, to, time_of_both(machine, groups[early].route, groups[late].route, from, to))
-  }
-
-  (from, to) = surroundings(groups, kept)
-  (from, to, groups[kept].route.time_between(machine, from, to) + detour(machine, groups, dropped))
-}
-
-// Where the head is before a group, and where it goes after it.
-fn surroundings(groups: [Group], at: Size) -> (Position, Position) {
-  (groups.get(at - 1)?.route.exit else home, groups.get(at + 1)?.route.entry else home)
-}
-
-// The time that the job would save by leaving a group out.
-fn detour(machine: Machine, groups: [Group], at: Size) -> Int {
-  (from, to) = surroundings(groups, at)
-  groups[at].route.time_between(machine, from, to) - motion.travel_time(machine, from, to)
+  time_of_both(machine, @first.route, @second.route, from, to) + @first.toll(@second, price)
 }

@@ -1,5 +1,5 @@
-// How cutting and joining groups changes the time of the whole job.
-part of grouping
+// How the joins come to leave only the separations that pay.
+part of joining
 
 // Either nothing has changed, or there are fewer groups. If seams are free, they take no longer.
 spec fn is_joined_from(machine: Machine, groups: [Group], before: [Group], price: Int) -> Bool {
