@@ -1,5 +1,5 @@
 // Proposes ways to cut up a group of islands. These are guesses from a rough measure of time.
-// It's the grouping module that decides, by the real estimate.
+// It's the cutting module that decides, by the real estimate.
 import ./islands { Extent, Island }
 import ./machine { Machine }
 import ./motion

@@ -4,7 +4,7 @@
 // do as well together. With `--split`, it goes on in the same way with the islands' pieces, and
 // each seam counts as `price` µs. Either plan may then be bettered by starting again from bands.
 import ./bands
-import ./cuts
+import ./cutting
 import ./islands { Island }
 import ./joining
 import ./machine { Machine }
@@ -12,7 +12,7 @@ import ./merging
 import ./motion { Position, home }
 import ./route { Route, Span }
 import ./sweep { Sweep }
-import ./timing { time_of_both, time_through, total_time }
+import ./timing { time_through, total_time }
 
 // Trying to join more passes than this takes long enough to notice. So a plan by bands that has
 // more is only taken up if it saves a tenth of the job.
@@ -25,9 +25,6 @@ pub data Group {
   route: Route,
   across: List<Size> = [],  // the piece on the other side of each of its seams
 }
-
-// Two groups, one after the other.
-data Pair { first: Group, second: Group }
 
 // The quickest single pass over all the islands, which together have these spans. There has to be
 // at least one.
@@ -112,13 +109,13 @@ fn regroup(machine: Machine, all: [Island], take start: List<Group>, price: Size
   claim if price == 0 { is_no_worse(machine, result, old start) }
   claim joining.all_pay(machine, result, price)
 
-  var groups = cut_up(machine, all, start, price)
+  var groups = cutting.cut_up(machine, all, start, price)
   joining.join_up(machine, edit groups, price)
   groups
 }
 
 // The groups take no longer than they did, and if there are more of them, they're quicker.
-spec fn is_no_worse(machine: Machine, groups: [Group], before: [Group]) -> Bool {
+pub spec fn is_no_worse(machine: Machine, groups: [Group], before: [Group]) -> Bool {
   saving = total_time(machine, routes_of(before)) - total_time(machine, routes_of(groups))
   (groups.size > 0) == (before.size > 0)
     and if groups.size > before.size { saving > 0 } else { saving >= 0 }
@@ -132,81 +129,6 @@ spec fn is_no_loss(machine: Machine, groups: [Group], one_pass: Route) -> Bool {
 
 pub spec fn routes_of(groups: [Group]) -> [Route] { groups.map(group => group.route) }
 
-fn cut_up(machine: Machine, all: [Island], take pending: List<Group>, price: Size) -> List<Group> {
-  claim is_no_worse(machine, result, old pending)
-
-  // The job is always `done`, and then `pending` from its end. A cut leaves the other groups'
-  // routes alone, so what it saves between its two neighbors, it saves on the whole job.
-  var done = List<Group>()
-  pending.reverse()
-  while pending.pop() is some(group) {
-    invariant is_no_worse(machine, done + pending.reversed(), old pending)
-
-    from = done.last()?.route.exit else home
-    to = pending.last()?.route.entry else home
-    if quicker_parts(machine, all, group, from, to, price) is some(parts) {
-      spec (earlier, later) = (routes_of(done), routes_of(pending.reversed()))
-      proof timing.splits(machine, earlier, [group.route], later)
-      proof timing.splits(machine, earlier, routes_of(parts), later)
-      prove routes_of(done + (pending + [group]).reversed()) == earlier + [group.route] + later
-      prove routes_of(done + (pending + parts.reversed()).reversed())
-        == earlier + routes_of(parts) + later
-      pending.append(parts.reversed())
-    } else {
-      done.push(group)
-    }
-  }
-
-  done
-}
-
-// Returns the group's parts in the order to engrave them, if they're quicker than leaving it whole
-// by more than the price of the seams between them.
-fn quicker_parts(
-  machine: Machine,
-  all: [Island],
-  group: Group,
-  from: Position,
-  to: Position,
-  price: Size,
-) -> List<Group>? {
-  claim if result is some(parts) {
-    parts.size > 0
-      and time_through(machine, from, routes_of(parts), to)
-        < time_through(machine, from, [group.route], to)
-  }
-
-  var best: List<Group>? = none, least = group.route.time_between(machine, from, to)
-  if quicker_pair(machine, all, group, from, to, price) is some(pair) {
-    if pair.first.seams_with(pair.second) == 0 { return [pair.first, pair.second] }
-    least = pair.cost(machine, from, to, price)
-    best = [pair.first, pair.second]
-  }
-
-  // Half of a row of short marks may save less than the trip to the other half, though it pays to
-  // take the marks one by one. And the cut with the fewest seams takes just one bar off a grille,
-  // which would be a slow way to part them all.
-  strips = cuts.strips(machine, all, group.members, group.spans.size)
-  if strips.size < 3 { return best }
-  for order in [strips, strips.reversed()] {
-    invariant least <= time_through(machine, from, [group.route], to)
-    invariant if best is some(chosen) {
-      chosen.size > 0
-        and time_through(machine, from, routes_of(chosen), to)
-          < time_through(machine, from, [group.route], to)
-    }
-
-    parts = in_turn(machine, all, order, from, to)
-
-    // Each new seam is counted from both of its sides.
-    seam_count = parts.sum(part => part.seams_with(group)) / 2
-    cost = time_of_all(machine, parts, from, to) + price * seam_count
-    if cost < least { (best, least) = (parts, cost) }
-  }
-
-  best
-}
-
 // Those of `neighbors` that aren't among the members.
 fn outside(members: [Size], neighbors: [Size]) -> List<Size> {
   neighbors.filter(piece => not is_among(members, piece))
@@ -216,7 +138,12 @@ fn is_among(members: [Size], piece: Size) -> Bool {
   members.get(members.partition_point(member => member < piece)) == piece
 }
 
-fn group_of(all: [Island], take members: List<Size>, take spans: List<Span>, way: Route) -> Group {
+pub fn group_of(
+  all: [Island],
+  take members: List<Size>,
+  take spans: List<Span>,
+  way: Route,
+) -> Group {
   var neighbors = List<Size>()
   for member in members { neighbors.extend(all[member].neighbors) }
 
@@ -241,29 +168,7 @@ pub fn Group.toll(self, other: Group, price: Size) -> Int {
   if price == 0 { 0 } else { price * @seams_with(other) }
 }
 
-// A group for each strip, whose route suits where the head comes from and where it goes next.
-fn in_turn(
-  machine: Machine,
-  all: [Island],
-  strips: [List<Size>],
-  from: Position,
-  to: Position,
-) -> List<Group> {
-  claim result.size == strips.size
-
-  spans = strips.map(members => merging.spans_of(all, members))
-  routes = spans.map(own => route.all_routes(machine, own))
-  var groups = List<Group>()
-  for i, members in strips {
-    head = groups.last()?.route.exit else from
-    next = if i + 1 < strips.size { routes[i + 1][0].entry } else { to }
-    groups.push(group_of(all, members, spans[i], route.quickest(machine, routes[i], head, next)))
-  }
-
-  groups
-}
-
-fn time_of_all(machine: Machine, groups: [Group], from: Position, to: Position) -> Int {
+pub fn time_of_all(machine: Machine, groups: [Group], from: Position, to: Position) -> Int {
   claim result == time_through(machine, from, routes_of(groups), to)
 
   var head = from, time = 0
@@ -276,62 +181,4 @@ fn time_of_all(machine: Machine, groups: [Group], from: Position, to: Position) 
   }
 
   time + motion.travel_time(machine, head, to)
-}
-
-// Returns the best of the proposed cuts, if it costs less than leaving the group whole.
-fn quicker_pair(
-  machine: Machine,
-  all: [Island],
-  group: Group,
-  from: Position,
-  to: Position,
-  price: Size,
-) -> Pair? {
-  claim if result is some(pair) {
-    time_through(machine, from, [pair.first.route, pair.second.route], to)
-      < time_through(machine, from, [group.route], to)
-  }
-
-  best = try cuts.propose(machine, all, group.members, group.spans, price)
-    .map(cut => quickest_pair(machine, all, cut, from, to))
-    .min_by(pair => pair.cost(machine, from, to, price))
-  is_quicker = best.cost(machine, from, to, price) < group.route.time_between(machine, from, to)
-  if is_quicker { best } else { none }
-}
-
-// Tries each side first, with each of their routes.
-fn quickest_pair(
-  machine: Machine,
-  all: [Island],
-  cut: cuts.Cut,
-  from: Position,
-  to: Position,
-) -> Pair {
-  left_spans = merging.spans_of(all, cut.left)
-  right_spans = merging.spans_of(all, cut.right)
-  left_routes = route.all_routes(machine, left_spans)
-  right_routes = route.all_routes(machine, right_spans)
-  var choices = List<(Int, Bool, Route, Route)>()
-  for left in left_routes {
-    for right in right_routes {
-      choices.push((time_of_both(machine, left, right, from, to), true, left, right))
-      choices.push((time_of_both(machine, right, left, from, to), false, left, right))
-    }
-  }
-
-  (_, is_left_first, left_route, right_route) =
-    choices.min_by(choice => choice.0) else panic("there are 32 choices")
-  left = group_of(all, cut.left, left_spans, left_route)
-  right = group_of(all, cut.right, right_spans, right_route)
-  if is_left_first {
-    Pair { first: left, second: right }
-  } else {
-    Pair { first: right, second: left }
-  }
-}
-
-fn Pair.cost(self, machine: Machine, from: Position, to: Position, price: Size) -> Int {
-  claim result >= time_through(machine, from, [@first.route, @second.route], to)
-
-  time_of_both(machine, @first.route, @second.route, from, to) + @first.toll(@second, price)
 }

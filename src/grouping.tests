@@ -62,7 +62,9 @@ test "that holds for layouts in which cutting alone goes too far" {
   for seed in 0..30 {
     expect_every_separation_to_pay(u64(seed))
     all = scatter(u64(seed), 20)
-    if planned(all).size < cut_up(shop_machine, all, [whole(all)], 0).size { joined_count += 1 }
+    if planned(all).size < cutting.cut_up(shop_machine, all, [whole(all)], 0).size {
+      joined_count += 1
+    }
   }
 
   expect joined_count >= 3
