@@ -17,7 +17,7 @@ type Band = List<Size>
 // pass in the first plan.
 pub fn propose(machine: Machine, all: [Island], passes: [List<Size>]) -> List<List<Band>> {
   var found = List<List<Band>>()
-  thin = thinnest(all, List.filled_by(all.size, i => Size(i)))
+  thin = thinnest(all, islands.positions(all))
   if thin.size > 1 {
     thick = join_alike(machine, all, thin)
     found.push(thin)

@@ -6,7 +6,7 @@ const nimble = Machine { ..shop_machine, speed: 100, acceleration: 10_000 }
 fn cuts_of(picture: [Str]) -> List<Cut> {
   all = islands.find(runs_of(picture), 3).all
   spans = List.filled_by(picture.size, row => Span { row, left: 0, right: picture[0].size })
-  propose(nimble, all, List.filled_by(all.size, i => Size(i)), spans)
+  propose(nimble, all, islands.positions(all), spans)
 }
 
 test "a sweep's overhead is its two run-ups and a step" {
@@ -47,7 +47,7 @@ test "with a wait, a gap has to repay that too, over all the rows" {
 fn cuts_through(picture: [Str], price: Size) -> List<Cut> {
   all = pieces_in(runs_of(picture), 4)
   spans = List.filled_by(picture.size, row => Span { row, left: 0, right: picture[0].size })
-  propose(nimble, all, List.filled_by(all.size, i => Size(i)), spans, price)
+  propose(nimble, all, islands.positions(all), spans, price)
 }
 
 test "a narrower gap is chosen if the widest takes more seams than it's worth" {

@@ -81,10 +81,7 @@ fn quicker_parts(
     }
 
     parts = in_turn(machine, all, order, from, to)
-
-    // Each new seam is counted from both of its sides.
-    seam_count = parts.sum(part => part.seams_with(group)) / 2
-    cost = grouping.time_of_all(machine, parts, from, to) + price * seam_count
+    cost = grouping.cost_of(machine, parts, from, to, price, outer_seams: group.across.size)
     if cost < least { (best, least) = (parts, cost) }
   }
 

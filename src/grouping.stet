@@ -26,9 +26,14 @@ pub data Group {
   across: List<Size> = [],  // the piece on the other side of each of its seams
 }
 
-// The quickest single pass over all the islands, which together have these spans. There has to be
-// at least one.
-pub fn as_one(machine: Machine, island_count: Size, take spans: List<Span>) -> Group {
+// The quickest single pass over these islands, from home and back. There has to be at least one,
+// and together they have these spans.
+pub fn as_one(
+  machine: Machine,
+  all: [Island],
+  take members: List<Size>,
+  take spans: List<Span>,
+) -> Group {
   claim result.spans == old spans and route.is_timed_for(machine, result.route, result.spans)
   claim every sweeps: List<Sweep> {
     if route.is_one_pass(machine, sweeps, result.spans) {
@@ -37,7 +42,7 @@ pub fn as_one(machine: Machine, island_count: Size, take spans: List<Span>) -> G
   }
 
   quickest = route.quickest(machine, route.all_routes(machine, spans), home, home)
-  Group { members: List.filled_by(island_count, i => Size(i)), spans, route: quickest }
+  group_of(all, members, spans, quickest)
 }
 
 // Returns the passes in the order to engrave them.
@@ -55,11 +60,11 @@ pub fn by_bands(machine: Machine, all: [Island], groups: [Group], price: Size) -
       and joining.all_pay(machine, better, price)
   }
 
-  to_beat = cost_of_job(machine, groups, price)
+  to_beat = cost_of(machine, groups, home, home, price)
   var best: List<Group>? = none, least = to_beat
   for parting in bands.propose(machine, all, groups.map(group => group.members)) {
     banded = parting.flat_map(band => plan_alone(machine, all, band, price))
-    cost = cost_of_job(machine, banded, price)
+    cost = cost_of(machine, banded, home, home, price)
     if cost < least and (banded.size <= many_passes or cost < to_beat - to_beat / 10) {
       (best, least) = (banded, cost)
     }
@@ -74,15 +79,8 @@ pub fn by_bands(machine: Machine, all: [Island], groups: [Group], price: Size) -
 // Plans a band as if it were the whole job. Such plans in turn only leave out the trips home
 // between them, so they're no slower than that many jobs.
 fn plan_alone(machine: Machine, all: [Island], band: [Size], price: Size) -> List<Group> {
-  spans = merging.spans_of(all, band)
-  quickest = route.quickest(machine, route.all_routes(machine, spans), home, home)
-  whole = group_of(all, copy band, spans, quickest)
+  whole = as_one(machine, all, copy band, merging.spans_of(all, band))
   if band.size <= bands.most_islands { regroup(machine, all, [whole], price) } else { [whole] }
-}
-
-// Each seam is counted from both of its sides.
-fn cost_of_job(machine: Machine, groups: [Group], price: Size) -> Int {
-  time_of_all(machine, groups, home, home) + price * (groups.sum(group => group.across.size) / 2)
 }
 
 // Goes on from passes that take these routes. `pass_of` has the one that each piece is in.
@@ -166,6 +164,23 @@ pub fn Group.toll(self, other: Group, price: Size) -> Int {
   claim result >= 0
 
   if price == 0 { 0 } else { price * @seams_with(other) }
+}
+
+// The time that the groups take, and the price of the seams among them. If they're only part of a
+// job, `outer_seams` is how many they have with the rest of it.
+pub fn cost_of(
+  machine: Machine,
+  groups: [Group],
+  from: Position,
+  to: Position,
+  price: Size,
+  outer_seams: Size = 0,
+) -> Int {
+  claim result >= time_through(machine, from, routes_of(groups), to)
+
+  // A seam between two of them is listed by both.
+  seam_count = Size((groups.sum(group => group.across.size) - outer_seams) / 2)
+  time_of_all(machine, groups, from, to) + price * seam_count
 }
 
 pub fn time_of_all(machine: Machine, groups: [Group], from: Position, to: Position) -> Int {

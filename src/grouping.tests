@@ -16,7 +16,8 @@ fn scatter(seed: u64, count: Int) -> List<Island> {
 }
 
 fn whole(all: [Island]) -> Group {
-  as_one(shop_machine, all.size, merging.spans_of(all, List.filled_by(all.size, i => Size(i))))
+  everyone = islands.positions(all)
+  as_one(shop_machine, all, everyone, merging.spans_of(all, everyone))
 }
 
 fn planned(all: [Island]) -> List<Route> {
@@ -36,7 +37,7 @@ fn job_time(routes: [Route]) -> Int {
 fn expect_every_separation_to_pay(seed: u64) {
   all = scatter(seed, 20)
   groups = separate(shop_machine, all, whole(all))
-  expect groups.flat_map(group => group.members).sorted() == List.filled_by(all.size, i => Size(i))
+  expect groups.flat_map(group => group.members).sorted() == islands.positions(all)
 
   routes = groups.map(group => group.route)
   for kept, group in groups {
@@ -89,7 +90,7 @@ fn least_time(routes: [[Route; 4]], left: Int, head: Position) -> Int {
 // The search doesn't promise the best plan, so this uses fixed layouts, to notice if it gets worse.
 test "on small layouts, the plan is within 2% of the best there is" {
   all = scatter(u64(each(0..40)), 4)
-  everyone = List.filled_by(all.size, i => Size(i))
+  everyone = islands.positions(all)
   full_set = (1 << all.size) - 1
   routes = List.filled_by(full_set, i => {
     members = everyone.filter(member => ((i + 1) >> member) & 1 == 1)

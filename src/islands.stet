@@ -45,6 +45,9 @@ pub fn gather(runs: [Run], take of_run: List<Size>, close_gap: Int) -> Islands {
   found
 }
 
+// Each island's position in the list, which is how a group or a band names it.
+pub fn positions(all: [Island]) -> List<Size> { List.filled_by(all.size, i => Size(i)) }
+
 fn touching_runs(runs: [Run]) -> Sets {
   var sets = Sets(runs.size), above = 0
   for index, run in runs {

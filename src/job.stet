@@ -90,7 +90,7 @@ pub fn plan(machine: Machine, runs: [Run]) -> Job {
 
   if runs.is_empty() { return Job { passes: [], one_pass_time: 0 } }
   found = islands.find(runs, cuts.sweep_overhead(machine) / machine.dot)
-  whole = grouping.as_one(machine, found.all.size, route.spans_over(runs))
+  whole = grouping.as_one(machine, found.all, islands.positions(found.all), route.spans_over(runs))
   one_pass_time = whole.route.time_between(machine, home, home)
   first = grouping.separate(machine, found.all, whole)
   var layout = lay_out(found, first), before_bands: Layout? = none
