@@ -2,13 +2,10 @@
 part proofs/job
 
 import ./artwork { Area, Shape }
-import ./cuts
 import ./fields { millimeters }
-import ./grouping { Group }
-import ./islands { Islands }
 import ./machine { Machine }
 import ./motion { Position, home }
-import ./pieces
+import ./planner { Layout, Tries }
 import ./protection
 import ./raster { Block, Dots, Grid, Run, Spot }
 import ./route { Route }
@@ -26,13 +23,12 @@ pub fn Pass.waits_before(self, machine: Machine, at: Size) -> Bool {
 pub data Job {
   passes: List<Pass>,
   one_pass_time: Int,  // µs that it would take with no islands separated
-  layout: Layout = Layout {},
-  before_bands: Layout? = none,  // the first plan, if one by bands took its place
+  layout: Frozen<Layout> = Frozen.of(Layout {}),
   split: Split? = none,
 }
 
-// The route that each pass takes, and the pass that burns each of the wanted runs.
-pub data Layout { routes: List<Route> = [], pass_of: List<Size> = [] }
+// The job without `--split`, and the planner's tries at it, which that option goes on from.
+pub data Plan { job: Job, tries: Tries }
 
 // What `--split` made of a job.
 pub data Split {
@@ -61,25 +57,25 @@ pub fn wanted_dots(machine: Machine, shapes: [Shape]) -> Dots {
 }
 
 // The runs are in the order that `raster.rasterize` gives.
-pub fn plan(machine: Machine, runs: [Run]) -> Job {
+pub fn plan(machine: Machine, runs: [Run]) -> Plan {
   proved require raster.is_in_order(runs)
   claim fails == any run in runs { lacks_room(machine, run) }
-  claim if succeeds { burns_just(machine, sweeps_of(result.passes), runs) }
-  claim if succeeds { result.split is none }
+  claim if succeeds { burns_just(machine, sweeps_of(result.job.passes), runs) }
+  claim if succeeds { result.job.split is none }
   claim if succeeds {
-    is_laid_out(machine, result.passes, runs, result.layout.pass_of)
+    is_laid_out(machine, result.job.passes, runs, result.job.layout.pass_of)
   }
 
   // A job of several passes is quicker than any one pass over all the rows.
   // - That it beats `one_pass_time` holds because it's checked below.
-  claim if succeeds and result.passes.size > 1 {
-    time_of_job(machine, result.passes) < result.one_pass_time
+  claim if succeeds and result.job.passes.size > 1 {
+    time_of_job(machine, result.job.passes) < result.job.one_pass_time
   }
 
   claim if succeeds {
     every other: List<Sweep> {
       if route.is_one_pass(machine, other, route.rows_of(runs)) {
-        result.one_pass_time <= route.pass_time(machine, home, other, home)
+        result.job.one_pass_time <= route.pass_time(machine, home, other, home)
       }
     }
   }
@@ -88,53 +84,45 @@ pub fn plan(machine: Machine, runs: [Run]) -> Job {
     fail NoRoom { message: why_no_room(machine, run) }
   }
 
-  if runs.is_empty() { return Job { passes: [], one_pass_time: 0 } }
-  found = islands.find(runs, cuts.sweep_overhead(machine) / machine.dot)
-  whole = grouping.as_one(machine, found.all, islands.positions(found.all), route.spans_over(runs))
-  one_pass_time = whole.route.time_between(machine, home, home)
-  first = grouping.separate(machine, found.all, whole)
-  var layout = lay_out(found, first), before_bands: Layout? = none
-  if grouping.by_bands(machine, found.all, first, 0) is some(better) {
-    before_bands = replace(edit layout, lay_out(found, better))
-  }
-
-  job = Job { ..engrave(machine, runs, layout, one_pass_time), before_bands }
+  (tries, one_pass_time) = planner.with_whole_islands(machine, runs)
+  job = engrave(machine, runs, tries.best(), one_pass_time)
 
   // The groups were chosen from their routes. This adds up the sweeps that were really made.
   if job.passes.size > 1 and job.time(machine) >= job.one_pass_time {
     panic("separating the islands didn't shorten the job")
   }
 
-  job
+  Plan { job, tries }
 }
 
-// Shares islands among passes, where that saves more than `seconds` for each seam. `unsplit` is the
-// job that `plan` gave for these runs.
+// Shares islands among passes, where that saves more than `seconds` for each seam. `unsplit` is
+// what `plan` gave for these runs.
 pub fn split_up(
   machine: Machine,
   runs: [Run],
-  take unsplit: Job,
+  take unsplit: Plan,
   protected: [Area],
   seconds: SeamPrice,
 ) -> Job {
-  proved require raster.is_in_order(runs), burns_just(machine, sweeps_of(unsplit.passes), runs)
-  proved require is_laid_out(machine, unsplit.passes, runs, unsplit.layout.pass_of)
+  proved require raster.is_in_order(runs), burns_just(machine, sweeps_of(unsplit.job.passes), runs)
+  proved require is_laid_out(machine, unsplit.job.passes, runs, unsplit.job.layout.pass_of)
   claim burns_just(machine, sweeps_of(result.passes), runs)
   claim has_its_seams(machine, result, runs)
 
   // This holds because it's checked below.
   claim every area in protected { keeps_whole(machine, area, runs, result.layout.pass_of) }
-  claim is_worth_its_seams(machine, result, old unsplit.passes, seconds)
+  claim is_worth_its_seams(machine, result, old unsplit.job.passes, seconds)
 
   price = 1_000_000 * seconds
   blocks = protected.map(area => raster.block_of(area, machine.dot))
-  unsplit_time = unsplit.time(machine)
-  var job = in_pieces(machine, runs, unsplit, blocks, price)
+  unsplit_time = unsplit.job.time(machine)
+  layout = planner.with_pieces(machine, runs, unsplit.tries, blocks, price).best()
+  var job = engrave(machine, runs, layout, unsplit.job.one_pass_time)
   var found = seams.between_passes(runs, job.layout.pass_of)
 
   // This goes by the real sweeps and seams, whatever the planner expected of them.
   if unsplit_time - job.time(machine) <= price * found.size {
-    job = unsplit
+    job = take unsplit.job
     found = seams.between_passes(runs, job.layout.pass_of)
   }
 
@@ -150,41 +138,7 @@ pub fn split_up(
   job
 }
 
-fn in_pieces(machine: Machine, runs: [Run], unsplit: Job, protected: [Block], price: Size) -> Job {
-  proved require raster.is_in_order(runs)
-  claim burns_just(machine, sweeps_of(result.passes), runs)
-  claim is_laid_out(machine, result.passes, runs, result.layout.pass_of)
-
-  found = pieces.find(runs, protected, cuts.sweep_overhead(machine) / machine.dot)
-
-  // Bands come last here too, since splitting a plan by bands can end in a longer job.
-  start = unsplit.before_bands else unsplit.layout
-  var pass_of_piece = List<Size>.filled(found.all.size, 0)
-  for index, piece in found.of_run { pass_of_piece[piece] = start.pass_of[index] }
-
-  var groups = grouping.split(machine, found.all, pass_of_piece, start.routes, price)
-  if unsplit.before_bands is not none
-      and grouping.by_bands(machine, found.all, groups, price) is some(better) {
-    groups = better
-  }
-
-  layout = lay_out(found, groups)
-  engrave(machine, runs, layout, unsplit.one_pass_time)
-}
-
-fn lay_out(found: Islands, groups: [Group]) -> Layout {
-  var group_of_island = List<Size>.filled(found.all.size, 0)
-  for index, group in groups {
-    for member in group.members { group_of_island[member] = index }
-  }
-
-  Layout {
-    routes: groups.map(group => group.route),
-    pass_of: found.of_run.map(island => group_of_island[island]),
-  }
-}
-
-fn engrave(machine: Machine, runs: [Run], take layout: Layout, one_pass_time: Int) -> Job {
+fn engrave(machine: Machine, runs: [Run], take layout: Frozen<Layout>, one_pass_time: Int) -> Job {
   require layout.pass_of.size == runs.size
   proved require raster.is_in_order(runs)
   claim burns_just(machine, sweeps_of(result.passes), runs)

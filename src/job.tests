@@ -7,13 +7,14 @@ import ./helpers {
   wanted_power,
 }
 import ./simulator
+import ./islands
 
 fn paths(job: Job) -> List<List<(Int, Int, Int)>> {
   job.passes.map(pass => pass.sweeps.map(each => (Int(each.y), Int(each.from), Int(each.to))))
 }
 
 test "sweeps go back and forth, and pass over empty rows" {
-  job = plan(shop_machine, runs_of(["111", "...", "111"], top: 10, left: 45))
+  job = plan(shop_machine, runs_of(["111", "...", "111"], top: 10, left: 45)).job
   expect paths(job) == [[(10_500, 30_000, 63_000), (12_500, 63_000, 30_000)]]
 
   // 30 mm from home and back, two sweeps of 33 mm, and a step of 2 mm.
@@ -22,12 +23,12 @@ test "sweeps go back and forth, and pass over empty rows" {
 
 test "no artwork takes no time" {
   machine = Machine { ..shop_machine, settle: each(0, 60_000) }
-  job = plan(machine, [])
+  job = plan(machine, []).job
   expect job.passes.is_empty() and job.time(machine) == 0
 }
 
 test "artwork that fills the usable bed takes the head to both sides" {
-  job = plan(shop_machine, [Run { row: 399, left: 15, right: 585, power: 1 }])
+  job = plan(shop_machine, [Run { row: 399, left: 15, right: 585, power: 1 }]).job
   expect paths(job) == [[(399_500, 0, 600_000)]]
 }
 
@@ -35,7 +36,7 @@ test "artwork that fills the usable bed takes the head to both sides" {
 test "a slow beam needs only the room that the head covers during its delay" {
   slow_beam = Machine { ..shop_machine, delay: 200_000 }
   runs = [Run { row: 0, left: 45, right: 555, power: 1 }]
-  job = plan(slow_beam, runs)
+  job = plan(slow_beam, runs).job
   expect paths(job) == [[(500, 0, 600_000)]]
   expect simulator.burn(slow_beam, job) == runs
 }
@@ -61,7 +62,7 @@ test "artwork with no room is refused" {
 }
 
 fn plan_text(text: Str) -> Job {
-  plan(shop_machine, raster.rasterize(artwork.parse(text).shapes, 1000).runs)
+  plan(shop_machine, raster.rasterize(artwork.parse(text).shapes, 1000).runs).job
 }
 
 fn pulses_by_pass(job: Job) -> List<Int> {
@@ -84,7 +85,7 @@ test "islands are separated only if that saves more than the extra wait" {
     each((300, 2, 26_200), (31_799, 2, 89_198), (31_800, 1, 89_200), (60_000, 1, 117_400))
 
   machine = Machine { ..slow_machine, settle }
-  job = plan(machine, runs)
+  job = plan(machine, runs).job
   expect job.passes.size == pass_count and job.time(machine) == 1000 * milliseconds
   expect job.one_pass_time == 1000 * (57_400 + settle)
 }
@@ -110,9 +111,9 @@ test "the waits after jumps count on both sides of a seam's saving" {
   machine = Machine { ..slow_machine, settle: 2000 }
   unsplit = plan(machine, runs)
   job = split_up(machine, runs, unsplit, art.protected, 1)
-  expect unsplit.time(machine) == unsplit.time(slow_machine) + 2 * 2_000_000
+  expect unsplit.job.time(machine) == unsplit.job.time(slow_machine) + 2 * 2_000_000
   expect job.time(machine) == job.time(slow_machine) + 3 * 2_000_000
-  expect job.split?.unsplit_time == unsplit.time(machine)
+  expect job.split?.unsplit_time == unsplit.job.time(machine)
 }
 
 test "distant islands stay together if separating them saves nothing" {
@@ -212,7 +213,7 @@ fn expect_every_separation_to_pay(job: Job, settle: Settle, seconds: Int = 0) {
 
 fn expect_good_plan(runs: [Run], settle: Settle = 0) -> Job {
   machine = nimble_with(settle)
-  job = plan(machine, runs)
+  job = plan(machine, runs).job
   expect simulator.burn(machine, job) == runs
 
   // With no runs there's no pass to wait for.
@@ -258,7 +259,7 @@ test "so is a scatter with waits, which often leave it fewer passes" {
   for seed in 0..60 {
     runs = scatter(u32(seed))
     count = expect_good_plan(runs, [100, 700, 2500][seed % 3]).passes.size
-    if 1 < count < plan(nimble_machine, runs).passes.size { fewer += 1 }
+    if 1 < count < plan(nimble_machine, runs).job.passes.size { fewer += 1 }
   }
 
   expect fewer >= 10
@@ -343,9 +344,9 @@ fn expect_good_split(art: Artwork, seconds: SeamPrice, settle: Settle = 0) -> Jo
   }
 
   real.sort_by(seam => (seam.row, seam.from))
-  expect job.split == Split { seams: real, unsplit_time: time_of(unsplit.passes, settle) }
-  expect job.passes == unsplit.passes
-    or time_of(unsplit.passes, settle) - time_of(job.passes, settle)
+  expect job.split == Split { seams: real, unsplit_time: time_of(unsplit.job.passes, settle) }
+  expect job.passes == unsplit.job.passes
+    or time_of(unsplit.job.passes, settle) - time_of(job.passes, settle)
       > 1_000_000 * seconds * real.size
   expect_every_separation_to_pay(job, settle, seconds)
   for area in art.protected { expect_to_be_whole(area, stretches) }
@@ -436,7 +437,7 @@ fn row_of(size: Str, left: Int, y: Int, pitch: Int) -> Text {
 }
 
 fn time_for(machine: Machine, text: Str) -> Int {
-  plan(machine, raster.rasterize(artwork.parse(text).shapes, machine.dot).runs).time(machine)
+  plan(machine, raster.rasterize(artwork.parse(text).shapes, machine.dot).runs).job.time(machine)
 }
 
 test "a dashed line doesn't slow the marks below it" {

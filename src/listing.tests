@@ -12,7 +12,7 @@ fn units(word: Str, decimals: Int) -> Int {
 }
 
 fn expect_to_read_back(machine: Machine, runs: [Run]) {
-  planned = job.plan(machine, runs)
+  planned = job.plan(machine, runs).job
   var bytes = List<u8>()
   write(machine, planned, piece => bytes.extend(piece))
 
@@ -88,7 +88,7 @@ test "each pass begins with a wait, which the time counts" (drawing: Drawing, se
 test "so does each of several passes" {
   machine = nimble_with(each(1, 50, 1001))
   runs = runs_of(List.filled(20, "1.........2.........3.........4"[..]), left: 10)
-  expect job.plan(machine, runs).passes.size == 4
+  expect job.plan(machine, runs).job.passes.size == 4
   expect_to_read_back(machine, runs)
 }
 

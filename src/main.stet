@@ -96,9 +96,9 @@ fn run(options: Options) {
   claim before listing.write(engraver, planned, _) {
     last job.plan returned unsplit
       and if options.split is some(seconds) {
-        job.is_worth_its_seams(engraver, planned, unsplit.passes, seconds)
+        job.is_worth_its_seams(engraver, planned, unsplit.job.passes, seconds)
       } else {
-        planned == unsplit
+        planned == unsplit.job
       }
   }
 
@@ -124,7 +124,7 @@ fn run(options: Options) {
   planned = if options.split is some(seconds) {
     job.split_up(engraver, wanted.runs, unsplit, art.protected, seconds)
   } else {
-    unsplit
+    take unsplit.job
   }
 
   try_and_write(options, engraver, planned, wanted.runs)

@@ -108,7 +108,7 @@ test "a reader that goes away ends the tool with 141" with scenarios {
 // would end the test unless it's isolated.
 fn main_with_wrong_plan() -> u8 {
   options = cli.read<Options>("sweeps") catch e { return cli.report(e) }
-  planned = job.plan(shop_machine, runs_of(["112"], left: 45)) catch _ { return 1 }
+  planned = job.plan(shop_machine, runs_of(["112"], left: 45)).job catch _ { return 1 }
   wanted = runs_of(["111"], left: 45)
   tasks.isolated(() => try_and_write(options, shop_machine, planned, wanted)) catch e {
     return if e is tasks.StopReport(_) { 101 } else { 3 }

@@ -4,7 +4,7 @@ import ./helpers { Drawing, Place, nimble_machine, runs_of, shapes_of, shop_mach
 test "a small burn" {
   runs = runs_of(["119", "...", "11."], top: 10, left: 45)
   var svg = List<u8>()
-  write(shop_machine, job.plan(shop_machine, runs), runs, piece => svg.extend(piece))
+  write(shop_machine, job.plan(shop_machine, runs).job, runs, piece => svg.extend(piece))
   expect svg.utf8() == """
     <svg xmlns='http://www.w3.org/2000/svg' viewBox='0 0 600000 400000' width='600mm' height='400mm'>
     <rect width='600000' height='400000' fill='#e2be8a'/>
@@ -71,7 +71,7 @@ fn attribute(tag: Str, name: Str) -> Str? {
 }
 
 fn expect_true_picture(machine: Machine, runs: [Run]) -> Seen {
-  planned = job.plan(machine, runs)
+  planned = job.plan(machine, runs).job
   var svg = List<u8>()
   write(machine, planned, runs, piece => svg.extend(piece))
   seen = look_at(svg.utf8() else panic("it isn't text"))
@@ -116,7 +116,7 @@ fn svg_of(planned: Job, runs: [Run], machine: Machine = shop_machine) -> Text {
 
 test "each seam has a red line on top, in a mark a hundredth of the bed across even at a corner" {
   runs = runs_of([".111", "11..1"], top: 10, left: 45)
-  var planned = job.plan(shop_machine, runs)
+  var planned = job.plan(shop_machine, runs).job
   plain = svg_of(planned, runs)
   planned.split = job.Split { seams: [], unsplit_time: 0 }
   expect svg_of(planned, runs) == plain

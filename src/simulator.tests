@@ -4,7 +4,7 @@ import ./job { NoRoom }
 fn sample_runs() -> List<Run> { runs_of(["1122..3", ".44444."], top: 5, left: 15) }
 
 fn sample_job() -> Job {
-  job.plan(shop_machine, sample_runs()) catch _ { panic("it fits") }
+  job.plan(shop_machine, sample_runs()).job catch _ { panic("it fits") }
 }
 
 test "a planned job burns what was wanted" {
@@ -13,7 +13,7 @@ test "a planned job burns what was wanted" {
 
 test "with more lag than was corrected for, the two directions shift apart" {
   runs = runs_of(["111111", "111111"], left: 30)
-  var planned = job.plan(shop_machine, runs)
+  var planned = job.plan(shop_machine, runs).job
 
   // Leave room to brake after the late burn.
   for edit each in planned.passes[0].sweeps { each.to += 3000 * (each.to - each.from).sign() }
@@ -62,14 +62,14 @@ test "a pulse can't begin before its sweep, or end before it begins" {
 
 test "burns that share only one dot are caught" {
   var damaged = sample_job()
-  damaged.passes.append(job.plan(shop_machine, runs_of(["22"], top: 6, left: 20)).passes)
+  damaged.passes.append(job.plan(shop_machine, runs_of(["22"], top: 6, left: 20)).job.passes)
   expect burn(shop_machine, damaged) fails :burned_twice
 }
 
 // The head goes 0.01 µm in 33 ns.
 test "a burn may be a hundredth of a micrometer out of line, and no more" {
   runs = runs_of(["111"], left: 30)
-  var planned = job.plan(shop_machine, runs)
+  var planned = job.plan(shop_machine, runs).job
   edit pulse = planned.passes[0].sweeps[0].pulses[0]
   (late, early) = each((1, 0), (0, 1))
   (pulse.on, pulse.off) = (pulse.on + 33 * late, pulse.off - 33 * early)
@@ -92,7 +92,7 @@ test "on any machine, a job burns what was wanted, or there's no room for it" (
   }
 
   runs = raster.rasterize(shapes_of(drawing, machine.dot, 5_000_000), machine.dot).runs
-  planned = job.plan(machine, runs) catch NoRoom(_) {
+  planned = job.plan(machine, runs).job catch NoRoom(_) {
     // The drawing is within 180 mm of the middle of the bed.
     (v, a) = (F64(machine.speed), F64(machine.acceleration))
     ramp = v * v / (2.0 * a)

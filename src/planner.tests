@@ -1,8 +1,7 @@
 import random
 import ./artwork
-import ./helpers { pieces_in, shop_machine }
-import ./islands
-import ./raster
+import ./helpers { shop_machine }
+import ./motion { Position }
 
 // Rectangles all over the bed. Those that touch make one island.
 fn scatter(seed: u64, count: Int) -> List<Island> {
@@ -17,12 +16,12 @@ fn scatter(seed: u64, count: Int) -> List<Island> {
 
 fn whole(all: [Island]) -> Group {
   everyone = islands.positions(all)
-  as_one(shop_machine, all, everyone, merging.spans_of(all, everyone))
+  grouping.as_one(shop_machine, all, everyone, merging.spans_of(all, everyone))
 }
 
-fn planned(all: [Island]) -> List<Route> {
-  separate(shop_machine, all, whole(all)).map(group => group.route)
-}
+fn separate(all: [Island]) -> List<Group> { regroup(shop_machine, all, [whole(all)], 0) }
+
+fn planned(all: [Island]) -> List<Route> { separate(all).map(group => group.route) }
 
 fn job_time(routes: [Route]) -> Int {
   var head = home, time = 0
@@ -36,7 +35,7 @@ fn job_time(routes: [Route]) -> Int {
 
 fn expect_every_separation_to_pay(seed: u64) {
   all = scatter(seed, 20)
-  groups = separate(shop_machine, all, whole(all))
+  groups = separate(all)
   expect groups.flat_map(group => group.members).sorted() == islands.positions(all)
 
   routes = groups.map(group => group.route)
@@ -103,8 +102,10 @@ test "on small layouts, the plan is within 2% of the best there is" {
 
 // Starts from one pass, where a seam has to save this many seconds.
 fn split_up(text: Str, seconds: Int) -> List<Group> {
-  all = pieces_in(raster.rasterize(artwork.parse(text).shapes, 1000).runs, 70)
-  split(shop_machine, all, List.filled(all.size, Size(0)), [whole(all).route], seconds * 1_000_000)
+  runs = raster.rasterize(artwork.parse(text).shapes, 1000).runs
+  found = pieces.find(runs, [], 70)
+  one_pass = Layout { routes: [whole(found.all).route], pass_of: List.filled(runs.size, Size(0)) }
+  regroup(shop_machine, found.all, groups_in(found, one_pass), seconds * 1_000_000)
 }
 
 fn seam_count(groups: [Group]) -> Int { groups.sum(group => group.across.size) / 2 }
