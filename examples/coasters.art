@@ -1,4 +1,4 @@
-# Three pieces on one sheet, and a name plate below them.
+# Three coasters on one sheet, and a name plate below them.
 
 # A target
 circle 90 80 80 50

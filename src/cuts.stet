@@ -9,16 +9,22 @@ import ./route { Span }
 pub data Cut { left: List<Size>, right: List<Size> }
 
 // How far the head could go, in µm, in the time that one more sweep spends on its run-ups and on
-// stepping to the next row. No narrower gap is worth leaving out of a row.
-pub fn sweep_overhead(machine: Machine) -> Int {
+// stepping to the next row.
+fn sweep_overhead(machine: Machine) -> Int {
   time =
     motion.move_time(machine, 2 * motion.run_up(machine)) + motion.move_time(machine, machine.dot)
   time * machine.speed / 1000
 }
 
+// The widest gap, in dots, that's quicker to sweep across than to leave out of a row. Leaving it
+// out takes one more sweep, and `extra_cost` µm besides.
+pub fn widest_close_gap(machine: Machine, extra_cost: Int = 0) -> Int {
+  (sweep_overhead(machine) + extra_cost) / machine.dot
+}
+
 // What the search needs of an island. Sorting these, and not positions in the list of islands,
 // saves most of its cache misses.
-data Piece {
+data Entry {
   member: Size,
   spans: [Span],
   top: Size,    // which of the group's sweeps its first row is in
@@ -38,26 +44,26 @@ pub fn propose(
   var cuts = List<Cut>()
   if members.size < 2 { return cuts }
 
-  var order = pieces_of(all, members, spans)
-  order.sort_by_int(piece => piece.middle)
+  var order = entries_of(all, members, spans)
+  order.sort_by_int(entry => entry.middle)
   cuts.push(cut_at(order, least_sweeping(machine, all, order, spans.size, price)))
 
   // Islands that share no rows save nothing in sweeps, but may save crossing from side to side.
   halfway = (order[0].middle + order[order.size - 1].middle) / 2
-  on_the_left = order.partition_point(piece => piece.middle <= halfway)
+  on_the_left = order.partition_point(entry => entry.middle <= halfway)
   if on_the_left < order.size { cuts.push_unique(cut_at(order, on_the_left)) }
 
   // This order keeps a line of text whole, when the islands to part are above or below it.
-  if not order.map(piece => piece.cluster_middle).is_sorted() {
-    order.sort_by_int(piece => piece.cluster_middle)
+  if not order.map(entry => entry.cluster_middle).is_sorted() {
+    order.sort_by_int(entry => entry.cluster_middle)
     cuts.push_unique(cut_at(order, least_sweeping(machine, all, order, spans.size, price)))
   }
 
   // These keep a frame's top and bottom with one of its sides, and not with what it surrounds.
   if members.any(member => not all[member].neighbors.is_empty()) {
-    order.sort_by_int(piece => all[piece.member].extent.left)
+    order.sort_by_int(entry => all[entry.member].extent.left)
     cuts.push_unique(cut_at(order, least_sweeping(machine, all, order, spans.size, price)))
-    order.sort_by_int(piece => all[piece.member].extent.right)
+    order.sort_by_int(entry => all[entry.member].extent.right)
     cuts.push_unique(cut_at(order, least_sweeping(machine, all, order, spans.size, price)))
   }
 
@@ -75,7 +81,7 @@ pub fn strips(
 ) -> List<List<Size>> {
   // One more strip is one more wait, so each row has to save its share of that too.
   wait_per_row = machine.wait() * machine.speed / (1000 * row_count)
-  close_gap = (sweep_overhead(machine) + wait_per_row) / machine.dot
+  close_gap = widest_close_gap(machine, extra_cost: wait_per_row)
   var order = copy members
   order.sort_by_int(member => all[member].extent.left)
   var found = List<List<Size>>(), right = 0
@@ -98,14 +104,14 @@ fn is_bridge(all: [Island], member: Size, close_gap: Int) -> Bool {
   neighbors.any(other => all[other].extent.left - first_end > close_gap)
 }
 
-fn pieces_of(all: [Island], members: [Size], spans: [Span]) -> List<Piece> {
+fn entries_of(all: [Island], members: [Size], spans: [Span]) -> List<Entry> {
   from all
 
-  var pieces = List<Piece>(), top = 0
+  var entries = List<Entry>(), top = 0
   for member in members {
     island = all[member]
     while spans[top].row < island.spans[0].row { top += 1 }
-    pieces.push(Piece {
+    entries.push(Entry {
       member,
       spans: island.spans,
       top,
@@ -114,15 +120,15 @@ fn pieces_of(all: [Island], members: [Size], spans: [Span]) -> List<Piece> {
     })
   }
 
-  pieces
+  entries
 }
 
-fn cut_at(order: [Piece], count: Int) -> Cut {
+fn cut_at(order: [Entry], count: Int) -> Cut {
   Cut { left: members_of(order[..count]), right: members_of(order[count..]) }
 }
 
-fn members_of(pieces: [Piece]) -> List<Size> {
-  var members = pieces.map(piece => piece.member)
+fn members_of(entries: [Entry]) -> List<Size> {
+  var members = entries.map(entry => entry.member)
   members.sort_by_int(member => member)
   members
 }
@@ -133,7 +139,7 @@ fn members_of(pieces: [Piece]) -> List<Size> {
 fn least_sweeping(
   machine: Machine,
   all: [Island],
-  order: [Piece],
+  order: [Entry],
   row_count: Size,
   price: Size,
 ) -> Int {
@@ -151,16 +157,16 @@ fn least_sweeping(
   best
 }
 
-// Item n is how many seams there would be between the first n pieces and the rest.
-fn running_seams(all: [Island], order: [Piece]) -> List<Int> {
+// Item n is how many seams there would be between the first n islands and the rest.
+fn running_seams(all: [Island], order: [Entry]) -> List<Int> {
   var places = Map<Size, Int>()
-  for at, piece in order {
-    if not all[piece.member].neighbors.is_empty() { places[piece.member] = at }
+  for at, entry in order {
+    if not all[entry.member].neighbors.is_empty() { places[entry.member] = at }
   }
 
   var counts: List<Int> = [0]
-  for at, piece in order {
-    change = all[piece.member].neighbors.sum(other => ((places.get(other) else at) - at).sign())
+  for at, entry in order {
+    change = all[entry.member].neighbors.sum(other => ((places.get(other) else at) - at).sign())
     counts.push(counts[at] + change)
   }
 
@@ -168,21 +174,21 @@ fn running_seams(all: [Island], order: [Piece]) -> List<Int> {
 }
 
 // Item n is the length in µm of the sweeps over the first n islands, with their overhead.
-fn running_lengths(machine: Machine, order: [Piece], row_count: Size) -> List<Int> {
+fn running_lengths(machine: Machine, order: [Entry], row_count: Size) -> List<Int> {
   overhead = sweep_overhead(machine)
   var swept = List<Extent?>.filled(row_count, none), length = 0
   var lengths: List<Int> = [0]
-  for piece in order {
-    for i, span in piece.spans {
+  for entry in order {
+    for i, span in entry.spans {
       var extent = Extent { left: span.left, right: span.right }
-      if swept[piece.top + i] is some(before) {
+      if swept[entry.top + i] is some(before) {
         extent = extent.with(before)
         length += (extent.width() - before.width()) * machine.dot
       } else {
         length += extent.width() * machine.dot + overhead
       }
 
-      swept[piece.top + i] = extent
+      swept[entry.top + i] = extent
     }
 
     lengths.push(length)

@@ -23,13 +23,13 @@ pub fn nimble_with(settle: Settle) -> Machine { Machine { ..nimble_machine, sett
 
 // With few places to choose from, shapes often overlap, touch and pass through a dot's center.
 pub type Place = Int where 0 <= it <= 24
-pub type Extent = Int where 1 <= it <= 12
+pub type Reach = Int where 1 <= it <= 12
 pub type Level = Int where 0 <= it <= 3
 pub type Corners = List<(Place, Place)> where it.size <= 4
 
 pub type Figure =
-  | rectangle(Place, Place, Extent, Extent)
-  | circle(Place, Place, Extent)
+  | rectangle(Place, Place, Reach, Reach)
+  | circle(Place, Place, Reach)
   | polygon([(Place, Place); 3], more: Corners)
 
 pub type Drawing = List<(Level, Figure)> where it.size <= 8

@@ -302,8 +302,8 @@ fn marks(count: Int, pitch: Int, height: Int) -> List<List<Run>> {
   List.filled_by(count, i => runs_of(List.filled(height, "1"[..]), top: 5, left: 10 + pitch * i))
 }
 
-fn planned_time(pieces: [List<Run>]) -> Int {
-  expect_good_plan(pieces.flat_map(runs => runs).sorted_by(run => (run.row, run.left)))
+fn planned_time(row: [List<Run>]) -> Int {
+  expect_good_plan(row.flat_map(runs => runs).sorted_by(run => (run.row, run.left)))
     .time(nimble_machine)
 }
 
@@ -321,9 +321,9 @@ test "with a wait, a row of clusters is separated a cluster at a time" {
 
 // The search doesn't promise the best plan, so this uses fixed layouts, to notice if it gets worse.
 test "no row of marks takes much longer than engraving each in turn" {
-  pieces = marks(each(3, 8, 21, 36), each(2, 5, 16), each(1, 2, 3, 6, 15))
-  in_turn = time_of(pieces.map(runs => plain_passes(runs)[0]))
-  expect planned_time(pieces) <= in_turn * 105 / 100
+  row = marks(each(3, 8, 21, 36), each(2, 5, 16), each(1, 2, 3, 6, 15))
+  in_turn = time_of(row.map(runs => plain_passes(runs)[0]))
+  expect planned_time(row) <= in_turn * 105 / 100
 }
 
 // Tries the ticket's rules on what the simulator burns in each pass.

@@ -14,7 +14,7 @@ fn units(word: Str, decimals: Int) -> Int {
 fn expect_to_read_back(machine: Machine, runs: [Run]) {
   planned = job.plan(machine, runs).job
   var bytes = List<u8>()
-  write(machine, planned, piece => bytes.extend(piece))
+  write(machine, planned, chunk => bytes.extend(chunk))
 
   var passes = List<Pass>(), times = List<Int>(), previous = ""
   var waits = List<(Int, Int, Int)>()  // each one's pass, the sweep that it precedes, and its ms

@@ -8,7 +8,7 @@ import ./motion { Position, home }
 import ./raster { Run }
 import ./seams { Seam }
 
-// Viewers leave faint seams between paths, but some refuse one that's megabytes long.
+// Viewers leave hairline gaps between paths, but some refuse one that's megabytes long.
 const items_per_path = 50_000
 
 const wood = [226, 190, 138]

@@ -4,7 +4,7 @@ import ./helpers { Drawing, Place, nimble_machine, runs_of, shapes_of, shop_mach
 test "a small burn" {
   runs = runs_of(["119", "...", "11."], top: 10, left: 45)
   var svg = List<u8>()
-  write(shop_machine, job.plan(shop_machine, runs).job, runs, piece => svg.extend(piece))
+  write(shop_machine, job.plan(shop_machine, runs).job, runs, chunk => svg.extend(chunk))
   expect svg.utf8() == """
     <svg xmlns='http://www.w3.org/2000/svg' viewBox='0 0 600000 400000' width='600mm' height='400mm'>
     <rect width='600000' height='400000' fill='#e2be8a'/>
@@ -73,7 +73,7 @@ fn attribute(tag: Str, name: Str) -> Str? {
 fn expect_true_picture(machine: Machine, runs: [Run]) -> Seen {
   planned = job.plan(machine, runs).job
   var svg = List<u8>()
-  write(machine, planned, runs, piece => svg.extend(piece))
+  write(machine, planned, runs, chunk => svg.extend(chunk))
   seen = look_at(svg.utf8() else panic("it isn't text"))
 
   sweeps = planned.passes.flat_map(pass => pass.sweeps)
@@ -110,7 +110,7 @@ test "what's too long for one path goes on in the next" {
 
 fn svg_of(planned: Job, runs: [Run], machine: Machine = shop_machine) -> Text {
   var svg = List<u8>()
-  write(machine, planned, runs, piece => svg.extend(piece))
+  write(machine, planned, runs, chunk => svg.extend(chunk))
   svg.into_text() else panic("it isn't text")
 }
 

@@ -78,35 +78,35 @@ fn join_close(
 }
 
 // The rows of a set of stretches, and which other sets it touches.
-data Band { first_row: Int, last_row: Int, above: Touching = :nothing, below: Touching = :nothing }
+data Slab { first_row: Int, last_row: Int, above: Touching = :nothing, below: Touching = :nothing }
 
 type Touching = nothing | only(Size) | several
 
-fn Touching.add(edit self, band: Size) {
-  self = if self is :nothing or self == :only(band) { :only(band) } else { :several }
+fn Touching.add(edit self, slab: Size) {
+  self = if self is :nothing or self == :only(slab) { :only(slab) } else { :several }
 }
 
 // Joins two sets if one ends where the other begins, and neither forks toward the other.
 fn join_stacked(edit sets: Sets, stretches: [Span], contacts: [Contact]) {
-  band_of = sets.numbered()
-  var bands = List<Band>()
+  slab_of = sets.numbered()
+  var slabs = List<Slab>()
   for at, stretch in stretches {
-    if band_of[at] == bands.size {
-      bands.push(Band { first_row: stretch.row, last_row: stretch.row })
+    if slab_of[at] == slabs.size {
+      slabs.push(Slab { first_row: stretch.row, last_row: stretch.row })
     }
 
-    bands[band_of[at]].last_row = stretch.row
+    slabs[slab_of[at]].last_row = stretch.row
   }
 
   for contact in contacts {
-    (upper, lower) = (band_of[contact.upper], band_of[contact.lower])
+    (upper, lower) = (slab_of[contact.upper], slab_of[contact.lower])
     if upper == lower { continue }
-    bands[upper].below.add(lower)
-    bands[lower].above.add(upper)
+    slabs[upper].below.add(lower)
+    slabs[lower].above.add(upper)
   }
 
   for contact in contacts {
-    (upper, lower) = (bands[band_of[contact.upper]], bands[band_of[contact.lower]])
+    (upper, lower) = (slabs[slab_of[contact.upper]], slabs[slab_of[contact.lower]])
     if upper.below is :only(_) and lower.above is :only(_) and upper.last_row < lower.first_row {
       sets.join(contact.upper, contact.lower)
     }

@@ -34,7 +34,7 @@ pub fn with_whole_islands(machine: Machine, runs: [Run]) -> (Tries, Int) {
   claim if runs.size > 0 { is_no_loss(machine, result.0, result.1) }
 
   if runs.is_empty() { return (Tries { first: Frozen.of(Layout {}) }, 0) }
-  found = islands.find(runs, cuts.sweep_overhead(machine) / machine.dot)
+  found = islands.find(runs, cuts.widest_close_gap(machine))
   whole = grouping.as_one(machine, found.all, islands.positions(found.all), route.spans_over(runs))
   one_pass_time = whole.route.time_between(machine, home, home)
   (search(machine, found, [whole], price: 0, tries_bands: true), one_pass_time)
@@ -48,7 +48,7 @@ pub fn with_pieces(
   protected: [Block],
   price: Size,
 ) -> Tries {
-  found = pieces.find(runs, protected, cuts.sweep_overhead(machine) / machine.dot)
+  found = pieces.find(runs, protected, cuts.widest_close_gap(machine))
 
   // This goes on from the first try, since splitting a plan by bands can end in a longer job.
   start = groups_in(found, unsplit.first.value)

@@ -2,7 +2,7 @@
 // doesn't grow with the area that they cover.
 //
 // A dot belongs to a shape if its center is inside. A center that's exactly on a straight edge goes
-// to the shape to its right or below it, so shapes that share an edge leave no seam. One on a
+// to the shape to its right or below it, so shapes that share an edge leave no gap. One on a
 // circle's rim is inside.
 part drawn, proofs/raster
 
@@ -48,7 +48,7 @@ fn Grid.holds(self, run: Run) -> Bool {
   0 <= run.row < @rows and 0 <= run.left and run.right <= @columns
 }
 
-// A piece of a shape's outline, which crosses the rows from `top` up to `bottom`, once each.
+// A part of a shape's outline, which crosses the rows from `top` up to `bottom`, once each.
 type Edge { layer: Size, top: Int, bottom: Int, path: EdgePath }
   claim @top < @bottom
   claim if @path is :slope(upper, lower) { upper.y < lower.y }
@@ -395,7 +395,7 @@ fn is_above(a: Cover, b: Cover) -> Bool {
   a.layer > b.layer or (a.layer == b.layer and a.right > b.right)
 }
 
-// Walks along the row, giving each stretch the power of the uppermost shape there. `open` holds the
+// Walks along the row, giving each dot the power of the uppermost shape there. `open` holds the
 // covers that have begun, and drops one that has ended when it comes to the top.
 fn paint(
   covers: [Cover],

@@ -12,7 +12,7 @@ test "a circle" {
   expect draw("circle 7 2.5 2.5 2.5") == runs_of([".777.", "77777", "77777", "77777", ".777."])
 }
 
-test "triangles that share an edge through the dots' centers leave no seam, in either order" {
+test "triangles that share an edge through the dots' centers leave no gap, in either order" {
   lower = "polygon 1 0 0 3 3 0 3\n"
   upper = "polygon 2 0 0 3 0 3 3\n"
   expect draw(each(lower + upper, upper + lower)) == runs_of(["222", "122", "112"])
