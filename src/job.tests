@@ -326,7 +326,7 @@ test "no row of marks takes much longer than engraving each in turn" {
   expect planned_time(row) <= in_turn * 105 / 100
 }
 
-// Tries the ticket's rules on what the simulator burns in each pass.
+// Tries the rules of `--split` on what the simulator burns in each pass.
 fn expect_good_split(art: Artwork, seconds: SeamPrice, settle: Settle = 0) -> Job {
   machine = nimble_with(settle)
   runs = raster.rasterize(art.shapes, 1000).runs

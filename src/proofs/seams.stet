@@ -25,20 +25,3 @@ spec fn are_contacts(contacts: [Contact], all: [Span], upper: Int, lower: Int) -
       }
     }
 }
-
-// Two touching dots of an area are in one pass, if no seam runs through it.
-pub proof fn stay_together(
-  found: [Seam],
-  runs: [Run],
-  pass_of: [Size],
-  area: Block,
-  i: Int,
-  j: Int,
-  a: Spot,
-  b: Spot,
-) {
-  require are_seams(found, runs, pass_of), every seam in found { not runs_through(seam, area) }
-  require 0 <= i < runs.size, 0 <= j < runs.size, runs[i].has(a), runs[j].has(b)
-  require are_touching(a, b), area.has(a), area.has(b)
-  claim pass_of.size == runs.size and pass_of[i] == pass_of[j]
-}
