@@ -5,7 +5,7 @@ import cli
 import file_changes
 import file_details
 import io
-import system
+import system { FileKind }
 import ./artwork { Shape }
 import ./fields { BadFile }
 import ./job { Job, NoRoom, SeamPrice }
@@ -112,10 +112,7 @@ fn run(options: Options) {
     warn_of_thin never called
   }
 
-  refuse_to_overwrite(options) catch io.Error(e) {
-    fail Failure { trouble: :bad_command, message: e.unquoted() }
-  }
-
+  refuse_to_overwrite(options)
   engraver = load(options.machine, text => machine.parse(text))
   art = load(options.artwork, text => artwork.parse(text))
   wanted = job.wanted_dots(engraver, art.shapes) catch e { fail no_room(options.artwork, e) }
@@ -150,58 +147,11 @@ fn try_and_write(options: Options, engraver: Machine, planned: Job, wanted: [Run
   burned = simulator.burn(engraver, planned) catch fault { panic("in the plan, {fault.message}") }
   if burned != wanted { panic("the plan doesn't burn the artwork") }
 
-  if options.picture is some(file) {
-    if options.out is some(out) {
-      return save_both(
-        file.path(),
-        add => picture.write(engraver, planned, burned, add),
-        out.path(),
-        add => listing.write(engraver, planned, add),
-      )
-    }
-
-    save(file.path(), add => picture.write(engraver, planned, burned, add))
-  }
-
-  save(options.out?.path(), add => listing.write(engraver, planned, add))
-}
-
-// Neither output may be an input, or the other output.
-fn refuse_to_overwrite(options: Options) {
-  for input in [options.machine, options.artwork] {
-    keep_apart(options.out, input)
-    if options.picture is some(picture) { keep_apart(picture, input) }
-  }
-
-  if options.picture is some(picture) { keep_apart(options.out, picture) }
-}
-
-// An output of none is standard output.
-fn keep_apart(output: cli.File?, other: cli.File) {
-  (name, is_same) = if output is some(file) {
-    (file.text(), is_same_place(file.path(), other.path()))
-  } else {
-    ("standard output", is_standard_output(other.path()))
-  }
-
-  if is_same {
-    fail Failure { trouble: :bad_command, message: "{name} would overwrite {other.text()}" }
-  }
-}
-
-// Names are only compared if neither file exists yet, since a pipe such as <(…) has no full name.
-// Saving to a link makes the file that it leads to.
-fn is_same_place(first: Path, second: Path) -> Bool {
-  if io.stat(first) is not none or io.stat(second) is not none {
-    return io.is_same_file(first, second)
-  }
-
-  io.is_within(file_details.resolve_link(first), file_details.resolve_link(second))
-}
-
-// A terminal or /dev/null doesn't count, since it holds nothing that could be spoiled.
-fn is_standard_output(path: Path) -> Bool {
-  io.stat(path)?.kind is some(:file | :pipe) and io.is_same_file(path, "/dev/stdout")
+  save_outputs(
+    options,
+    draw: add => picture.write(engraver, planned, burned, add),
+    list: add => listing.write(engraver, planned, add),
+  )
 }
 
 fn load<T: Owned>(file: cli.File, parse: fn(Str) -> T fails BadFile) -> T {
