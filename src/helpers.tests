@@ -1,5 +1,7 @@
 // Small drawings for tests, and a plain model of which dots they ask for.
+import random
 import ./artwork { Outline, Point, Shape }
+import ./fields { Length }
 import ./islands { Island }
 import ./machine { Machine, Settle }
 import ./pieces
@@ -80,6 +82,51 @@ fn holds(outline: Outline, x: Int, y: Int) -> Bool {
       is_inside
     }
   }
+}
+
+// The runs of an artwork file.
+pub fn runs_in(text: Str, dot: Length = 1000) -> List<Run> {
+  art = artwork.parse(text) catch e { panic("{e.message}") }
+  rasterized(art.shapes, dot)
+}
+
+// The runs of a drawing with a 1 mm dot for each place, which leaves room for any run-up here.
+pub fn runs_of_drawing(drawing: Drawing) -> List<Run> {
+  rasterized(shapes_of(drawing, 1000, 20_000))
+}
+
+pub fn rasterized(shapes: [Shape], dot: Length = 1000) -> List<Run> {
+  raster.rasterize(shapes, dot).runs catch _ { panic("there's no bed to go off") }
+}
+
+// How to scatter rectangles, in mm. Their top left corners are in an area that starts at the top of
+// the bed.
+pub data Spread {
+  count: Int,
+  has_fewer: Bool = false,  // whether the seed picks a count below that one
+  left: Int = 1,
+  area: (Int, Int),     // its width and height
+  largest: (Int, Int),  // of a rectangle
+}
+
+// Generated drawings seldom have more than a few islands, so this makes many.
+pub fn scatter(seed: u64, spread: Spread) -> List<Run> {
+  var rng = random.new(seed), text = ""
+  count = if spread.has_fewer { rng.below(spread.count) } else { spread.count }
+  for _ in 0..count {
+    text.add("rect 9 {spread.left + rng.below(spread.area.0)} {rng.below(spread.area.1)} ")
+    text.add("{1 + rng.below(spread.largest.0)} {1 + rng.below(spread.largest.1)}\n")
+  }
+
+  runs_in(text)
+}
+
+// One dot of a generated grid. Half of them are bare.
+pub type Mark = blank | also_blank | light | dark
+
+pub fn runs_of_grid<width>(grid: [[Mark; width]]) -> List<Run> {
+  lines = grid.map(marks => marks.map(mark => [".", ".", "1", "2"][Int(mark)]).join(""))
+  runs_of(lines.map(line => line[..]))
 }
 
 // Reads runs from a picture, with a digit for each dot's power and "." for bare wood.

@@ -1,4 +1,4 @@
-import ./helpers { runs_of }
+import ./helpers { Mark, runs_of, runs_of_grid }
 
 test "corners and changes of power connect, and a ring doesn't take in what it surrounds" {
   expect find(runs_of(["12.1", "..3.", "....", "1..1"]), 0).of_run == [0, 0, 0, 0, 1, 2]
@@ -18,11 +18,8 @@ test "islands that are close on some row form a cluster" {
     == [(0, 7), (0, 7), (0, 7), (10, 11), (2, 3)]
 }
 
-type Mark = blank | also_blank | light | dark
-
 test "agrees with spreading the lowest number among runs that touch" (grid: [[Mark; 7]; 6]) {
-  lines = grid.map(marks => marks.map(mark => [".", ".", "1", "2"][Int(mark)]).join(""))
-  runs = runs_of(lines.map(line => line[..]))
+  runs = runs_of_grid(grid)
   var labels = List.filled_by(runs.size, i => i), is_changing = true
   while is_changing {
     is_changing = false

@@ -3,8 +3,8 @@ import ./artwork { Artwork }
 import ./raster
 import ./machine { Acceleration, Settle, Speed }
 import ./helpers {
-  Drawing, Level, nimble_machine, nimble_with, runs_of, shapes_of, shop_machine, waited_for,
-  wanted_power,
+  Drawing, Level, Spread, nimble_machine, nimble_with, rasterized, runs_in, runs_of,
+  runs_of_drawing, scatter, shapes_of, shop_machine, waited_for, wanted_power,
 }
 import ./simulator
 import ./islands
@@ -61,9 +61,7 @@ test "artwork with no room is refused" {
   panic("it was accepted")
 }
 
-fn plan_text(text: Str) -> Job {
-  plan(shop_machine, raster.rasterize(artwork.parse(text).shapes, 1000).runs).job
-}
+fn plan_text(text: Str) -> Job { plan(shop_machine, runs_in(text)).job }
 
 fn pulses_by_pass(job: Job) -> List<Int> {
   job.passes.map(pass => pass.sweeps.sum(each => each.pulses.size)).sorted()
@@ -80,7 +78,7 @@ const slow_machine = Machine { ..shop_machine, speed: 10, acceleration: 100 }
 
 // Without waits, these bars take 25.6 s apart and 57.4 s together.
 test "islands are separated only if that saves more than the extra wait" {
-  runs = raster.rasterize(artwork.parse("rect 60 5 0 2 6\nrect 40 93 0 2 6").shapes, 1000).runs
+  runs = runs_in("rect 60 5 0 2 6\nrect 40 93 0 2 6")
   (settle, pass_count, milliseconds) =
     each((300, 2, 26_200), (31_799, 2, 89_198), (31_800, 1, 89_200), (60_000, 1, 117_400))
 
@@ -93,7 +91,7 @@ test "islands are separated only if that saves more than the extra wait" {
 // Without waits, a seam at the top of this arch's right leg saves 32 s.
 test "a seam has to save its price after the extra wait" {
   art = artwork.parse("rect 60 5 0 90 1\nrect 60 5 1 2 5\nrect 60 93 1 2 5\nwhole 0 0 50 12")
-  runs = raster.rasterize(art.shapes, 1000).runs
+  runs = rasterized(art.shapes)
   (settle, seconds, pass_count) = each((1999, 30, 2), (2000, 30, 1), (31_999, 0, 2), (32_000, 0, 1))
   machine = Machine { ..slow_machine, settle }
   expect split_up(machine, runs, plan(machine, runs), art.protected, seconds).passes.size
@@ -107,7 +105,7 @@ test "the waits after jumps count on both sides of a seam's saving" {
     "rect 60 5 0 90 1\nrect 60 5 1 2 5\nrect 60 93 1 2 5\nrect 60 5 30 2 2\nwhole 0 0 50 12"
   )
 
-  runs = raster.rasterize(art.shapes, 1000).runs
+  runs = rasterized(art.shapes)
   machine = Machine { ..slow_machine, settle: 2000 }
   unsplit = plan(machine, runs)
   job = split_up(machine, runs, unsplit, art.protected, 1)
@@ -235,29 +233,27 @@ fn expect_good_plan(runs: [Run], settle: Settle = 0) -> Job {
 }
 
 test "a drawing is burned exactly, and separated only if that's quicker" (drawing: Drawing) {
-  _ = expect_good_plan(raster.rasterize(shapes_of(drawing, 1000, 20_000), 1000).runs)
+  _ = expect_good_plan(runs_of_drawing(drawing))
 }
 
 test "so it is with any wait" (drawing: Drawing, settle: Settle) {
-  _ = expect_good_plan(raster.rasterize(shapes_of(drawing, 1000, 20_000), 1000).runs, settle)
+  _ = expect_good_plan(runs_of_drawing(drawing), settle)
 }
 
-// Generated drawings seldom have more than a few islands.
-fn scatter(seed: u32) -> List<Run> {
-  var rng = random.new(seed), text = ""
-  for _ in 0..rng.below(30) {
-    text.add("rect 9 {1 + rng.below(100)} {rng.below(40)} {1 + rng.below(8)} {1 + rng.below(15)}\n")
-  }
+const crowded = Spread { count: 30, has_fewer: true, area: (100, 40), largest: (8, 15) }
 
-  raster.rasterize(artwork.parse(text).shapes, 1000).runs catch _ { panic("there's no grid") }
-}
+// So far down the bed that its passes have jumps.
+const tall = Spread { ..crowded, count: 25, area: (100, 200) }
 
-test "so is a scatter of many islands" (seed: u32) { _ = expect_good_plan(scatter(seed)) }
+// Thin bars, so far apart that most of them are worth a pass.
+const wide = Spread { count: 70, area: (590, 20), largest: (3, 30) }
+
+test "so is a scatter of many islands" (seed: u32) { _ = expect_good_plan(scatter(seed, crowded)) }
 
 test "so is a scatter with waits, which often leave it fewer passes" {
   var fewer = 0
   for seed in 0..60 {
-    runs = scatter(u32(seed))
+    runs = scatter(u64(seed), crowded)
     count = expect_good_plan(runs, [100, 700, 2500][seed % 3]).passes.size
     if 1 < count < plan(nimble_machine, runs).job.passes.size { fewer += 1 }
   }
@@ -266,35 +262,17 @@ test "so is a scatter with waits, which often leave it fewer passes" {
 }
 
 test "so is a scatter down the whole bed, whose passes have jumps" (seed: u32, wait: Level) {
-  var rng = random.new(seed), text = ""
-  for _ in 0..rng.below(25) {
-    text.add(
-      "rect 9 {1 + rng.below(100)} {rng.below(200)} {1 + rng.below(8)} {1 + rng.below(15)}\n"
-    )
-  }
-
-  runs = raster.rasterize(artwork.parse(text).shapes, 1000).runs
-  _ = expect_good_plan(runs, [1, 700, 4000, 60_000][wait])
-}
-
-// Thin bars, so far apart that most of them are worth a pass.
-fn wide_scatter(seed: u32) -> List<Run> {
-  var rng = random.new(seed), text = ""
-  for _ in 0..70 {
-    text.add("rect 9 {1 + rng.below(590)} {rng.below(20)} {1 + rng.below(3)} {1 + rng.below(30)}\n")
-  }
-
-  raster.rasterize(artwork.parse(text).shapes, 1000).runs catch _ { panic("there's no grid") }
+  _ = expect_good_plan(scatter(seed, tall), [1, 700, 4000, 60_000][wait])
 }
 
 test "in a job of many passes, those far apart in the order pay for their separation too" {
   set_time_limit(120s)
-  expect expect_good_plan(wide_scatter(each(23, 16))).passes.size > 33
+  expect expect_good_plan(scatter(each(23, 16), wide)).passes.size > 33
 }
 
 test "so do those of any wide scatter" (seed: u32) {
   set_time_limit(120s)
-  _ = expect_good_plan(wide_scatter(seed))
+  _ = expect_good_plan(scatter(seed, wide))
 }
 
 // A row of marks of one size, evenly spaced.
@@ -329,7 +307,7 @@ test "no row of marks takes much longer than engraving each in turn" {
 // Tries the rules of `--split` on what the simulator burns in each pass.
 fn expect_good_split(art: Artwork, seconds: SeamPrice, settle: Settle = 0) -> Job {
   machine = nimble_with(settle)
-  runs = raster.rasterize(art.shapes, 1000).runs
+  runs = rasterized(art.shapes)
   unsplit = plan(machine, runs)
   job = split_up(machine, runs, unsplit, art.protected, seconds)
   expect simulator.burn(machine, job) == runs
@@ -437,7 +415,7 @@ fn row_of(size: Str, left: Int, y: Int, pitch: Int) -> Text {
 }
 
 fn time_for(machine: Machine, text: Str) -> Int {
-  plan(machine, raster.rasterize(artwork.parse(text).shapes, machine.dot).runs).job.time(machine)
+  plan(machine, runs_in(text, machine.dot)).job.time(machine)
 }
 
 test "a dashed line doesn't slow the marks below it" {
@@ -491,7 +469,7 @@ test "with --split, the marks and dashes above a frame are as quick, and so is t
   ]
 
   times = (jobs + [jobs.join("")]).map(text => {
-    runs = raster.rasterize(artwork.parse(text).shapes, machine.dot).runs
+    runs = runs_in(text, machine.dot)
     split_up(machine, runs, plan(machine, runs), [], 10).time(machine)
   })
 

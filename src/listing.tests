@@ -1,4 +1,6 @@
-import ./helpers { Drawing, Level, nimble_machine, nimble_with, runs_of, shapes_of, waited_for }
+import ./helpers {
+  Drawing, Level, nimble_machine, nimble_with, runs_of, runs_of_drawing, waited_for,
+}
 import ./job { Pass }
 import ./machine { Settle }
 import ./raster { Run }
@@ -64,7 +66,7 @@ fn expect_to_read_back(machine: Machine, runs: [Run]) {
 }
 
 test "the text has the whole job, and ends with its time" (drawing: Drawing) {
-  expect_to_read_back(nimble_machine, raster.rasterize(shapes_of(drawing, 1000, 20_000), 1000).runs)
+  expect_to_read_back(nimble_machine, runs_of_drawing(drawing))
 }
 
 test "so does that of a long pass, or a crowded sweep" {
@@ -79,10 +81,7 @@ test "so does that of a long pass, or a crowded sweep" {
 }
 
 test "each pass begins with a wait, which the time counts" (drawing: Drawing, settle: Settle) {
-  expect_to_read_back(
-    nimble_with(settle),
-    raster.rasterize(shapes_of(drawing, 1000, 20_000), 1000).runs,
-  )
+  expect_to_read_back(nimble_with(settle), runs_of_drawing(drawing))
 }
 
 test "so does each of several passes" {

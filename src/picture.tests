@@ -1,11 +1,15 @@
 import ./fields { Length }
-import ./helpers { Drawing, Place, nimble_machine, runs_of, shapes_of, shop_machine }
+import ./helpers { Drawing, Place, nimble_machine, runs_of, runs_of_drawing, shop_machine }
+
+fn svg_of(planned: Job, runs: [Run], machine: Machine = shop_machine) -> Text {
+  var svg = List<u8>()
+  write(machine, planned, runs, chunk => svg.extend(chunk))
+  svg.into_text() else panic("it isn't text")
+}
 
 test "a small burn" {
   runs = runs_of(["119", "...", "11."], top: 10, left: 45)
-  var svg = List<u8>()
-  write(shop_machine, job.plan(shop_machine, runs).job, runs, chunk => svg.extend(chunk))
-  expect svg.utf8() == """
+  expect svg_of(job.plan(shop_machine, runs).job, runs) == """
     <svg xmlns='http://www.w3.org/2000/svg' viewBox='0 0 600000 400000' width='600mm' height='400mm'>
     <rect width='600000' height='400000' fill='#e2be8a'/>
     <path stroke='#f1dcb8' stroke-width='1000' d='M30000 10500H63000M62000 12500H30000'/>
@@ -72,9 +76,8 @@ fn attribute(tag: Str, name: Str) -> Str? {
 
 fn expect_true_picture(machine: Machine, runs: [Run]) -> Seen {
   planned = job.plan(machine, runs).job
-  var svg = List<u8>()
-  write(machine, planned, runs, chunk => svg.extend(chunk))
-  seen = look_at(svg.utf8() else panic("it isn't text"))
+  svg = svg_of(planned, runs, machine)
+  seen = look_at(svg)
 
   sweeps = planned.passes.flat_map(pass => pass.sweeps)
   expect seen.trace == sweeps.map(each => (each.start(), each.end()))
@@ -90,10 +93,7 @@ fn expect_true_picture(machine: Machine, runs: [Run]) -> Seen {
 }
 
 test "shows every sweep, burn and trip of a job" (drawing: Drawing) {
-  _ = expect_true_picture(
-    nimble_machine,
-    raster.rasterize(shapes_of(drawing, 1000, 20_000), 1000).runs,
-  )
+  _ = expect_true_picture(nimble_machine, runs_of_drawing(drawing))
 }
 
 test "each of several passes has its trace, and a trip from the pass before it" {
@@ -106,12 +106,6 @@ test "what's too long for one path goes on in the next" {
   set_time_limit(120s)
   runs = List.filled_by(100_001, row => Run { row, left: 20_000, right: 20_001, power: 7 })
   expect expect_true_picture(Machine { ..shop_machine, dot: 1 }, runs).longest_path == 50_000
-}
-
-fn svg_of(planned: Job, runs: [Run], machine: Machine = shop_machine) -> Text {
-  var svg = List<u8>()
-  write(machine, planned, runs, chunk => svg.extend(chunk))
-  svg.into_text() else panic("it isn't text")
 }
 
 test "each seam has a red line on top, in a mark a hundredth of the bed across even at a corner" {

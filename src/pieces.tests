@@ -1,4 +1,4 @@
-import ./helpers { runs_of }
+import ./helpers { Mark, runs_of, runs_of_grid }
 
 // Draws the dots again, each with the letter of its piece. A gap of one dot is close.
 fn lettered(picture: [Str], protected: [Block] = []) -> List<Text> {
@@ -40,9 +40,8 @@ test "two protected bars aren't tied together by a row on which they're close" {
   expect lettered(["11111", "1.1.1", "1...1"], sides) == ["aaaaa", "b.c.d", "b...d"]
 }
 
-test "a piece is part of one island, and skips no row" (grid: [[Bool; 9]; 7]) {
-  lines = grid.map(marks => marks.map(mark => if mark { "." } else { "1" }).join(""))
-  runs = runs_of(lines.map(line => line[..]))
+test "a piece is part of one island, and skips no row" (grid: [[Mark; 9]; 7]) {
+  runs = runs_of_grid(grid)
   found = find(runs, [], 1)
   island_of = islands.find(runs, 1).of_run
   expect found.of_run.map(piece => island_of[found.of_run.find(piece) else panic("it has a run")])

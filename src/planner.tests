@@ -1,17 +1,10 @@
-import random
-import ./artwork
-import ./helpers { shop_machine }
+import ./helpers { Spread, runs_in, scatter, shop_machine }
 import ./motion { Position }
 
 // Rectangles all over the bed. Those that touch make one island.
-fn scatter(seed: u64, count: Int) -> List<Island> {
-  var rng = random.new(seed), text = ""
-  for _ in 0..count {
-    text.add("rect 9 {15 + rng.below(510)} {rng.below(250)} ")
-    text.add("{1 + rng.below(60)} {1 + rng.below(120)}\n")
-  }
-
-  islands.find(raster.rasterize(artwork.parse(text).shapes, 1000).runs, 70).all
+fn scattered_islands(seed: u64, count: Int) -> List<Island> {
+  runs = scatter(seed, Spread { count, left: 15, area: (510, 250), largest: (60, 120) })
+  islands.find(runs, 70).all
 }
 
 fn whole(all: [Island]) -> Group {
@@ -34,7 +27,7 @@ fn job_time(routes: [Route]) -> Int {
 }
 
 fn expect_every_separation_to_pay(seed: u64) {
-  all = scatter(seed, 20)
+  all = scattered_islands(seed, 20)
   groups = separate(all)
   expect groups.flat_map(group => group.members).sorted() == islands.positions(all)
 
@@ -61,7 +54,7 @@ test "that holds for layouts in which cutting alone goes too far" {
   var joined_count = 0
   for seed in 0..30 {
     expect_every_separation_to_pay(u64(seed))
-    all = scatter(u64(seed), 20)
+    all = scattered_islands(u64(seed), 20)
     if planned(all).size < cutting.cut_up(shop_machine, all, [whole(all)], 0).size {
       joined_count += 1
     }
@@ -88,7 +81,7 @@ fn least_time(routes: [[Route; 4]], left: Int, head: Position) -> Int {
 
 // The search doesn't promise the best plan, so this uses fixed layouts, to notice if it gets worse.
 test "on small layouts, the plan is within 2% of the best there is" {
-  all = scatter(u64(each(0..40)), 4)
+  all = scattered_islands(u64(each(0..40)), 4)
   everyone = islands.positions(all)
   full_set = (1 << all.size) - 1
   routes = List.filled_by(full_set, i => {
@@ -102,7 +95,7 @@ test "on small layouts, the plan is within 2% of the best there is" {
 
 // Starts from one pass, where a seam has to save this many seconds.
 fn split_up(text: Str, seconds: Int) -> List<Group> {
-  runs = raster.rasterize(artwork.parse(text).shapes, 1000).runs
+  runs = runs_in(text)
   found = pieces.find(runs, [], 70)
   one_pass = Layout { routes: [whole(found.all).route], pass_of: List.filled(runs.size, Size(0)) }
   regroup(shop_machine, found.all, groups_in(found, one_pass), seconds * 1_000_000)

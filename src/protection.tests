@@ -1,5 +1,5 @@
 import ./artwork { Area, Point, Shape }
-import ./helpers { Reach, Place, runs_of, wanted_power }
+import ./helpers { Mark, Place, Reach, runs_of_grid, wanted_power }
 import ./route { Span }
 
 test "a seam may lie along an area's edge, or end at its side" {
@@ -42,11 +42,10 @@ fn parts_dots_of(area: Area, upper: Span, lower: Span) -> Bool {
 
 // With half a dot between places, edges often pass through centers, and some areas hold no dots.
 test "agrees with trying every two dots" (
-  grid: [[Bool; 9]; 9],
+  grid: [[Mark; 9]; 9],
   places: List<(Place, Place, Reach, Reach)>,
 ) {
-  lines = grid.map(marks => marks.map(mark => if mark { "." } else { "1" }).join(""))
-  all = seams.stretches_of(runs_of(lines.map(line => line[..]))).all
+  all = seams.stretches_of(runs_of_grid(grid)).all
   areas = places.map(((x, y, w, h)) => {
     Area { corner: Point { x: 500 * (x - 4), y: 500 * (y - 4) }, width: 500 * w, height: 500 * h }
   })

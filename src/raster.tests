@@ -1,25 +1,23 @@
 import ./artwork
-import ./helpers { Drawing, runs_of, shapes_of, wanted_power }
-
-fn draw(text: Str) -> List<Run> { rasterize(artwork.parse(text).shapes, 1000).runs }
+import ./helpers { Drawing, runs_in, runs_of, shapes_of, wanted_power }
 
 test "a later shape covers an earlier one, and power 0 erases" {
-  expect draw("rect 1 0 0 6 3\nrect 2 4 1 4 1\nrect 0 1 1 2 1")
+  expect runs_in("rect 1 0 0 6 3\nrect 2 4 1 4 1\nrect 0 1 1 2 1")
     == runs_of(["111111..", "1..12222", "111111.."])
 }
 
 test "a circle" {
-  expect draw("circle 7 2.5 2.5 2.5") == runs_of([".777.", "77777", "77777", "77777", ".777."])
+  expect runs_in("circle 7 2.5 2.5 2.5") == runs_of([".777.", "77777", "77777", "77777", ".777."])
 }
 
 test "triangles that share an edge through the dots' centers leave no gap, in either order" {
   lower = "polygon 1 0 0 3 3 0 3\n"
   upper = "polygon 2 0 0 3 0 3 3\n"
-  expect draw(each(lower + upper, upper + lower)) == runs_of(["222", "122", "112"])
+  expect runs_in(each(lower + upper, upper + lower)) == runs_of(["222", "122", "112"])
 }
 
 test "shapes that miss every dot's center give no runs" {
-  expect draw("rect 9 0.6 0 0.8 5\npolygon 9 0 0.5 4 0.5 9 0.5\ncircle 9 1 1 0.5").is_empty()
+  expect runs_in("rect 9 0.6 0 0.8 5\npolygon 9 0 0.5 4 0.5 9 0.5\ncircle 9 1 1 0.5").is_empty()
 }
 
 test "the largest shapes don't overflow" {

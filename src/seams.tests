@@ -1,4 +1,4 @@
-import ./helpers { runs_of }
+import ./helpers { Mark, runs_of, runs_of_grid }
 
 test "a stretch goes on through changes of power, and ends at bare wood" {
   found = stretches_of(runs_of(["123.1", ".....", "....1"]))
@@ -21,11 +21,8 @@ test "a stretch that's divided between passes is noticed" {
   expect undivided(stretches, [2, 0, 2, 0]) is none
 }
 
-type Mark = blank | also_blank | light | dark
-
 test "the contacts are the pairs of stretches with dots that touch" (grid: [[Mark; 7]; 6]) {
-  lines = grid.map(marks => marks.map(mark => [".", ".", "1", "2"][Int(mark)]).join(""))
-  all = stretches_of(runs_of(lines.map(line => line[..]))).all
+  all = stretches_of(runs_of_grid(grid)).all
   var expected = List<Contact>()
   for upper, above in all {
     for lower, below in all {

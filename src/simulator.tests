@@ -1,4 +1,4 @@
-import ./helpers { Drawing, runs_of, shapes_of, shop_machine }
+import ./helpers { Drawing, rasterized, runs_of, shapes_of, shop_machine }
 import ./job { NoRoom }
 
 fn sample_runs() -> List<Run> { runs_of(["1122..3", ".44444."], top: 5, left: 15) }
@@ -91,7 +91,7 @@ test "on any machine, a job burns what was wanted, or there's no room for it" (
     dot: any_machine.dot % 5000 + 1,
   }
 
-  runs = raster.rasterize(shapes_of(drawing, machine.dot, 5_000_000), machine.dot).runs
+  runs = rasterized(shapes_of(drawing, machine.dot, 5_000_000), machine.dot)
   planned = job.plan(machine, runs).job catch NoRoom(_) {
     // The drawing is within 180 mm of the middle of the bed.
     (v, a) = (F64(machine.speed), F64(machine.acceleration))
