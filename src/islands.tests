@@ -18,7 +18,9 @@ test "islands that are close on some row form a cluster" {
     == [(0, 7), (0, 7), (0, 7), (10, 11), (2, 3)]
 }
 
-test "agrees with spreading the lowest number among runs that touch" (grid: [[Mark; 7]; 6]) {
+test "the islands agree with spreading the lowest number among runs that touch" (
+  grid: [[Mark; 7]; 6],
+) {
   runs = runs_of_grid(grid)
   var labels = List.filled_by(runs.size, i => i), is_changing = true
   while is_changing {

@@ -1,13 +1,20 @@
 import random
 import ./artwork { Artwork }
-import ./raster
-import ./machine { Acceleration, Settle, Speed }
 import ./helpers {
   Drawing, Level, Spread, nimble_machine, nimble_with, rasterized, runs_in, runs_of,
   runs_of_drawing, scatter, shapes_of, shop_machine, waited_for, wanted_power,
 }
-import ./simulator
 import ./islands
+import ./machine { Acceleration, Settle, Speed }
+import ./simulator
+
+// It takes 0.1 s and 0.5 mm to reach full speed.
+const slow_machine = Machine { ..shop_machine, speed: 10, acceleration: 100 }
+
+// Its dots are 0.1 mm.
+fn fine_machine(speed: Speed, acceleration: Acceleration) -> Machine {
+  Machine { ..shop_machine, dot: 100, speed, acceleration }
+}
 
 fn paths(job: Job) -> List<List<(Int, Int, Int)>> {
   job.passes.map(pass => pass.sweeps.map(each => (Int(each.y), Int(each.from), Int(each.to))))
@@ -73,9 +80,6 @@ test "tall islands are separated if the gap costs more than the extra run-ups" {
   expect pulses_by_pass(plan_text("rect 9 20 0 10 200\nrect 9 102 0 10 200")) == [200, 200]
 }
 
-// It takes 0.1 s and 0.5 mm to reach full speed.
-const slow_machine = Machine { ..shop_machine, speed: 10, acceleration: 100 }
-
 // Without waits, these bars take 25.6 s apart and 57.4 s together.
 test "islands are separated only if that saves more than the extra wait" {
   runs = runs_in("rect 60 5 0 2 6\nrect 40 93 0 2 6")
@@ -86,32 +90,6 @@ test "islands are separated only if that saves more than the extra wait" {
   job = plan(machine, runs).job
   expect job.passes.size == pass_count and job.time(machine) == 1000 * milliseconds
   expect job.one_pass_time == 1000 * (57_400 + settle)
-}
-
-// Without waits, a seam at the top of this arch's right leg saves 32 s.
-test "a seam has to save its price after the extra wait" {
-  art = artwork.parse("rect 60 5 0 90 1\nrect 60 5 1 2 5\nrect 60 93 1 2 5\nwhole 0 0 50 12")
-  runs = rasterized(art.shapes)
-  (settle, seconds, pass_count) = each((1999, 30, 2), (2000, 30, 1), (31_999, 0, 2), (32_000, 0, 1))
-  machine = Machine { ..slow_machine, settle }
-  expect split_up(machine, runs, plan(machine, runs), art.protected, seconds).passes.size
-    == pass_count
-}
-
-// Without waits, a seam at the top of the arch's right leg saves 32 s. It leaves that leg in a pass
-// of its own, and the mark below is a jump from either.
-test "the waits after jumps count on both sides of a seam's saving" {
-  art = artwork.parse(
-    "rect 60 5 0 90 1\nrect 60 5 1 2 5\nrect 60 93 1 2 5\nrect 60 5 30 2 2\nwhole 0 0 50 12"
-  )
-
-  runs = rasterized(art.shapes)
-  machine = Machine { ..slow_machine, settle: 2000 }
-  unsplit = plan(machine, runs)
-  job = split_up(machine, runs, unsplit, art.protected, 1)
-  expect unsplit.job.time(machine) == unsplit.job.time(slow_machine) + 2 * 2_000_000
-  expect job.time(machine) == job.time(slow_machine) + 3 * 2_000_000
-  expect job.split?.unsplit_time == unsplit.job.time(machine)
 }
 
 test "distant islands stay together if separating them saves nothing" {
@@ -236,7 +214,10 @@ test "a drawing is burned exactly, and separated only if that's quicker" (drawin
   _ = expect_good_plan(runs_of_drawing(drawing))
 }
 
-test "so it is with any wait" (drawing: Drawing, settle: Settle) {
+test "with any wait, a drawing is burned exactly and separated only if that's quicker" (
+  drawing: Drawing,
+  settle: Settle,
+) {
   _ = expect_good_plan(runs_of_drawing(drawing), settle)
 }
 
@@ -248,9 +229,11 @@ const tall = Spread { ..crowded, count: 25, area: (100, 200) }
 // Thin bars, so far apart that most of them are worth a pass.
 const wide = Spread { count: 70, area: (590, 20), largest: (3, 30) }
 
-test "so is a scatter of many islands" (seed: u32) { _ = expect_good_plan(scatter(seed, crowded)) }
+test "a scatter of many islands is burned exactly, and each separation pays" (seed: u32) {
+  _ = expect_good_plan(scatter(seed, crowded))
+}
 
-test "so is a scatter with waits, which often leave it fewer passes" {
+test "with waits, a scatter's separations still pay, and there are often fewer" {
   var fewer = 0
   for seed in 0..60 {
     runs = scatter(u64(seed), crowded)
@@ -261,7 +244,10 @@ test "so is a scatter with waits, which often leave it fewer passes" {
   expect fewer >= 10
 }
 
-test "so is a scatter down the whole bed, whose passes have jumps" (seed: u32, wait: Level) {
+test "a scatter whose passes have jumps is burned exactly, and each separation pays" (
+  seed: u32,
+  wait: Level,
+) {
   _ = expect_good_plan(scatter(seed, tall), [1, 700, 4000, 60_000][wait])
 }
 
@@ -270,7 +256,7 @@ test "in a job of many passes, those far apart in the order pay for their separa
   expect expect_good_plan(scatter(each(23, 16), wide)).passes.size > 33
 }
 
-test "so do those of any wide scatter" (seed: u32) {
+test "each separation pays in any wide scatter of thin bars" (seed: u32) {
   set_time_limit(120s)
   _ = expect_good_plan(scatter(seed, wide))
 }
@@ -373,17 +359,21 @@ fn tangle(seed: u32) -> Artwork {
   artwork.parse(text) catch _ { panic("it's well formed") }
 }
 
-test "so is a tangle of hollow shapes" (seed: u32, price: Level) {
+test "a tangle of hollow shapes is split only as the rules allow" (seed: u32, price: Level) {
   set_time_limit(120s)
   _ = expect_good_split(tangle(seed), [0, 1, 3, 10][price])
 }
 
-test "so is a tangle with waits" (seed: u32, price: Level, wait: Level) {
+test "with waits, a tangle is split only as the rules allow" (
+  seed: u32,
+  price: Level,
+  wait: Level,
+) {
   set_time_limit(120s)
   _ = expect_good_split(tangle(seed), [0, 1, 3, 10][price], [1, 700, 4000, 20_000][wait])
 }
 
-test "such tangles often get seams, and protected areas often move them" {
+test "the tests' tangles often get seams, and protected areas often move them" {
   var with_seams = 0, moved = 0
   for seed in 0..60 {
     art = tangle(u32(seed))
@@ -401,9 +391,30 @@ test "a frame with protected corners gets its seams just outside them" {
   expect job.split is some(made) and made.seams.map(seam => Int(seam.row)) == [15, 35]
 }
 
-// Its dots are 0.1 mm.
-fn fine_machine(speed: Speed, acceleration: Acceleration) -> Machine {
-  Machine { ..shop_machine, dot: 100, speed, acceleration }
+// Without waits, a seam at the top of this arch's right leg saves 32 s.
+test "a seam has to save its price after the extra wait" {
+  art = artwork.parse("rect 60 5 0 90 1\nrect 60 5 1 2 5\nrect 60 93 1 2 5\nwhole 0 0 50 12")
+  runs = rasterized(art.shapes)
+  (settle, seconds, pass_count) = each((1999, 30, 2), (2000, 30, 1), (31_999, 0, 2), (32_000, 0, 1))
+  machine = Machine { ..slow_machine, settle }
+  expect split_up(machine, runs, plan(machine, runs), art.protected, seconds).passes.size
+    == pass_count
+}
+
+// Without waits, a seam at the top of the arch's right leg saves 32 s. It leaves that leg in a pass
+// of its own, and the mark below is a jump from either.
+test "the waits after jumps count on both sides of a seam's saving" {
+  art = artwork.parse(
+    "rect 60 5 0 90 1\nrect 60 5 1 2 5\nrect 60 93 1 2 5\nrect 60 5 30 2 2\nwhole 0 0 50 12"
+  )
+
+  runs = rasterized(art.shapes)
+  machine = Machine { ..slow_machine, settle: 2000 }
+  unsplit = plan(machine, runs)
+  job = split_up(machine, runs, unsplit, art.protected, 1)
+  expect unsplit.job.time(machine) == unsplit.job.time(slow_machine) + 2 * 2_000_000
+  expect job.time(machine) == job.time(slow_machine) + 3 * 2_000_000
+  expect job.split?.unsplit_time == unsplit.job.time(machine)
 }
 
 // Rectangles of this size, as in "1 2", for as far as they fit before x = 580.
@@ -445,13 +456,13 @@ test "rows of marks and dashes take no longer than their jobs in turn" (seed: u3
   expect_no_slower_than_in_turn(machine, jobs)
 }
 
-test "so do a block of marks and a dashed line" {
+test "a block of marks and a dashed line take no longer than their jobs in turn" {
   block = List.filled_by(5, i => row_of("1 2", 20, 20 + 4 * i, 28)).join("")
   dashes = row_of("38 0.2", 20, each(10, 50), 40)
   expect_no_slower_than_in_turn(fine_machine(100, 5000), [block, dashes])
 }
 
-test "so do marks and dashes with a tall bar beside them, or a stipple below" {
+test "marks and dashes with a tall bar or a stipple take no longer than their jobs in turn" {
   stipple = List.filled_by(20, i => row_of("1 0.2", 20, 100 + i, 2)).join("")
   expect_no_slower_than_in_turn(fine_machine(100, 5000), [
     row_of("1 2", 20, 20, 28),
@@ -460,7 +471,7 @@ test "so do marks and dashes with a tall bar beside them, or a stipple below" {
   ])
 }
 
-test "with --split, the marks and dashes above a frame are as quick, and so is the frame" {
+test "with --split, marks, dashes and a frame take no longer than their jobs in turn" {
   machine = fine_machine(100, 5000)
   jobs: List<Text> = [
     row_of("1 2", 20, 20, 28),

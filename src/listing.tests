@@ -69,7 +69,7 @@ test "the text has the whole job, and ends with its time" (drawing: Drawing) {
   expect_to_read_back(nimble_machine, runs_of_drawing(drawing))
 }
 
-test "so does that of a long pass, or a crowded sweep" {
+test "the text has the whole of a long pass, or of a crowded sweep" {
   set_time_limit(120s)
   is_one_row = each(true, false)
   runs = List.filled_by(100_001, i => {
@@ -84,7 +84,7 @@ test "each pass begins with a wait, which the time counts" (drawing: Drawing, se
   expect_to_read_back(nimble_with(settle), runs_of_drawing(drawing))
 }
 
-test "so does each of several passes" {
+test "each of several passes begins with its own wait" {
   machine = nimble_with(each(1, 50, 1001))
   runs = runs_of(List.filled(20, "1.........2.........3.........4"[..]), left: 10)
   expect job.plan(machine, runs).job.passes.size == 4

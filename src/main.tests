@@ -58,7 +58,7 @@ test "says what separating the islands saves" with scenarios {
   })
 }
 
-test "every kind of shape, and none" with scenarios {
+test "artwork may have every kind of shape, or none" with scenarios {
   with_tool(() => {
     write_file("a", "circle 40 30 5 4\npolygon 80 20 0 28 2.5 22 9\nrect 100 200 0 5 2\n")
     expect run_command("m a -p burn.svg").exit_code == 0
@@ -146,7 +146,7 @@ test "a stripe that runs 10 m past the bed is refused in little memory" with sce
 }
 
 // Each of these has 100,000 runs or more.
-test "so is any kind of shape, past any side" with scenarios {
+test "any kind of shape, far past any side, is refused in little memory" with scenarios {
   (x, y) = (each(-10_000, 16, 50), each(-10_000, -5000, 0))
   expect_cheap_refusal(
     each(
@@ -203,7 +203,7 @@ test "the job stays as it is if a seam saves just its price, or is protected" wi
   })
 }
 
-test "if the job is no shorter, its brackets are as they were" with scenarios {
+test "if --split saves nothing, the summary compares the job with one pass" with scenarios {
   with_tool(() => {
     write_file("a", "rect 50 15 0 30 100\nrect 50 555 0 30 100\n")
     expect run_command("m a --split 0").stderr
@@ -213,7 +213,7 @@ test "if the job is no shorter, its brackets are as they were" with scenarios {
   })
 }
 
-test "without the option, areas have no effect, but their mistakes are reported" with scenarios {
+test "without --split, areas have no effect, but their mistakes are reported" with scenarios {
   with_artwork(arch, () => {
     plain = run_command("m a")
     expect plain.stderr == "6 sweeps in 1 pass, about 57.4 s\n"
@@ -277,7 +277,7 @@ test "the head waits before the first pass, and its runs count from after the wa
   })
 }
 
-test "it waits before each pass, and both of the summary's times count their waits" with scenarios {
+test "the head waits before each pass, and both of the summary's times count it" with scenarios {
   with_artwork(two_bars, () => {
     write_file("m", "settle 300  # it hardly shakes\n{small_machine}")
     first = "pass 1\nwait 0.300\n" + bar_sweeps("4.500", "7.500", 60)
@@ -516,7 +516,7 @@ test "whichever change to the disk fails, both outputs are saved or neither is" 
   })
 }
 
-test "so it is wherever the disk fills up" with scenarios {
+test "wherever the disk fills up, both outputs are saved or neither is" with scenarios {
   with_tool(() => {
     room = 100 * each(0..=12)
     is_saved = saves_both_or_neither(disk => { disk.free_bytes = room })

@@ -92,7 +92,7 @@ fn expect_true_picture(machine: Machine, runs: [Run]) -> Seen {
   seen
 }
 
-test "shows every sweep, burn and trip of a job" (drawing: Drawing) {
+test "the picture shows every sweep, burn and trip of a job" (drawing: Drawing) {
   _ = expect_true_picture(nimble_machine, runs_of_drawing(drawing))
 }
 

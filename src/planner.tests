@@ -50,7 +50,7 @@ test "joining any two passes would make the job longer" (seed: u64) {
   expect_every_separation_to_pay(seed)
 }
 
-test "that holds for layouts in which cutting alone goes too far" {
+test "each separation pays even where cutting alone goes too far" {
   var joined_count = 0
   for seed in 0..30 {
     expect_every_separation_to_pay(u64(seed))

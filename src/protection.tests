@@ -41,7 +41,7 @@ fn parts_dots_of(area: Area, upper: Span, lower: Span) -> Bool {
 }
 
 // With half a dot between places, edges often pass through centers, and some areas hold no dots.
-test "agrees with trying every two dots" (
+test "the forbidden seams agree with trying every two dots" (
   grid: [[Mark; 9]; 9],
   places: List<(Place, Place, Reach, Reach)>,
 ) {

@@ -29,7 +29,7 @@ test "the largest shapes don't overflow" {
 
 type SmallDot = Int where 1 <= it <= 5
 
-test "agrees with asking about each dot" (drawing: Drawing, dot: SmallDot) {
+test "the runs agree with asking about each dot" (drawing: Drawing, dot: SmallDot) {
   expect_model(shapes_of(drawing, 1, -12), dot, 25 / dot + 1)
 }
 
