@@ -9,10 +9,29 @@ import tasks
 import ./fields { millimeters }
 import ./helpers { Drawing, runs_of, shapes_of, shop_machine, wanted_power }
 
-const machine_file = "bed 600 400\ndot 1\nspeed 300\nacceleration 3000\ndelay 250\n"
-const artwork_file = "rect 60 45 10 3 3\nrect 0 45 11 3 1\n"
+// By default it's the machine of README.md, but with 1 mm dots, to keep the numbers easy.
+fn machine_file(
+  bed: Str = "600 400",
+  dot: Str = "1",
+  speed: Int = 300,
+  acceleration: Int = 3000,
+  delay: Int = 250,
+) -> Text {
+  "bed {bed}\ndot {dot}\nspeed {speed}\nacceleration {acceleration}\ndelay {delay}\n"
+}
 
-const expected_sweeps = """
+const coarse_machine = machine_file()
+const fine_machine = machine_file(dot: "0.1")
+
+// These take 0.1 s and 0.5 mm to reach full speed. The tall one has room for jumps.
+const slow_small_machine = machine_file(bed: "100 12", speed: 10, acceleration: 100, delay: 1000)
+const slow_tall_machine = machine_file(bed: "100 40", speed: 10, acceleration: 100, delay: 1000)
+
+const square = "rect 60 5 0 2 2\n"
+const far_blocks = "rect 50 15 0 30 100\nrect 50 555 0 30 100\n"
+const two_rows = "rect 60 45 10 3 3\nrect 0 45 11 3 1\n"
+
+const two_rows_listing = """
   # sweep Y FROM TO   in mm
   # run ON OFF POWER  in microseconds from the start of the sweep, and in percent
   # time SECONDS      the estimate for the whole job
@@ -25,10 +44,11 @@ const expected_sweeps = """
 
   """
 
-const expected_summary = "2 sweeps in 1 pass, about 0.9 s\n"
+const two_rows_summary = "2 sweeps in 1 pass, about 0.9 s\n"
 
-fn with_tool(scene: fn()) {
-  scenarios.run(main, autostart: false, files: [("m", machine_file), ("a", artwork_file)], scene)
+// Runs a scene in which the file m is the machine, and the file a is the artwork.
+fn with_files(engraver: Text, art: Text, scene: fn()) {
+  scenarios.run(main, autostart: false, files: [("m", engraver), ("a", art)], scene)
 }
 
 fn refusal(exit_code: u8, message: Str) -> CommandResult {
@@ -36,31 +56,31 @@ fn refusal(exit_code: u8, message: Str) -> CommandResult {
 }
 
 test "prints the sweeps, or saves them" with scenarios {
-  with_tool(() => {
-    expect run_command("m a") == CommandResult { stdout: expected_sweeps, stderr: expected_summary }
-    expect run_command("m a -o job") == CommandResult { stderr: expected_summary }
-    expect read_file("job") == expected_sweeps
+  with_files(coarse_machine, two_rows, () => {
+    expect run_command("m a")
+      == CommandResult { stdout: two_rows_listing, stderr: two_rows_summary }
+    expect run_command("m a -o job") == CommandResult { stderr: two_rows_summary }
+    expect read_file("job") == two_rows_listing
   })
 }
 
 test "draws the burn if asked" with scenarios {
-  with_tool(() => {
-    expect run_command("m a -p burn.svg").stdout == expected_sweeps
+  with_files(coarse_machine, two_rows, () => {
+    expect run_command("m a -p burn.svg").stdout == two_rows_listing
     expect read_file("burn.svg") is some(svg) and svg.contains("'M45 10H48v1H45zM45 12H48v1H45z'")
   })
 }
 
 test "says what separating the islands saves" with scenarios {
-  with_tool(() => {
-    write_file("a", "rect 50 15 0 30 100\nrect 50 555 0 30 100\n")
+  with_files(coarse_machine, far_blocks, () => {
     expect run_command("m a").stderr
       == "200 sweeps in 2 passes, about 1 min 11 s (3 min 34 s in one pass)\n"
   })
 }
 
 test "artwork may have every kind of shape, or none" with scenarios {
-  with_tool(() => {
-    write_file("a", "circle 40 30 5 4\npolygon 80 20 0 28 2.5 22 9\nrect 100 200 0 5 2\n")
+  art = "circle 40 30 5 4\npolygon 80 20 0 28 2.5 22 9\nrect 100 200 0 5 2\n"
+  with_files(coarse_machine, art, () => {
     expect run_command("m a -p burn.svg").exit_code == 0
     write_file("a", "")
     expect run_command("m a").stderr == "0 sweeps in 0 passes, about 0.0 s\n"
@@ -68,7 +88,7 @@ test "artwork may have every kind of shape, or none" with scenarios {
 }
 
 test "a refused job says why, and writes nothing" with scenarios {
-  with_tool(() => {
+  with_files(coarse_machine, two_rows, () => {
     expect run_command("a m -o job")
       == refusal(1, "a:1: expected bed, dot, speed, acceleration, delay or settle, not `rect`")
     write_file("empty", "")
@@ -83,21 +103,21 @@ test "a refused job says why, and writes nothing" with scenarios {
 }
 
 test "an output can't replace an input, or be lost in silence" with scenarios {
-  with_tool(() => {
+  with_files(coarse_machine, two_rows, () => {
     expect run_command("m a -o ./a") == refusal(2, "./a would overwrite a")
     expect run_command("m a -p m") == refusal(2, "m would overwrite m")
     expect run_command("m a -o new -p ./new") == refusal(2, "new would overwrite ./new")
-    expect read_file("a") == artwork_file
+    expect read_file("a") == two_rows
     expect run_command("m a -o nowhere/job").exit_code == 3
   })
 }
 
 test "whatever fails, a saved job is never cut short" with scenarios {
-  with_tool(() => check_all_or_nothing("m a -o job"))
+  with_files(coarse_machine, two_rows, () => check_all_or_nothing("m a -o job"))
 }
 
 test "a reader that goes away ends the tool with 141" with scenarios {
-  with_tool(() => {
+  with_files(coarse_machine, two_rows, () => {
     process = start_command("m a")
     process.close_output()
     expect process.wait_for_exit(1m) == 141
@@ -134,7 +154,7 @@ fn main_in_little_memory() -> u8 {
 // The bed has 100 rows.
 fn expect_cheap_refusal(shapes: Str) {
   scenarios.run(main_in_little_memory, autostart: false, () => {
-    write_file("m", "bed 40 10\ndot 0.1\nspeed 30\nacceleration 3000\ndelay 250\n")
+    write_file("m", machine_file(bed: "40 10", dot: "0.1", speed: 30))
     write_file("a", shapes)
     result = run_command("m a")
     expect result.exit_code == 1 and result.stderr.ends_with(" goes off the bed\n")
@@ -158,18 +178,13 @@ test "any kind of shape, far past any side, is refused in little memory" with sc
   )
 }
 
-const small_machine = "bed 100 12\ndot 1\nspeed 10\nacceleration 100\ndelay 1000\n"
 const arch = "rect 60 5 0 90 1\nrect 60 5 1 2 5\nrect 60 93 1 2 5\n"
 
 // It leaves only the top of the right leg for a seam.
 const protected_arch = "whole 0 0 50 12\n{arch}whole 50 1 50 11\n"
 
-fn with_artwork(text: Str, scene: fn()) {
-  scenarios.run(main, autostart: false, files: [("m", small_machine), ("a", text)], scene)
-}
-
 test "a seam is counted, and listed just before the time" with scenarios {
-  with_artwork(protected_arch, () => {
+  with_files(slow_small_machine, protected_arch, () => {
     result = run_command("m a --split 31")
     expect result.stderr
       == "11 sweeps in 2 passes with 1 seam, about 25.4 s (57.4 s without --split)\n"
@@ -179,13 +194,11 @@ test "a seam is counted, and listed just before the time" with scenarios {
 }
 
 test "seams are listed from the top and from the left, and may be at a corner" with scenarios {
-  with_artwork(
-    "rect 60 7 0 86 1\nrect 60 5 1 2 5\nrect 60 50 1 1 5\nrect 60 93 1 2 5\nrect 9 50 6 44 1\nwhole 50 0 1 12",
-    () => {
-      expect run_command("m a --split 1").stdout.lines().filter(line => line.starts_with("# seam"))
-        == ["# seam 1.000 7.000 7.000", "# seam 1.000 93.000 93.000", "# seam 6.000 93.000 94.000"]
-    },
-  )
+  art = "rect 60 7 0 86 1\nrect 60 5 1 2 5\nrect 60 50 1 1 5\nrect 60 93 1 2 5\nrect 9 50 6 44 1\nwhole 50 0 1 12"
+  with_files(slow_small_machine, art, () => {
+    expect run_command("m a --split 1").stdout.lines().filter(line => line.starts_with("# seam"))
+      == ["# seam 1.000 7.000 7.000", "# seam 1.000 93.000 93.000", "# seam 6.000 93.000 94.000"]
+  })
 }
 
 test "the job stays as it is if a seam saves just its price, or is protected" with scenarios {
@@ -195,7 +208,7 @@ test "the job stays as it is if a seam saves just its price, or is protected" wi
     ("{arch}whole -20 -20 200 200  # all of it\n", "--split 0"),
   )
 
-  with_artwork(text, () => {
+  with_files(slow_small_machine, text, () => {
     result = run_command("m a {option}")
     expect result.stderr == "6 sweeps in 1 pass with 0 seams, about 57.4 s\n"
     expect result.stdout == run_command("m a").stdout
@@ -204,8 +217,7 @@ test "the job stays as it is if a seam saves just its price, or is protected" wi
 }
 
 test "if --split saves nothing, the summary compares the job with one pass" with scenarios {
-  with_tool(() => {
-    write_file("a", "rect 50 15 0 30 100\nrect 50 555 0 30 100\n")
+  with_files(coarse_machine, far_blocks, () => {
     expect run_command("m a --split 0").stderr
       == "200 sweeps in 2 passes with 0 seams, about 1 min 11 s (3 min 34 s in one pass)\n"
     write_file("a", "whole 1 1 1 1")
@@ -214,7 +226,7 @@ test "if --split saves nothing, the summary compares the job with one pass" with
 }
 
 test "without --split, areas have no effect, but their mistakes are reported" with scenarios {
-  with_artwork(arch, () => {
+  with_files(slow_small_machine, arch, () => {
     plain = run_command("m a")
     expect plain.stderr == "6 sweeps in 1 pass, about 57.4 s\n"
     write_file("a", "{protected_arch}whole 500 500 10 10\n")
@@ -228,7 +240,7 @@ test "without --split, areas have no effect, but their mistakes are reported" wi
 }
 
 test "a price that isn't a whole number from 0 to 86400 is refused" with scenarios {
-  with_artwork(arch, () => {
+  with_files(slow_small_machine, arch, () => {
     result = run_command(
       "m a --split {each("86401", "-1", "1.5", "ten", "10s", "", "99999999999999999999")}"
     )
@@ -257,8 +269,7 @@ fn bar_sweeps(left: Str, right: Str, power: Int) -> Text {
 }
 
 test "the head waits before the first pass, and its runs count from after the wait" with scenarios {
-  with_artwork("rect 60 5 0 2 2\n", () => {
-    write_file("m", "{small_machine}settle 1500\n")
+  with_files("{slow_small_machine}settle 1500\n", square, () => {
     sweeps = """
       pass 1
       wait 1.500
@@ -278,8 +289,7 @@ test "the head waits before the first pass, and its runs count from after the wa
 }
 
 test "the head waits before each pass, and both of the summary's times count it" with scenarios {
-  with_artwork(two_bars, () => {
-    write_file("m", "settle 300  # it hardly shakes\n{small_machine}")
+  with_files("settle 300  # it hardly shakes\n{slow_small_machine}", two_bars, () => {
     first = "pass 1\nwait 0.300\n" + bar_sweeps("4.500", "7.500", 60)
     second = "pass 2\nwait 0.300\n" + bar_sweeps("92.500", "95.500", 40)
     expect run_command("m a") == CommandResult {
@@ -290,13 +300,13 @@ test "the head waits before each pass, and both of the summary's times count it"
 }
 
 test "settle 0 is the same as no line, and the picture shows no waits" with scenarios {
-  with_artwork(two_bars, () => {
+  with_files(slow_small_machine, two_bars, () => {
     plain = run_command("m a -p plain.svg")
     expect plain.stderr == "12 sweeps in 2 passes, about 25.6 s (57.4 s in one pass)\n"
     expect plain.stdout.ends_with("time 25.600000\n") and not plain.stdout.contains("wait")
-    write_file("m", "{small_machine}settle 0\n")
+    write_file("m", "{slow_small_machine}settle 0\n")
     expect run_command("m a -p zero.svg") == plain
-    write_file("m", "{small_machine}settle 300\n")
+    write_file("m", "{slow_small_machine}settle 300\n")
     expect run_command("m a -p waits.svg").exit_code == 0
     expect read_file("plain.svg") is some(svg)
       and read_file("zero.svg") == svg
@@ -305,8 +315,7 @@ test "settle 0 is the same as no line, and the picture shows no waits" with scen
 }
 
 test "a job with no passes has no waits" with scenarios {
-  with_artwork("# nothing yet\n", () => {
-    write_file("m", "{small_machine}settle 60000\n")
+  with_files("{slow_small_machine}settle 60000\n", "# nothing yet\n", () => {
     expect run_command("m a") == CommandResult {
       stdout: "{legend_with_wait}time 0.000000\n",
       stderr: "0 sweeps in 0 passes, about 0.0 s\n",
@@ -315,8 +324,7 @@ test "a job with no passes has no waits" with scenarios {
 }
 
 test "the times with and without --split count their own waits" with scenarios {
-  with_artwork("rect 70 30 20 540 360\nrect 0 34 24 532 352\n", () => {
-    write_file("m", "bed 600 400\ndot 0.1\nspeed 300\nacceleration 3000\ndelay 250\nsettle 3000\n")
+  with_files("{fine_machine}settle 3000\n", "rect 70 30 20 540 360\nrect 0 34 24 532 352\n", () => {
     expect run_command("m a --split 10 --out job.txt") == CommandResult {
       stderr: "7,120 sweeps in 2 passes with 2 seams, about 29 min 14 s (2 h 0 min 46 s without --split)\n",
     }
@@ -330,18 +338,13 @@ test "a mistake in settle is reported with its file and line" with scenarios {
     ("setle 500\n", "m:6: expected bed, dot, speed, acceleration, delay or settle, not `setle`"),
   )
 
-  with_artwork("rect 60 5 0 2 2\n", () => {
-    write_file("m", "{small_machine}{lines}")
+  with_files("{slow_small_machine}{lines}", square, () => {
     expect run_command("m a") == refusal(1, message)
   })
 }
 
-const shop = "bed 600 400\ndot 0.1\nspeed 300\nacceleration 3000\ndelay 250\n"
-const tall_machine = "bed 100 40\ndot 1\nspeed 10\nacceleration 100\ndelay 1000\n"
-
 test "the head waits after it crosses the bed within a pass" with scenarios {
-  with_artwork("rect 60 20 5 20 10\nrect 60 560 385 20 10\n", () => {
-    write_file("m", "{shop}settle 1500\n")
+  with_files("{fine_machine}settle 1500\n", "rect 60 20 5 20 10\nrect 60 560 385 20 10\n", () => {
     result = run_command("m a")
     expect result.stdout.contains(" 60\nwait 1.500\nsweep 385.050 ")
     expect result.stderr == "200 sweeps in 1 pass, about 1 min 3 s\n"
@@ -349,8 +352,8 @@ test "the head waits after it crosses the bed within a pass" with scenarios {
 }
 
 test "rows that are 11 mm apart have a wait between them, and 10 mm don't" with scenarios {
-  with_artwork("rect 60 5 0 2 2\nrect 60 5 12 2 2\nrect 60 5 25 2 2\n", () => {
-    write_file("m", "{tall_machine}settle 1500\n")
+  art = "rect 60 5 0 2 2\nrect 60 5 12 2 2\nrect 60 5 25 2 2\n"
+  with_files("{slow_tall_machine}settle 1500\n", art, () => {
     sweeps = """
       pass 1
       wait 1.500
@@ -376,15 +379,15 @@ test "rows that are 11 mm apart have a wait between them, and 10 mm don't" with 
       stderr: "6 sweeps in 1 pass, about 11.8 s\n",
     }
 
-    write_file("m", tall_machine)
+    write_file("m", slow_tall_machine)
     plain = run_command("m a").stdout
     expect plain.ends_with("time 8.800000\n") and not plain.contains("wait")
   })
 }
 
 test "a separation is judged with the waits after jumps" with scenarios {
-  with_artwork("rect 60 5 0 2 2\nrect 60 5 30 2 2\nrect 60 90 15 2 2\n", () => {
-    write_file("m", "{tall_machine}settle 60000\n")
+  art = "rect 60 5 0 2 2\nrect 60 5 30 2 2\nrect 60 90 15 2 2\n"
+  with_files("{slow_tall_machine}settle 60000\n", art, () => {
     expect run_command("m a -o job").stderr.contains(", about 3 min 24 s")
   })
 }
@@ -392,8 +395,7 @@ test "a separation is judged with the waits after jumps" with scenarios {
 const too_thin = "warning: this shape is too thin to hold a dot"
 
 test "a thin line gets a warning, before the summary" with scenarios {
-  with_artwork("rect 50 100.06 200 0.08 50\n", () => {
-    write_file("m", shop)
+  with_files(fine_machine, "rect 50 100.06 200 0.08 50\n", () => {
     result = run_command("m a")
     expect result.stderr == "sweeps: a:1: {too_thin}\n0 sweeps in 0 passes, about 0.0 s\n"
     expect result.exit_code == 0 and result.stdout.ends_with("job\ntime 0.000000\n")
@@ -404,7 +406,7 @@ const covered_and_whole = "rect 30 5 0 1 1  # only covered\nwhole 20 0 0.2 0.2\n
 const thin_shapes = "rect 0 5.6 0 0.8 2\ncircle 90 20 5 0.7\npolygon 90 30 3.6 60 3.6 60 4.4\n"
 
 test "the warning names the first thin shape and counts the others" with scenarios {
-  with_artwork(covered_and_whole, () => {
+  with_files(slow_small_machine, covered_and_whole, () => {
     plain = run_command("m a")
     expect plain.stderr == "2 sweeps in 1 pass, about 2.1 s\n"
     write_file("a", covered_and_whole + thin_shapes)
@@ -417,7 +419,7 @@ test "the warning names the first thin shape and counts the others" with scenari
 }
 
 test "a run that fails has no warning" with scenarios {
-  with_artwork(thin_shapes, () => {
+  with_files(slow_small_machine, thin_shapes, () => {
     expect run_command("m a -o missing/job") == refusal(3, "missing/job: no such file or folder")
     write_file("a", "{thin_shapes}rect 50 20 11 2 2")
     expect run_command("m a")
@@ -457,7 +459,8 @@ test "there's a warning exactly when a shape holds no dot" (drawing: Drawing) wi
     if not holds_a_dot(shape) { thin_lines.push(2 * at + 2) }
   }
 
-  with_artwork(shapes.map(shape => "whole 1 1 0.1 0.1\n" + line_for(shape)).join(""), () => {
+  art = shapes.map(shape => "whole 1 1 0.1 0.1\n" + line_for(shape)).join("")
+  with_files(slow_small_machine, art, () => {
     result = run_command("m a")
     lines = result.stderr.lines()
     expect result.exit_code == 0 and lines.size == 1 + min(thin_lines.size, 1)
@@ -478,7 +481,7 @@ fn all_files() -> Map<Text, List<u8>> {
 }
 
 test "if the sweeps can't be saved, the picture stays as it was" with scenarios {
-  with_tool(() => {
+  with_files(coarse_machine, two_rows, () => {
     if each(true, false) { expect run_command("m a -o job -p burn.svg").exit_code == 0 }
     write_file("a", other_artwork)
     write_file("folder/note", "")
@@ -509,7 +512,7 @@ fn saves_both_or_neither(spoil: nonblocking fn(edit FakeDisk)) -> Bool {
 }
 
 test "whichever change to the disk fails, both outputs are saved or neither is" with scenarios {
-  with_tool(() => {
+  with_files(coarse_machine, two_rows, () => {
     count = each(0..=20)
     is_saved = saves_both_or_neither(disk => { disk.failing_changes = [count] })
     expect is_saved or count < 20
@@ -517,7 +520,7 @@ test "whichever change to the disk fails, both outputs are saved or neither is" 
 }
 
 test "wherever the disk fills up, both outputs are saved or neither is" with scenarios {
-  with_tool(() => {
+  with_files(coarse_machine, two_rows, () => {
     room = 100 * each(0..=12)
     is_saved = saves_both_or_neither(disk => { disk.free_bytes = room })
     expect (is_saved or room < 1200) and (not is_saved or room > 0)
@@ -525,7 +528,7 @@ test "wherever the disk fills up, both outputs are saved or neither is" with sce
 }
 
 test "a file that can't be put back is removed, and the message says so" with scenarios {
-  with_tool(() => {
+  with_files(coarse_machine, two_rows, () => {
     var removed = 0
     for i in 0..20 * 8 {
       for name in ["job", "burn.svg"] { write_file(name, "old") }
@@ -550,8 +553,7 @@ test "the marks of a grid's many seams are see-through" with scenarios {
     "rect 60 {100 + 5 * i} 100 0.3 100.3\nrect 60 100 {100 + 5 * i} 100.3 0.3\n"
   })
 
-  with_artwork(bars.join(""), () => {
-    write_file("m", "bed 600 400\ndot 0.1\nspeed 50\nacceleration 5000\ndelay 250\n")
+  with_files(machine_file(dot: "0.1", speed: 50, acceleration: 5000), bars.join(""), () => {
     seam_count = run_command("m a --split 1 -p burn.svg").stdout.count("# seam")
     svg = read_file("burn.svg") else panic("there's no picture")
     solid = svg.cut_text("<g fill='red'>").1 else panic("nothing is solid red")
@@ -562,11 +564,12 @@ test "the marks of a grid's many seams are see-through" with scenarios {
 
 // The listing of a job with one pass and no waits.
 fn one_pass(sweeps: Str, seconds: Str) -> Text {
-  "{expected_sweeps.cut_text("pass 1").0}pass 1\n{sweeps}\ntime {seconds}\n"
+  "{two_rows_listing.cut_text("pass 1").0}pass 1\n{sweeps}\ntime {seconds}\n"
 }
 
 test "a later shape covers or erases an earlier one, however the lines end" with scenarios {
-  with_artwork(
+  with_files(
+    slow_small_machine,
     "circle 40 7.5 2.5 2\r\nrect 90 7 1 3 1  # covers\rrect 0 7 2 1 1\nrect 40 6 5 3 1\n",
     () => {
       sweeps = """
@@ -595,7 +598,7 @@ test "a later shape covers or erases an earlier one, however the lines end" with
 }
 
 test "a polygon that crosses itself is filled by the even-odd rule" with scenarios {
-  with_artwork("polygon 70 5 0 11 0 11 4 7 4 7 1 9 1 9 2 5 2\n", () => {
+  with_files(slow_small_machine, "polygon 70 5 0 11 0 11 4 7 4 7 1 9 1 9 2 5 2\n", () => {
     sweeps = """
       sweep 0.500 4.500 11.500
         run 99000.000 699000.000 70
@@ -617,8 +620,7 @@ test "a polygon that crosses itself is filled by the even-odd rule" with scenari
 
 test "a slow beam is switched on as its sweep starts, with the same room at both ends"
     with scenarios {
-  with_artwork("rect 55 45 0 2 2\n", () => {
-    write_file("m", "bed 100 12\ndot 1\nspeed 300\nacceleration 3000\ndelay 200000\n")
+  with_files(machine_file(bed: "100 12", delay: 200_000), "rect 55 45 0 2 2\n", () => {
     sweeps = """
       sweep 0.500 0.000 92.000
         run 0.000 6666.666 55
@@ -636,23 +638,22 @@ test "a slow beam is switched on as its sweep starts, with the same room at both
 test "artwork is refused if one dot is within the run-up, or below the bed" with scenarios {
   (engraver, shape, message) = each(
     (
-      shop,
+      fine_machine,
       "rect 60 14.9 10 20 10\n",
       "from x = 14.9 to 34.9 at y = 10 is too near the side of the bed: a sweep needs 15 mm of run-up at each end. Move it in, or lower the speed",
     ),
-    (small_machine, "rect 60 5 11 2 2\n", "from x = 5 to 7 at y = 12 goes off the bed"),
+    (slow_small_machine, "rect 60 5 11 2 2\n", "from x = 5 to 7 at y = 12 goes off the bed"),
   )
 
-  with_artwork(shape, () => {
-    write_file("m", engraver)
+  with_files(engraver, shape, () => {
     expect run_command("m a") == refusal(1, "a: the artwork {message}")
   })
 }
 
 test "the picture can't replace the artwork, even if the sweeps could be saved" with scenarios {
-  with_tool(() => {
+  with_files(coarse_machine, two_rows, () => {
     expect run_command("m a -o job -p ./a") == refusal(2, "./a would overwrite a")
-    expect read_file("a") == artwork_file and read_file("job") is none
+    expect read_file("a") == two_rows and read_file("job") is none
   })
 }
 
@@ -660,8 +661,7 @@ test "marks below a dashed line are planned by bands, with a split frame or with
     with scenarios {
   marks = List.filled_by(20, i => "rect 60 {20 + 28 * i} 20 1 2\n").join("")
   dashes = List.filled_by(14, i => "rect 60 {20 + 40 * i} 10 38 0.2\n").join("")
-  with_artwork(marks + dashes, () => {
-    write_file("m", "bed 600 400\ndot 0.1\nspeed 100\nacceleration 5000\ndelay 250\n")
+  with_files(machine_file(dot: "0.1", speed: 100, acceleration: 5000), marks + dashes, () => {
     expect run_command("m a -o job").stderr.ends_with(", about 46.1 s (1 min 59 s in one pass)\n")
     write_file("a", "{marks}{dashes}rect 70 30 40 540 30\nrect 0 31 41 538 28\n")
     expect run_command("m a --split 10 -o job").stderr
