@@ -4,10 +4,9 @@
 import itertools
 import os
 import subprocess
-import tempfile
-from pathlib import Path
 
-PROGRAM = os.environ["PROGRAM"]
+from common import PROGRAM, files, make_folder
+
 INPUTS = {
     "machine": "bed 600 400\ndot 1\nspeed 300\nacceleration 3000\ndelay 250\n",
     "art": "rect 60 45 10 3 1\n",
@@ -16,22 +15,18 @@ SPELLINGS = ["{}", "./{}", "folder/../{}", "link-to-{}", "folder/link-to-link-to
 STANDARD_OUTPUT = ">>"
 
 
-def files(top):
-    return {path.name: path.read_text() for path in top.iterdir() if path.is_file()}
+def texts(found):
+    return {name: text for name, (text, _) in found.items()}
 
 
 def run(sweeps, sweeps_spelling, picture, picture_spelling, outputs_exist):
     """Returns the exit code, and the files before and after."""
-    top = Path(tempfile.mkdtemp(dir="."))
-    (top / "folder").mkdir()
-    (top / "here").symlink_to(".")
-    for name, text in INPUTS.items():
-        (top / name).write_text(text)
-    for name in {sweeps, picture}:
-        (top / f"link-to-{name}").symlink_to(name)
-        (top / f"folder/link-to-link-to-{name}").symlink_to(f"../link-to-{name}")
-        if outputs_exist:
-            (top / name).touch()
+    links = {"here": "."}
+    for name in ["job", "burn", *INPUTS]:
+        links[f"link-to-{name}"] = name
+        links[f"folder/link-to-link-to-{name}"] = f"../link-to-{name}"
+    outputs = {sweeps: "", picture: ""} if outputs_exist else {}
+    top = make_folder(outputs | INPUTS, links)
 
     command = [PROGRAM, "machine", "art", "-p", picture_spelling.format(picture)]
     is_printed = sweeps_spelling == STANDARD_OUTPUT
@@ -43,7 +38,7 @@ def run(sweeps, sweeps_spelling, picture, picture_spelling, outputs_exist):
     return code, before, files(top)
 
 
-_, _, whole = run("job", "{}", "burn", "{}", False)
+whole = texts(run("job", "{}", "burn", "{}", False)[2])
 assert whole["job"].startswith("# sweep") and whole["burn"].startswith("<svg")
 
 wrong = []
@@ -52,7 +47,7 @@ for case in itertools.product(
 ):
     code, before, after = run(*case)
     if (case[0], case[2]) == ("job", "burn"):
-        is_right = (code, after) == (0, whole)
+        is_right = (code, texts(after)) == (0, whole)
     else:
         is_right = (code, after) == (2, before)
     if not is_right:

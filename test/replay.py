@@ -2,11 +2,12 @@
 # Replays the sweeps that the built program prints, by textbook physics, and compares the dots with
 # the artwork and the picture. The program's own simulator never sees the printed text.
 import math
-import os
 import random
 import re
 import subprocess
 import xml.etree.ElementTree as xml
+
+from common import PROGRAM, read_listing
 
 WIDTH, HEIGHT, DOT = 600, 400, 0.5
 COLUMNS, ROWS = 1200, 800
@@ -31,7 +32,7 @@ def write_artwork(rng):
     return {dot: power for dot, power in wanted.items() if power}
 
 
-def replay(listing, speed, acceleration, delay, settle):
+def replay(passes, estimate, speed, acceleration, delay, settle):
     """Returns the power that each dot got."""
     burned, head, seconds, sweep_count = {}, (0, 0), 0, 0
 
@@ -47,33 +48,23 @@ def replay(listing, speed, acceleration, delay, settle):
         assert abs(x - round(x / DOT) * DOT) < 1e-5, "out of line"
         return round(x / DOT)
 
-    for line in listing.splitlines():
-        word, *values = line.split()
-        if word == "sweep":
-            y, start, end = map(float, values)
-            seconds += travel(start, y)
+    for sweeps in passes:
+        for at, (y, start, end, wait, runs) in enumerate(sweeps):
+            # There's a wait before each pass and after each jump, and there are no others.
+            is_due = at == 0 or abs(y - sweeps[at - 1].y) - DOT > 10
+            assert wait == ("%.3f" % (settle / 1000) if settle and is_due else "")
+
+            seconds += travel(start, y) + float(wait or 0)
             head = (start, y)
             duration = travel(end, y)
             seconds += duration
             head = (end, y)
             sweep_count += 1
-        elif word == "run":
-            for column in range(*sorted(column_at(float(time)) for time in values[:2])):
-                dot = (int(y / DOT), column)
-                assert dot not in burned, "burned twice"
-                burned[dot] = int(values[2])
-        elif word == "wait":
-            seconds += float(values[0])
-        elif word == "time":
-            estimate = float(values[0])
-
-    # There's a wait before each pass and after each jump, and there are no others.
-    for text in listing.split("\npass ")[1:]:
-        sweeps = re.findall(r"^(?:wait (.*)\n)?sweep (\S+)", text, re.MULTILINE)
-        for at, (wait, y) in enumerate(sweeps):
-            is_due = at == 0 or abs(float(y) - float(sweeps[at - 1][1])) - DOT > 10
-            assert wait == ("%.3f" % (settle / 1000) if settle and is_due else "")
-        assert text.count("\nwait ") == sum(wait != "" for wait, _ in sweeps)
+            for on, off, power in runs:
+                for column in range(*sorted([column_at(on), column_at(off)])):
+                    dot = (int(y / DOT), column)
+                    assert dot not in burned, "burned twice"
+                    burned[dot] = power
 
     # Each move is rounded up to a microsecond.
     assert -1e-7 < estimate - seconds - travel(0, 0) < (2 * sweep_count + 1) * 1e-6
@@ -90,12 +81,9 @@ def pictured():
     return colors
 
 
-def check_head_path(listing):
+def check_head_path(printed):
     """The pale trace is the printed sweeps, and dashed lines lead from one pass to the next."""
-    passes = [
-        [tuple(map(int, line.replace(".", "").split())) for line in re.findall(r"\nsweep (.*)", text)]
-        for text in listing.split("\npass ")[1:]
-    ]
+    passes = [[[round(1000 * mm) for mm in sweep[:3]] for sweep in sweeps] for sweeps in printed]
 
     def drawn(where, item):
         paths = xml.parse("burn.svg").findall(where)
@@ -120,13 +108,14 @@ for seed, motion in enumerate(MOTIONS):
         machine.write(f"bed {WIDTH} {HEIGHT}\ndot {DOT}\n")
         machine.write("speed %d\nacceleration %d\ndelay %d\nsettle %d\n" % motion)
     wanted = write_artwork(random.Random(seed))
-    command = [os.environ["PROGRAM"], "machine", "art", "--picture", "burn.svg"]
-    listing = subprocess.check_output(command, text=True)
-    assert replay(listing, *motion) == wanted
-    check_head_path(listing)
-    assert motion[3] == 0 or listing.count("\nwait ") >= 3, "too few passes to show the waits"
-    most_passes = max(most_passes, listing.count("\npass "))
-    most_jumps = max(most_jumps, listing.count("\nwait ") - listing.count("\npass "))
+    command = [PROGRAM, "machine", "art", "--picture", "burn.svg"]
+    passes, estimate = read_listing(subprocess.check_output(command, text=True))
+    assert replay(passes, estimate, *motion) == wanted
+    check_head_path(passes)
+    wait_count = sum(sweep.wait != "" for sweeps in passes for sweep in sweeps)
+    assert motion[3] == 0 or wait_count >= 3, "too few passes to show the waits"
+    most_passes = max(most_passes, len(passes))
+    most_jumps = max(most_jumps, wait_count - len(passes))
 
     colors = pictured()
     assert colors.keys() == wanted.keys()

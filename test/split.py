@@ -2,11 +2,12 @@
 # Runs the built program on artwork that --split has to do well on, at its real size, and compares
 # the seams that it tells of with those in the sweeps that it prints.
 import itertools
-import os
 import re
 import subprocess
 import xml.etree.ElementTree as xml
 from pathlib import Path
+
+from common import PROGRAM, read_listing
 
 SHOP, SLOW = (300, 3000), (50, 1000)
 DOT, DELAY = 0.1, 250
@@ -22,29 +23,26 @@ CORNERS = "".join(f"whole {x} {y} 40 40\n" for x in (20, 540) for y in (10, 350)
 
 
 def run(motion, art, *options):
-    """Returns the sweeps, their time and the summary."""
+    """Returns the sweeps and the summary."""
     Path("machine").write_text(
         f"bed 600 400\ndot {DOT}\ndelay {DELAY}\nspeed {motion[0]}\nacceleration {motion[1]}\n"
     )
     Path("art").write_text(art)
-    command = [os.environ["PROGRAM"], "machine", "art", "-p", "burn.svg", *options]
+    command = [PROGRAM, "machine", "art", "-p", "burn.svg", *options]
     done = subprocess.run(command, capture_output=True, text=True, check=True)
-    return done.stdout, float(done.stdout.split()[-1]), done.stderr
+    return done.stdout, done.stderr
 
 
-def burned_rows(listing, speed, acceleration):
+def burned_rows(passes, speed, acceleration):
     """Returns the (left, right, pass) of each run, by its row. The artwork has no two powers that
     touch, so each run is a stretch."""
     rows = {}
-    for word, *values in map(str.split, listing.splitlines()):
-        if word == "pass":
-            number = values[0]
-        elif word == "sweep":
-            y, start, end = map(float, values)
-        elif word == "run":
-            gone = (speed * ((float(t) + DELAY) / 1e6 - speed / acceleration / 2) for t in values[:2])
-            sides = sorted(round((start + (d if start < end else -d)) / DOT) for d in gone)
-            rows.setdefault(int(y / DOT), []).append((*sides, number))
+    for number, sweeps in enumerate(passes):
+        for y, start, end, _, runs in sweeps:
+            for on, off, _ in runs:
+                gone = (speed * ((t + DELAY) / 1e6 - speed / acceleration / 2) for t in (on, off))
+                sides = sorted(round((start + (d if start < end else -d)) / DOT) for d in gone)
+                rows.setdefault(int(y / DOT), []).append((*sides, number))
     return rows
 
 
@@ -59,11 +57,12 @@ def seams_in(rows):
 
 def check(motion, art, price, most_seconds):
     """Returns the seams."""
-    plain, plain_time, _ = run(motion, art)
-    listing, time, summary = run(motion, art, "--split", str(price))
+    plain, plain_time = read_listing(run(motion, art)[0])
+    listing, summary = run(motion, art, "--split", str(price))
+    passes, time = read_listing(listing)
     assert time <= most_seconds, summary
 
-    rows = burned_rows(listing, *motion)
+    rows = burned_rows(passes, *motion)
     assert {row: sorted(run[:2] for run in runs) for row, runs in rows.items()} == {
         row: sorted(run[:2] for run in runs) for row, runs in burned_rows(plain, *motion).items()
     }
@@ -92,9 +91,9 @@ assert len(check(SHOP, RING, 10, 31 * 60)) == 2
 assert len(check(SLOW, RULER, 1, 5 * 60 + 15)) == 39
 assert [row for row, _, _ in check(SHOP, CORNERS + FRAME, 10, 43 * 60)] == [500, 3500]
 
-assert run(SHOP, FRAME, "--split", "10")[2] == (
+assert run(SHOP, FRAME, "--split", "10")[1] == (
     "7,120 sweeps in 2 passes with 2 seams, about 29 min 8 s (2 h 0 min 43 s without --split)\n"
 )
-listing, _, summary = run(SHOP, FRAME, "--split", "3600")
+listing, summary = run(SHOP, FRAME, "--split", "3600")
 assert summary == "3,600 sweeps in 1 pass with 0 seams, about 2 h 0 min 43 s\n"
 assert listing == run(SHOP, FRAME)[0]

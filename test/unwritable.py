@@ -9,7 +9,8 @@ import subprocess
 import tempfile
 from pathlib import Path
 
-PROGRAM = os.environ["PROGRAM"]
+from common import PROGRAM, files, make_folder
+
 MACHINE = "bed 600 400\ndot 0.1\nspeed 300\nacceleration 3000\ndelay 250\n"
 DOT, BAR = "rect 60 45 10 0.1 0.1\n", "rect 60 45 10 3 300\n"
 FILES = ["old-{}", "new-{}", "link-to-old-{}", "link-to-new-{}"]
@@ -18,25 +19,16 @@ UNRESOLVABLE = ["old-{}/below", "link-to-missing-{}"]
 UNWRITABLE = ["missing/{}", "folder", "folder/", "/dev/full", *UNRESOLVABLE]
 
 
-def files(top):
-    """A file that has been replaced counts as changed, even if it has the same bytes."""
-    found = (path for path in top.rglob("*") if path.is_file() and not path.is_symlink())
-    return {path.name: (path.read_text(), path.stat().st_ino) for path in found}
-
-
 def run(sweeps, picture, art=DOT, prepare=None):
     """Returns the exit code, the files before and after, and what went to the streams."""
-    top = Path(tempfile.mkdtemp(dir="."))
-    (top / "folder").mkdir()
-    (top / "machine").write_text(MACHINE)
-    (top / "art").write_text(art)
-    (top / "link-to-stdout").symlink_to("/dev/stdout")
+    texts, links = {"machine": MACHINE, "art": art}, {"link-to-stdout": "/dev/stdout"}
     for name in ["job", "burn"]:
-        (top / f"old-{name}").write_text(f"the old {name}")
-        (top / f"link-to-old-{name}").symlink_to(f"old-{name}")
-        (top / f"link-to-new-{name}").symlink_to(f"new-{name}")
-        (top / f"link-to-missing-{name}").symlink_to(f"missing/{name}")
+        texts[f"old-{name}"] = f"the old {name}"
+        links[f"link-to-old-{name}"] = f"old-{name}"
+        links[f"link-to-new-{name}"] = f"new-{name}"
+        links[f"link-to-missing-{name}"] = f"missing/{name}"
 
+    top = make_folder(texts, links)
     before = files(top)
     with tempfile.NamedTemporaryFile("w+", dir=".") as stream:
         fd = stream.fileno()
@@ -99,11 +91,7 @@ for name, art in itertools.product(FILES, [DOT, BAR]):
 
 # One run waits for a slow reader while another saves the same picture. When the first then fails,
 # it mustn't undo the second's work.
-top = Path(tempfile.mkdtemp(dir="."))
-(top / "machine").write_text(MACHINE)
-(top / "art").write_text(BAR)
-(top / "other").write_text(DOT)
-(top / "burn").write_text("the old burn")
+top = make_folder({"machine": MACHINE, "art": BAR, "other": DOT, "burn": "the old burn"})
 os.mkfifo(top / "pipe")
 slow = subprocess.Popen([PROGRAM, "machine", "art", "-o", "pipe", "-p", "burn"], cwd=top, stderr=subprocess.DEVNULL)
 with open(top / "pipe") as pipe:
