@@ -209,6 +209,11 @@ test "artwork is refused if one dot is within the run-up, or below the bed" with
       "rect 60 14.9 10 20 10\n",
       "from x = 14.9 to 34.9 at y = 10 is too near the side of the bed: a sweep needs 15 mm of run-up at each end. Move it in, or lower the speed",
     ),
+    (
+      machine_file(dot: "0.08"),
+      "rect 60 15 10 20 10\n",
+      "from x = 14.96 to 34.96 at y = 10 is too near the side of the bed: a sweep needs 15 mm of run-up at each end. Move it in, or lower the speed",
+    ),
     (slow_small_machine, "rect 60 5 11 2 2\n", "from x = 5 to 7 at y = 12 goes off the bed"),
   )
 
