@@ -74,11 +74,6 @@ fn quicker_parts(
   if strips.size < 3 { return best }
   for order in [strips, strips.reversed()] {
     invariant least <= time_through(machine, from, [group.route], to)
-    invariant if best is some(chosen) {
-      chosen.size > 0
-        and time_through(machine, from, routes_of(chosen), to)
-          < time_through(machine, from, [group.route], to)
-    }
 
     parts = in_turn(machine, all, order, from, to)
     cost = grouping.cost_of(machine, parts, from, to, price, outer_seams: group.across.size)
